@@ -1,0 +1,30 @@
+// What teams promise each other, and which promise comes first.
+import time
+
+// Names are printed in reports, where a control character could forge a line.
+pub type Name = Text where is_name(it), "can't be blank or hold control characters"
+pub type Team = Name
+pub type RoundNumber = Int where it >= 1
+
+fn is_name(text: Str) -> Bool {
+  not text.is_blank() and not text.char_list().any(char => char.is_unsafe_to_print())
+}
+
+// One chance to pay an obligation, in one round of one draft.
+pub data Term {
+  year: Int,
+  round: RoundNumber,
+  pick_of: Team? = none,    // Whose pick is promised, if it isn't the giving team's own.
+  protected_top: Size = 0,  // The pick stays home if it's among this many at the top of its round.
+}
+
+// `from` owes `to` one pick. The terms are tried in order until one of them pays.
+pub data Agreement { id: Name, date: time.Date, from: Team, to: Team, terms: List<Term> }
+
+// Puts the earliest agreement first. Those of the same date keep their order.
+pub fn by_seniority(agreements: [Agreement]) -> List<Agreement> {
+  claim is_permutation(result, agreements)
+  claim every i in 1..result.size { result[i - 1].date <= result[i].date }
+
+  agreements.sorted_by(agreement => agreement.date)
+}

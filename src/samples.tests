@@ -1,0 +1,19 @@
+// Builders that the tests share.
+import time
+import ./agreement { Agreement, Name, Team, Term }
+
+pub fn day(text: Str) -> time.Date { time.Date.parse(text) else panic("tests give valid dates") }
+
+pub fn first_round(year: Int, protected_top: Size = 0) -> Term {
+  Term { year, round: 1, protected_top }
+}
+
+pub fn trade(
+  id: Name,
+  from: Team,
+  to: Team,
+  terms: List<Term> = [],
+  date: Text = "2025-02-06",
+) -> Agreement {
+  Agreement { id, date: day(date), from, to, terms }
+}
