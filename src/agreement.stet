@@ -16,6 +16,7 @@ pub data Term {
   round: RoundNumber,
   pick_of: Team? = none,    // Whose pick is promised, if it isn't the giving team's own.
   protected_top: Size = 0,  // The pick stays home if it's among this many at the top of its round.
+  swap_for: Team? = none,   // Makes it a swap right: whose pick the receiving team gives back.
 }
 
 // `from` owes `to` one pick. The terms are tried in order until one of them pays.

@@ -3,7 +3,13 @@ import time
 import ./agreement { Name, Team }
 
 // One link in a pick's chain.
-pub data Move { agreement: Name, date: time.Date, from: Team, to: Team }
+pub data Move {
+  agreement: Name,
+  date: time.Date,
+  from: Team,
+  to: Team,
+  swapped_for: Int? = none,  // In a swap, the position of the pick that went the other way.
+}
 
 // `origin` is the team that earned the pick.
 pub type Pick {

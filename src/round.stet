@@ -5,32 +5,48 @@ import ./pick { Move, Pick }
 // What came of a term. A position is a pick's place in its round, counted from 1.
 pub type Outcome =
   | conveyed(position: Int)
+  | swapped(position: Int, offered: Int)
   | protected(position: Int)
+  | not_better(position: Int, offered: Int)
   | not_held(team: Team, pick_of: Team)
 
 pub fn Outcome.is_payment(self) -> Bool {
   match self {
-    :conveyed(_) => true
-    :protected(_) | :not_held(_, _) => false
+    :conveyed(_) | :swapped(_, _) => true
+    :protected(_) | :not_better(_, _) | :not_held(_, _) => false
   }
 }
 
-// The picks are in draft order.
-pub type Round { pub readonly picks: List<Pick> }
+// The picks are in draft order. `stands_for[i]` is the team whose pick agreements mean by
+// `picks[i]`. That's its origin until a swap, in which the two picks take each other's place.
+pub type Round { pub readonly picks: List<Pick>, stands_for: List<Team> }
+  claim @stands_for.size == @picks.size
 
-pub fn Round.new(order: [Team]) -> Round { Round { picks: order.map(team => Pick(team)) } }
+pub fn Round.new(order: [Team]) -> Round {
+  Round { picks: order.map(team => Pick(team)), stands_for: order }
+}
 
-// Returns the index of `pick_of`'s pick, if `team` holds it.
+// Returns the position of the pick that `team` would give if it promised `pick_of`'s. That's the
+// one which stands for it after the swaps so far, or else the original.
 fn Round.find_held(self, team: Team, pick_of: Team) -> Int? {
-  @picks.find_where(pick => pick.owner == team and pick.origin == pick_of)
+  claim if result is some(position) {
+    1 <= position <= @picks.size and @picks[position - 1].owner == team
+  }
+
+  if @stands_for.find(pick_of) is some(index) and @picks[index].owner == team { return index + 1 }
+  original = try @picks.find_where(pick => pick.owner == team and pick.origin == pick_of)
+  original + 1
 }
 
 // Says what a term would get from the round as it stands.
 fn Round.decide(self, agreement: Agreement, term: Term) -> Outcome {
   pick_of = term.pick_of else agreement.from
-  index = @find_held(agreement.from, pick_of) else return :not_held(agreement.from, pick_of)
-  position = index + 1
-  if position <= term.protected_top { :protected(position) } else { :conveyed(position) }
+  position = @find_held(agreement.from, pick_of) else return :not_held(agreement.from, pick_of)
+  if position <= term.protected_top { return :protected(position) }
+
+  swap_for = term.swap_for else return :conveyed(position)
+  offered = @find_held(agreement.to, swap_for) else return :not_held(agreement.to, swap_for)
+  if position < offered { :swapped(position, offered) } else { :not_better(position, offered) }
 }
 
 // Pays a term if it can be paid, and says what happened.
@@ -48,23 +64,39 @@ pub fn Round.apply(edit self, agreement: Agreement, term: Term) -> Outcome {
 
   // A pick that's conveyed goes from the giver to the receiver, and no other pick moves.
   claim if result is :conveyed(position) {
-    1 <= position <= @picks.size
+    term.swap_for is none
+      and 1 <= position <= @picks.size
       and before[position - 1].owner == agreement.from
       and @picks[position - 1].owner == agreement.to
       and every i, pick in @picks { i == position - 1 or pick == before[i] }
   }
 
-  outcome = @decide(agreement, term)
-  move = Move {
-    agreement: agreement.id,
-    date: agreement.date,
-    from: agreement.from,
-    to: agreement.to,
+  // A swap gives the receiver the earlier pick and the giver the later one, and no other pick
+  // moves.
+  claim if result is :swapped(better, worse) {
+    term.swap_for is not none
+      and 1 <= better < worse <= @picks.size
+      and (before[better - 1].owner, @picks[better - 1].owner) == (agreement.from, agreement.to)
+      and (before[worse - 1].owner, @picks[worse - 1].owner) == (agreement.to, agreement.from)
+      and every i, pick in @picks { i == better - 1 or i == worse - 1 or pick == before[i] }
   }
 
+  // A team that's no party to the agreement never loses a pick to it.
+  claim every i, pick in before {
+    pick.owner == agreement.from or pick.owner == agreement.to or @picks[i] == pick
+  }
+
+  outcome = @decide(agreement, term)
+  Agreement { id, date, from, to, .. } = agreement
+  move = Move { agreement: id, date, from, to }
   match outcome {
     :conveyed(position) => @picks[position - 1].hand_over(move)
-    :protected(_) | :not_held(_, _) => {}
+    :swapped(better, worse) => {
+      @picks[better - 1].hand_over(Move { ..move, swapped_for: worse })
+      @picks[worse - 1].hand_over(Move { ..move, from: to, to: from, swapped_for: better })
+      @stands_for.swap(better - 1, worse - 1)
+    }
+    :protected(_) | :not_better(_, _) | :not_held(_, _) => {}
   }
 
   outcome

@@ -45,3 +45,48 @@ test "a team with no pick in the round has nothing to give" {
   var round = Round(["B", "C"])
   expect round.apply(trade("t", "A", "B"), own_pick) == :not_held("A", "A")
 }
+
+fn swap_for(team: Team) -> Term { Term { ..own_pick, swap_for: team } }
+
+test "a swap is used only if it gets the better pick" {
+  var round = abcd()
+  expect round.apply(trade("worse", "D", "C"), swap_for("C")) == :not_better(4, 3)
+  expect round.apply(trade("better", "B", "C"), swap_for("C")) == :swapped(2, 3)
+  expect round.owners() == "ACBD"
+  expect round.picks[1].chain[0].swapped_for == 3 and round.picks[2].chain[0].swapped_for == 2
+}
+
+test "a swap can be protected" {
+  var round = abcd()
+  term = Term { ..swap_for("D"), protected_top: 1 }
+  expect round.apply(trade("t", "A", "D"), term) == :protected(1)
+}
+
+test "a team that has traded its pick away has nothing to swap" {
+  var round = abcd()
+  expect round.apply(trade("senior", "D", "C"), own_pick) == :conveyed(4)
+  expect round.apply(trade("junior", "A", "D"), swap_for("D")) == :not_held("D", "D")
+}
+
+test "later claims get the pick that a swap leaves, and protections go by that pick" {
+  var round = abcd()
+  expect round.apply(trade("first", "A", "B"), swap_for("B")) == :swapped(1, 2)
+  expect round.apply(trade("second", "A", "C"), swap_for("C")) == :swapped(2, 3)
+  expect round.apply(trade("third", "A", "D"), first_round(2027, 2)) == :conveyed(3)
+  expect round.owners() == "BCDD"
+}
+
+test "the winner of a swap can pass the pick on under either name" {
+  var round = abcd()
+  expect round.apply(trade("swap", "A", "B"), swap_for("B")) == :swapped(1, 2)
+  term = Term { ..own_pick, pick_of: each("A", "B") }
+  expect round.apply(trade("on", "B", "C"), term) == :conveyed(1)
+}
+
+test "a team that holds both swapped picks passes on the one that it got under that name" {
+  var round = abcd()
+  expect round.apply(trade("swap", "A", "B"), swap_for("B")) == :swapped(1, 2)
+  expect round.apply(trade("from A", "A", "C"), own_pick) == :conveyed(2)
+  expect round.apply(trade("from B", "B", "C"), own_pick) == :conveyed(1)
+  expect round.apply(trade("on", "C", "D"), Term { ..own_pick, pick_of: "A" }) == :conveyed(2)
+}
