@@ -1,0 +1,39 @@
+import ./board { Draft, RoundId }
+import ./samples { first_round, trade }
+
+// A earns the first pick of each round in 2027, and the second in 2028.
+fn two_drafts() -> Board {
+  Board([
+    Draft { year: 2027, rounds: [["A", "B", "C"], ["A", "B", "C"]] },
+    Draft { year: 2028, rounds: [["B", "A", "C"], ["B", "A", "C"]] },
+  ])
+}
+
+fn owners(board: Board, year: Int, number: Int) -> Text {
+  board.rounds[RoundId { year, number }].picks.map(pick => pick.owner[..]).join("")
+}
+
+fn Obligation.outcomes(self) -> List<Outcome> { @attempts.map(attempt => attempt.outcome) }
+
+test "a protected pick rolls into the next year, and is paid only once" {
+  var board = two_drafts()
+  terms: List<Term> = [first_round(2027, 1), first_round(2028, 1), first_round(2029)]
+  debt = collect(edit board, trade("t", "A", "C", terms))
+  expect debt.status == :delivered and debt.remaining.is_empty()
+  expect debt.outcomes() == [:protected(1), :conveyed(2)]
+  expect owners(board, 2027, 1) == "ABC" and owners(board, 2028, 1) == "BCC"
+}
+
+test "an unpaid debt is carried past the last known draft" {
+  var board = two_drafts()
+  terms: List<Term> = [first_round(2028, 2), first_round(2029, 1), first_round(2030)]
+  debt = collect(edit board, trade("t", "A", "C", terms))
+  expect debt.status == :carried_forward and debt.remaining == terms[1..]
+  expect debt.outcomes() == [:protected(2)]
+}
+
+test "a debt expires after its last term" {
+  var board = two_drafts()
+  debt = collect(edit board, trade("t", "A", "C", [first_round(2027, 2), first_round(2028, 2)]))
+  expect debt.status == :expired and debt.outcomes() == [:protected(1), :protected(2)]
+}
