@@ -19,8 +19,15 @@ pub data Term {
   swap_for: Team? = none,   // Makes it a swap right: whose pick the receiving team gives back.
 }
 
-// `from` owes `to` one pick. The terms are tried in order until one of them pays.
-pub data Agreement { id: Name, date: time.Date, from: Team, to: Team, terms: List<Term> }
+// `from` owes `to` one pick or one swap.
+pub data Agreement {
+  id: Name,
+  date: time.Date,
+  from: Team,
+  to: Team,
+  terms: List<Term>,             // These are tried in order until one of them pays.
+  converts_to: List<Term> = [],  // If none does, all of these are owed instead.
+}
 
 // Puts the earliest agreement first. Those of the same date keep their order.
 pub fn by_seniority(agreements: [Agreement]) -> List<Agreement> {

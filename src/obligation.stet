@@ -3,11 +3,15 @@ import ./agreement { Agreement, Term }
 import ./board { Board }
 import ./round { Outcome }
 
-pub type Status = delivered | expired | carried_forward
+pub type Status = delivered | converted | expired | carried_forward
 pub data Attempt { term: Term, outcome: Outcome }
 
 // What became of a debt of one pick or one swap. `remaining` has the terms that are still to come.
 pub data Obligation { status: Status, attempts: List<Attempt>, remaining: List<Term> = [] }
+
+// What became of an agreement. If its debt was converted, it has a replacement for each term of
+// `converts_to`.
+pub data Settlement { agreement: Agreement, original: Obligation, replacements: List<Obligation> }
 
 // Says that an obligation's record leaves none of its terms unexplained.
 pub spec fn Obligation.accounts_for(self, terms: [Term]) -> Bool {
@@ -19,15 +23,40 @@ pub spec fn Obligation.accounts_for(self, terms: [Term]) -> Bool {
     and was_paid == (@status == :delivered)
     and match @status {
       :delivered => @remaining.is_empty()
-      :expired => tried == terms.size and @remaining.is_empty()
+      :converted | :expired => tried == terms.size and @remaining.is_empty()
       :carried_forward => tried < terms.size and @remaining == terms[tried..]
     }
 }
 
-pub fn collect(edit board: Board, agreement: Agreement) -> Obligation {
-  claim result.accounts_for(agreement.terms)
+// Says the same of a whole agreement, and that a debt converts exactly when it would have expired.
+pub spec fn Settlement.is_complete(self) -> Bool {
+  converts_to = @agreement.converts_to
+  @original.accounts_for(@agreement.terms)
+    and @original.status != (if converts_to.is_empty() { Status.converted } else { Status.expired })
+    and @replacements.size == (if @original.status == :converted { converts_to.size } else { 0 })
+    and every i, replacement in @replacements {
+      replacement.accounts_for([converts_to[i]]) and replacement.status != :converted
+    }
+}
 
-  terms = agreement.terms
+// Takes what an agreement is owed from the board, in every draft. A debt that rolls over or
+// converts keeps its seniority, so all of this comes before the next agreement's turn.
+pub fn settle(edit board: Board, agreement: Agreement) -> Settlement {
+  claim result.agreement == agreement and result.is_complete()
+
+  var original = collect(edit board, agreement, agreement.terms)
+  var replacements = List<Obligation>()
+  if original.status == :expired and not agreement.converts_to.is_empty() {
+    original.status = :converted
+    for term in agreement.converts_to { replacements.push(collect(edit board, agreement, [term])) }
+  }
+
+  Settlement { agreement, original, replacements }
+}
+
+fn collect(edit board: Board, agreement: Agreement, terms: [Term]) -> Obligation {
+  claim result.accounts_for(terms) and result.status != :converted
+
   var attempts = List<Attempt>()
   for index, term in terms {
     outcome = board.apply(agreement, term)
