@@ -1,0 +1,74 @@
+import ./samples { first_round, trade }
+
+fn valid_league() -> League {
+  League {
+    teams: ["A", "B"],
+    drafts: [Draft { year: 2029, rounds: [["B"]] }, Draft { year: 2027, rounds: [["A", "B"]] }],
+    agreements: [trade("t", "A", "B", [first_round(2027)], date: "2026-12-31")],
+  }
+}
+
+// Makes one change to a valid league, and returns the reason that it's refused, or "ok".
+fn verdict(change: fn(edit League)) -> Text {
+  var league = valid_league()
+  change(edit league)
+  league.validate() catch invalid { return "{invalid}" }
+  "ok"
+}
+
+fn verdict_on(term: Term) -> Text { verdict(league => league.agreements[0].terms = [term]) }
+
+test "drafts may come in any order, skip years, leave out a team or be missing altogether" {
+  expect verdict(_ => {}) == "ok"
+  expect verdict(league => league.drafts.clear()) == "ok"
+  League { teams: [], drafts: [], agreements: [] }.validate()
+}
+
+test "mistakes in the teams and the draft order" {
+  expect verdict(league => league.teams.push("A")) == "teams: A is listed twice"
+  expect verdict(league => league.drafts[0].year = 2027) == "draft 2027: it's listed twice"
+  expect verdict(league => league.drafts[0].rounds.push([])) == "draft 2029: a round has no picks"
+  expect verdict(league => league.drafts[0].rounds[0].push("B")) == "draft 2029: B is listed twice"
+  expect verdict(league => league.drafts[0].rounds[0].push("a"))
+    == "draft 2029: a isn't one of the teams"
+}
+
+test "mistakes in an agreement" {
+  expect verdict(league => league.agreements.push(league.agreements[0]))
+    == "agreement t: it's listed twice"
+  expect verdict(league => league.agreements[0].to = "A")
+    == "agreement t: a team can't trade with itself"
+  expect verdict(league => league.agreements[0].terms.clear()) == "agreement t: it has no terms"
+  expect verdict_on(Term { ..first_round(2027), swap_for: "A" })
+    == "agreement t: a pick can't be swapped for itself"
+}
+
+test "every team that an agreement names has to exist" {
+  unknown = "agreement t: X isn't one of the teams"
+  expect verdict(league => league.agreements[0].from = "X") == unknown
+  expect verdict(league => league.agreements[0].to = "X") == unknown
+  expect verdict_on(Term { ..first_round(2027), pick_of: "X" }) == unknown
+  expect verdict_on(Term { ..first_round(2027), swap_for: "X" }) == unknown
+}
+
+test "a debt never goes back in time" {
+  backward = "agreement t: a debt can't roll or convert into an earlier year"
+  expect verdict(league => league.agreements[0].terms.insert(0, first_round(2029))) == backward
+  expect verdict(league => league.agreements[0].converts_to.push(first_round(2026))) == backward
+  expect verdict(league => league.agreements[0].converts_to.push(first_round(2027))) == "ok"
+  expect verdict_on(first_round(2025)) == "agreement t: it's dated after the 2025 draft"
+}
+
+test "a term that's due needs its round's order" {
+  year = each(2026, 2028)
+  expect verdict_on(first_round(year)) == "agreement t: it needs the order of {year} round 1"
+  expect verdict(league => league.agreements[0].converts_to.push(Term { year: 2029, round: 2 }))
+    == "agreement t: it needs the order of 2029 round 2"
+  expect verdict_on(Term { year: each(2030, Int.max_value()), round: 2 }) == "ok"
+}
+
+test "a protection counts within its round" {
+  expect verdict_on(first_round(2027, 2)) == "ok"
+  expect verdict_on(first_round(2027, 3))
+    == "agreement t: top 3 is more picks than a round can have"
+}
