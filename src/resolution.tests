@@ -1,0 +1,57 @@
+import ./agreement { Agreement, Term }
+import ./board { Draft }
+import ./samples { first_round, trade }
+
+// Resolves the drafts of 2027 and 2028, in which the order of both rounds is always A, B, C.
+fn resolved(agreements: List<Agreement>) -> Resolution {
+  drafts = [2027, 2028].map(year => Draft { year, rounds: [["A", "B", "C"], ["A", "B", "C"]] })
+  resolve(League { teams: ["A", "B", "C"], drafts, agreements })
+}
+
+fn Resolution.owners(self) -> Text {
+  @board.rounds.map((_, round) => round.picks.map(pick => pick.owner[..]).join("")).join(" ")
+}
+
+test "with no agreements, every team keeps its picks" {
+  expect resolved([]).owners() == "ABC ABC ABC ABC"
+}
+
+test "a debt that rolls over keeps its seniority, and pushes a later one back" {
+  result = resolved([
+    trade("junior", "A", "C", [first_round(2028), first_round(2029)], date: "2026-01-01"),
+    trade("senior", "A", "B", [first_round(2027, 1), first_round(2028)], date: "2025-01-01"),
+  ])
+
+  expect result.owners() == "ABC ABC BBC ABC"
+  junior = result.settlements[1].original
+  expect junior.attempts[0].outcome == :not_held("A", "A")
+  expect junior.status == :carried_forward and junior.remaining == [first_round(2029)]
+}
+
+test "a debt that converts keeps its seniority" {
+  second = Term { year: 2028, round: 2 }
+  result = resolved([
+    trade("junior", "A", "C", [second], date: "2026-01-01"),
+    Agreement { ..trade("senior", "A", "B", [first_round(2027, 1)]), converts_to: [second] },
+  ])
+
+  expect result.owners() == "ABC ABC ABC BBC"
+  expect result.settlements.map(each => each.original.status) == [:converted, :expired]
+}
+
+test "a pick that's still owed can be traded on, and follows in the year that it arrives" {
+  whichever_year = [2027, 2028].map(year => Term { year, round: 1, pick_of: "A" })
+  result = resolved([
+    trade("owed", "A", "B", [first_round(2027, 1), first_round(2028)]),
+    trade("traded on", "B", "C", whichever_year),
+  ])
+
+  expect result.owners() == "ABC ABC CBC ABC"
+}
+
+test "a debt that's due in a draft with no order is refused, and not carried past it" {
+  expect resolved([trade("t", "A", "B", [first_round(2026)])]) fails league.Invalid {
+    problem: :missing_order(2026, 1),
+    ..,
+  }
+}
