@@ -1,0 +1,165 @@
+// Compares the library with a plain model on generated leagues. The library follows one agreement
+// through all the years. The model lives through one draft at a time, as a league office does, with
+// a queue of open debts.
+import ./agreement { Agreement, Team, Term }
+import ./board { Draft }
+import ./league { League }
+import ./resolution { Resolution, resolve }
+import ./small_league { SmallLeague }
+
+data Slot {
+  year: Int,
+  round: Int,
+  position: Int,
+  origin: Team,
+  known_as: Team,
+  owner: Team,
+  via: List<Text> = [],
+}
+
+// `path` is [i] for the debt of the i-th most senior agreement, and [i, j] for its replacements.
+data Debt {
+  path: List<Int>,
+  agreement: Agreement,
+  terms: List<Term>,
+  status: Text = "carried_forward",
+}
+
+type Model { slots: List<Slot> = [], debts: List<Debt> = [] }
+
+fn Model.new(league: League) -> Model {
+  var model = Model {}
+  for index, agreement in league.agreements {
+    rank = league.agreements.count(other => other.date < agreement.date)
+      + league.agreements[..index].count(other => other.date == agreement.date)
+    model.debts.push(Debt { path: [rank], agreement, terms: agreement.terms })
+  }
+
+  model.debts.sort_by(debt => debt.path)
+  for draft in league.drafts { model.hold(draft) }
+  model
+}
+
+fn Model.hold(edit self, draft: Draft) {
+  for round, order in draft.rounds {
+    for index, team in order {
+      @slots.push(Slot {
+        year: draft.year,
+        round: round + 1,
+        position: index + 1,
+        origin: team,
+        known_as: team,
+        owner: team,
+      })
+    }
+  }
+
+  while @debts.find_where(debt => debt.terms.first()?.year == draft.year) is some(next) {
+    var debt = @debts.remove(next)
+    if @pay(debt.agreement, debt.terms.remove(0)) {
+      debt.status = "delivered"
+      debt.terms.clear()
+    } else if debt.terms.is_empty() {
+      debt.status = "expired"
+      if debt.path.size == 1 {
+        for index, term in debt.agreement.converts_to {
+          debt.status = "converted"
+          @debts.push(Debt {
+            path: [debt.path[0], index],
+            agreement: debt.agreement,
+            terms: [term],
+          })
+        }
+      }
+    }
+
+    @debts.push(debt)
+    @debts.sort_by(each => each.path)
+  }
+}
+
+fn Model.held(self, term: Term, team: Team, name: Team) -> Int? {
+  var found: Int? = none
+  for index, slot in @slots {
+    if slot.year != term.year or slot.round != term.round or slot.owner != team { continue }
+    if slot.known_as == name { return index }
+    if slot.origin == name { found = index }
+  }
+
+  found
+}
+
+fn Model.pay(edit self, agreement: Agreement, term: Term) -> Bool {
+  wanted = @held(term, agreement.from, term.pick_of else agreement.from) else return false
+  if @slots[wanted].position <= term.protected_top { return false }
+  if term.swap_for is some(name) {
+    offered = @held(term, agreement.to, name) else return false
+    if @slots[offered].position < @slots[wanted].position { return false }
+    @slots.edit_two(wanted, offered, (a, b) => swap(edit a.known_as, edit b.known_as))
+    @slots[offered].owner = agreement.from
+    @slots[offered].via.push(agreement.id)
+  }
+
+  @slots[wanted].owner = agreement.to
+  @slots[wanted].via.push(agreement.id)
+  true
+}
+
+fn Model.summary(self) -> List<Text> {
+  @slots.map(
+    slot => "{slot.year} {slot.round} {slot.position} {slot.origin} {slot.owner} {slot.via}"
+  ) + @debts.map(debt => "{debt.agreement.id} {debt.status} {debt.terms.size}")
+}
+
+fn summary(result: Resolution) -> List<Text> {
+  var lines = List<Text>()
+  for id, round in result.board.rounds {
+    for index, pick in round.picks {
+      via = pick.chain.map(move => move.agreement)
+      lines.push("{id.year} {id.number} {index + 1} {pick.origin} {pick.owner} {via}")
+    }
+  }
+
+  for settlement in result.settlements {
+    for debt in [settlement.original] + settlement.replacements {
+      lines.push("{settlement.agreement.id} {debt.status.name} {debt.remaining.size}")
+    }
+  }
+
+  lines
+}
+
+test "the library agrees with the model" (small: SmallLeague) {
+  league = small.league()
+  expect summary(resolve(league)) == Model(league).summary()
+}
+
+test "later agreements never change what earlier ones get" (small: SmallLeague) {
+  league = small.league()
+  settlements = resolve(league).settlements
+  for count in 0..settlements.size {
+    agreements = settlements[..count].map(settlement => settlement.agreement)
+    expect resolve(League { ..league, agreements }).settlements == settlements[..count]
+  }
+}
+
+test "holding another draft never changes an earlier one" (small: SmallLeague) {
+  league = small.league()
+  rounds = resolve(league).board.rounds
+  for id, round in resolve(League { ..league, drafts: league.drafts[..1] }).board.rounds {
+    expect round.picks == rounds[id].picks
+  }
+}
+
+test "busy leagues reach every status and long chains, and agree with the model" {
+  var statuses = Set<Text>(), longest_chain = 0
+  for seed in 0..300 {
+    league = SmallLeague { seed: u32(seed), agreements: 24 }.league()
+    model = Model(league)
+    expect summary(resolve(league)) == model.summary()
+    for debt in model.debts { statuses.add(debt.status) }
+    for slot in model.slots { longest_chain = max(longest_chain, slot.via.size) }
+  }
+
+  expect statuses.size == 4 and longest_chain >= 5
+}

@@ -1,0 +1,62 @@
+// Generates valid leagues that are small enough for agreements to compete for the same picks.
+import random
+import ./agreement { Agreement, Team, Term }
+import ./board { Draft }
+import ./league { League }
+import ./samples { trade }
+
+const teams: List<Team> = ["A", "B", "C", "D"]
+
+pub data SmallLeague { seed: u32, agreements: AgreementCount }
+pub type AgreementCount = Int where 0 <= it <= 24
+
+// The drafts of 2027 and 2028 are known, and terms run into 2029.
+pub fn SmallLeague.league(self) -> League {
+  var rng = random.new(@seed)
+  drafts =
+    [2027, 2028].map(year => Draft { year, rounds: [some_order(edit rng), some_order(edit rng)] })
+  agreements = List.filled_by(@agreements, index => some_agreement(edit rng, index))
+  League { teams, drafts, agreements }
+}
+
+fn shuffled_teams(edit rng: random.Rng) -> List<Team> {
+  var order = copy teams
+  rng.shuffle(edit order)
+  order
+}
+
+// Now and then a team has forfeited its pick.
+fn some_order(edit rng: random.Rng) -> List<Team> {
+  var order = shuffled_teams(edit rng)
+  if rng.below(8) == 0 { _ = order.pop() }
+  order
+}
+
+fn some_agreement(edit rng: random.Rng, index: Int) -> Agreement {
+  parties = shuffled_teams(edit rng)
+  var agreement = trade("t{index}", parties[0], parties[1], date: "2026-01-0{1 + rng.below(6)}")
+  var year = 2027
+  for _ in 0..=rng.below(3) {
+    if year < 2029 and rng.below(3) == 0 { year += 1 }
+    agreement.terms.push(some_term(edit rng, agreement, year))
+  }
+
+  for _ in 0..rng.below(3) {
+    later = year + rng.below(2)
+    agreement.converts_to.push(some_term(edit rng, agreement, later))
+  }
+
+  agreement
+}
+
+fn some_term(edit rng: random.Rng, agreement: Agreement, year: Int) -> Term {
+  var term = Term { year, round: 1 + rng.below(2) }
+  if rng.below(2) == 0 { term.protected_top = rng.below(teams.size + 1) }
+  if rng.below(3) == 0 { term.pick_of = teams[rng.below(teams.size)] }
+  if rng.below(2) == 0 {
+    offered = if rng.below(3) == 0 { teams[rng.below(teams.size)] } else { agreement.to }
+    if offered != (term.pick_of else agreement.from) { term.swap_for = offered }
+  }
+
+  term
+}
