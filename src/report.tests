@@ -1,0 +1,50 @@
+import ./board { Draft }
+import ./league { League }
+import ./resolution { resolve }
+import ./samples { first_round, trade }
+
+fn report_on(agreements: List<Agreement>) -> Text {
+  draft = Draft { year: 2027, rounds: [["A", "B", "C", "D"]] }
+  report(resolve(League { teams: ["A", "B", "C", "D"], drafts: [draft], agreements }))
+}
+
+test "an empty league" {
+  expect report(resolve(League { teams: [], drafts: [], agreements: [] })) == "No agreements\n"
+}
+
+test "a report with every outcome and every status" {
+  own = first_round(2027)
+  text = report_on([
+    trade("t1", "A", "B", [Term { ..own, swap_for: "B" }]),
+    trade("t2", "A", "C", [own]),
+    trade("t3", "A", "D", [own, Term { ..own, pick_of: "C" }]),
+    trade("t4", "D", "C", [Term { ..own, swap_for: "C" }, first_round(2028, 1), first_round(2029)]),
+    Agreement { ..trade("t5", "C", "D", [first_round(2027, 3)]), converts_to: [first_round(2028)] },
+  ])
+
+  expect text == """
+    2027 round 1
+      #1  B  A -> B (t1, swap for #2)
+      #2  C  B -> A (t1, swap for #1) -> C (t2)
+      #3  C  own pick
+      #4  D  own pick
+
+    Agreements, most senior first
+      t1 (2025-02-06), A to B: delivered
+        A's 2027 round 1 in a swap for B's: took #1 for #2
+      t2 (2025-02-06), A to C: delivered
+        A's 2027 round 1: conveyed #2
+      t3 (2025-02-06), A to D: expired
+        A's 2027 round 1: A didn't hold its own pick
+        C's 2027 round 1: A didn't hold C's pick
+      t4 (2025-02-06), D to C: carried forward
+        D's 2027 round 1 in a swap for C's: unused, as #4 is worse than #3
+        D's 2028 round 1, top 1 protected: due next
+        D's 2029 round 1: due if still unpaid
+      t5 (2025-02-06), C to D: converted
+        C's 2027 round 1, top 3 protected: stayed home at #3
+        replacement 1: carried forward
+          C's 2028 round 1: due next
+
+    """
+}
