@@ -1,8 +1,11 @@
 // Everything that a caller provides, and the mistakes in it that are refused.
+import json { Json }
 import ./agreement { Agreement, Name, Team, Term }
 import ./board { Draft }
 
 pub data League { teams: List<Team>, drafts: List<Draft>, agreements: List<Agreement> }
+
+League is Json
 
 pub data Invalid { subject: Subject, problem: Problem }
 pub type Subject = teams | draft(year: Int) | agreement(id: Name)
