@@ -1,0 +1,63 @@
+#!/usr/bin/env python3
+"""Runs a league far larger than any real one, and checks that the report's two halves agree."""
+import collections
+import json
+import os
+import random
+import re
+import subprocess
+
+TEAMS = [f"T{number}" for number in range(32)]
+YEARS = range(2027, 2127)
+ROUNDS = 7
+AGREEMENTS = 100_000
+
+rng = random.Random(1)
+
+
+def agreement(number):
+    giver, receiver = rng.sample(TEAMS, 2)
+    year = rng.choice(YEARS)
+    shared = {"round": rng.randint(1, ROUNDS)}
+    if number % 3 == 0:
+        shared["swap_for"] = receiver
+    elif number % 3 == 1:
+        shared["pick_of"] = rng.choice(TEAMS)
+    return {
+        "id": f"a{number}",
+        "date": f"{rng.randint(2000, 2026)}-07-01",
+        "from": giver,
+        "to": receiver,
+        "terms": [{"year": year + i, "protected_top": rng.randint(0, 14), **shared} for i in range(3)],
+        "converts_to": [{"year": year + 3, "round": ROUNDS}] * (number % 2),
+    }
+
+
+league = {
+    "teams": TEAMS,
+    "drafts": [
+        {"year": year, "rounds": [rng.sample(TEAMS, len(TEAMS)) for _ in range(ROUNDS)]}
+        for year in YEARS
+    ],
+    "agreements": [agreement(number) for number in range(AGREEMENTS)],
+}
+with open("league.json", "w") as file:
+    json.dump(league, file)
+
+report = subprocess.check_output([os.environ["PROGRAM"], "league.json"], text=True, timeout=60)
+picks, agreements = report.split("Agreements, most senior first\n")
+
+assert len(re.findall(r"^ +#\d+ ", picks, re.M)) == len(YEARS) * ROUNDS * len(TEAMS)
+listed = re.findall(r"^  (a\d+) ", agreements, re.M)
+assert len(listed) == len(set(listed)) == AGREEMENTS
+
+# An agreement is in the chains once for each pick that it conveyed, and twice for each swap.
+moves = collections.Counter()
+for line in agreements.splitlines():
+    if line.startswith("  a"):
+        current = line.split()[0]
+    elif ": conveyed #" in line:
+        moves[current] += 1
+    elif ": took #" in line:
+        moves[current] += 2
+assert moves and moves == collections.Counter(re.findall(r"\((a\d+)", picks))
