@@ -26,14 +26,26 @@ pub fn Round.new(order: [Team]) -> Round {
   Round { picks: order.map(team => Pick(team)), stands_for: order }
 }
 
+// Says that `team` owns the pick at `position`, and that it answers to the name of `pick_of`'s
+// pick.
+spec fn Round.holds(self, team: Team, pick_of: Team, position: Int) -> Bool {
+  1 <= position <= @picks.size
+    and @picks[position - 1].owner == team
+    and (@stands_for[position - 1] == pick_of or @picks[position - 1].origin == pick_of)
+}
+
 // Returns the position of the pick that `team` would give if it promised `pick_of`'s. That's the
 // one which stands for it after the swaps so far, or else the original.
 fn Round.find_held(self, team: Team, pick_of: Team) -> Int? {
-  claim if result is some(position) {
-    1 <= position <= @picks.size and @picks[position - 1].owner == team
+  claim match result {
+    some(position) => @holds(team, pick_of, position)
+    none => every position in 1..=@picks.size { not @holds(team, pick_of, position) }
   }
 
-  if @stands_for.find(pick_of) is some(index) and @picks[index].owner == team { return index + 1 }
+  for index, pick in @picks {
+    if @stands_for[index] == pick_of and pick.owner == team { return index + 1 }
+  }
+
   original = try @picks.find_where(pick => pick.owner == team and pick.origin == pick_of)
   original + 1
 }
@@ -52,6 +64,23 @@ fn Round.decide(self, agreement: Agreement, term: Term) -> Outcome {
 // Pays a term if it can be paid, and says what happened.
 pub fn Round.apply(edit self, agreement: Agreement, term: Term) -> Outcome {
   spec before = old @picks
+  spec pick_of = term.pick_of else agreement.from
+
+  // The picks in an outcome are the promised ones, and a term only goes unpaid for a true reason.
+  claim match result {
+    :conveyed(position) => (old self).holds(agreement.from, pick_of, position)
+    :protected(position) =>
+      (old self).holds(agreement.from, pick_of, position) and position <= term.protected_top
+    :swapped(position, offered) | :not_better(position, offered) => (old self).holds(
+      agreement.from, pick_of, position,
+    )
+      and term.swap_for is some(swap_for)
+      and (old self).holds(agreement.to, swap_for, offered)
+      and result.is_payment() == (position < offered)
+    :not_held(team, name) => ((team == agreement.from and name == pick_of)
+        or (team == agreement.to and term.swap_for == name))
+      and every position in 1..=before.size { not (old self).holds(team, name, position) }
+  }
 
   // No pick is lost, added or reordered, and a term that isn't paid changes nothing.
   claim @picks.size == before.size and every i, pick in @picks { pick.origin == before[i].origin }
