@@ -21,10 +21,29 @@ pub fn Board.new(drafts: [Draft]) -> Board {
   Board { rounds }
 }
 
-pub fn Board.can_decide(self, term: Term) -> Bool { @rounds.has(RoundId.of(term)) }
+pub spec fn Board.can_decide(self, term: Term) -> Bool { @rounds.has(RoundId.of(term)) }
+
+// Says that the board has the same rounds as `earlier`, and that each continues from there.
+pub spec fn Board.continues(self, earlier: Board) -> Bool {
+  every id: RoundId {
+    @rounds.has(id) == earlier.rounds.has(id)
+      and if @rounds.has(id) { @rounds[id].continues(earlier.rounds[id]) }
+  }
+}
+
+pub spec fn Board.confirms(self, agreement: Agreement, term: Term, outcome: Outcome) -> Bool {
+  @can_decide(term) and @rounds[RoundId.of(term)].confirms(agreement, outcome)
+}
 
 // Returns none if the order of the term's round isn't known.
 pub fn Board.apply(edit self, agreement: Agreement, term: Term) -> Outcome? {
+  claim @continues(old self)
+  claim if result is some(outcome) {
+    @confirms(agreement, term, outcome)
+  } else {
+    not @can_decide(term)
+  }
+
   edit round = @rounds.get(RoundId.of(term)) else return none
   round.apply(agreement, term)
 }

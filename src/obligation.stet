@@ -39,10 +39,27 @@ pub spec fn Settlement.is_complete(self) -> Bool {
     }
 }
 
+// Says that a payment really moved a pick, and that a debt only waits for a round that isn't known.
+pub spec fn Obligation.agrees_with(self, board: Board, agreement: Agreement) -> Bool {
+  every attempt in @attempts { board.confirms(agreement, attempt.term, attempt.outcome) }
+    and if @remaining.first() is some(next) { not board.can_decide(next) }
+}
+
+pub spec fn Settlement.agrees_with(self, board: Board) -> Bool {
+  @original.agrees_with(board, @agreement)
+    and every replacement in @replacements { replacement.agrees_with(board, @agreement) }
+}
+
+pub proof fn settlement_stands(settlement: Settlement, earlier: Board, later: Board) {
+  require settlement.agrees_with(earlier), later.continues(earlier)
+  claim settlement.agrees_with(later)
+}
+
 // Takes what an agreement is owed from the board, in every draft. A debt that rolls over or
 // converts keeps its seniority, so all of this comes before the next agreement's turn.
 pub fn settle(edit board: Board, agreement: Agreement) -> Settlement {
   claim result.agreement == agreement and result.is_complete()
+  claim board.continues(old board) and result.agrees_with(board)
 
   var original = collect(edit board, agreement, agreement.terms)
   var replacements = List<Obligation>()
@@ -56,6 +73,7 @@ pub fn settle(edit board: Board, agreement: Agreement) -> Settlement {
 
 fn collect(edit board: Board, agreement: Agreement, terms: [Term]) -> Obligation {
   claim result.accounts_for(terms) and result.status != :converted
+  claim board.continues(old board) and result.agrees_with(board, agreement)
 
   var attempts = List<Attempt>()
   for index, term in terms {

@@ -2,7 +2,7 @@
 import ./agreement { by_seniority }
 import ./board { Board }
 import ./league { League }
-import ./obligation { Settlement, settle }
+import ./obligation { Settlement, settle, settlement_stands }
 
 // There's one settlement for each agreement, with the most senior first.
 pub data Resolution { board: Board, settlements: List<Settlement> }
@@ -15,10 +15,27 @@ pub fn resolve(league: League) -> Resolution {
       and every settlement in result.settlements { settlement.is_complete() }
   }
 
+  // No trade loses, adds or reorders a pick, and every payment is still in its pick's chain at the
+  // end.
+  claim if succeeds {
+    result.board.continues(Board(league.drafts))
+      and every settlement in result.settlements { settlement.agrees_with(result.board) }
+  }
+
   league.validate()
   var board = Board(league.drafts), settlements = List<Settlement>()
+  spec untraded = board
   for agreement in by_seniority(league.agreements) {
-    settlements.push(settle(edit board, agreement))
+    invariant board.continues(untraded)
+    invariant every senior in settlements { senior.agrees_with(board) }
+
+    spec before = board
+    settlement = settle(edit board, agreement)
+    prove every senior in settlements { senior.agrees_with(board) } by {
+      settlement_stands(senior, before, board)
+    }
+
+    settlements.push(settlement)
   }
 
   Resolution { board, settlements }

@@ -26,6 +26,24 @@ pub fn Round.new(order: [Team]) -> Round {
   Round { picks: order.map(team => Pick(team)), stands_for: order }
 }
 
+// Says that the same picks are in the same order as in `earlier`, and that no move was undone.
+pub spec fn Round.continues(self, earlier: Round) -> Bool {
+  @picks.size == earlier.picks.size and every i, pick in earlier.picks {
+    @picks[i].origin == pick.origin and every move in pick.chain { @picks[i].chain.has(move) }
+  }
+}
+
+// Says that if an outcome is a payment, the paid pick's chain has the move to the receiver.
+pub spec fn Round.confirms(self, agreement: Agreement, outcome: Outcome) -> Bool {
+  match outcome {
+    :conveyed(position) | :swapped(position, _) => 1 <= position <= @picks.size
+      and any move in @picks[position - 1].chain {
+        move.agreement == agreement.id and move.from == agreement.from and move.to == agreement.to
+      }
+    :protected(_) | :not_better(_, _) | :not_held(_, _) => true
+  }
+}
+
 // Says that `team` owns the pick at `position`, and that it answers to the name of `pick_of`'s
 // pick.
 spec fn Round.holds(self, team: Team, pick_of: Team, position: Int) -> Bool {
@@ -83,7 +101,7 @@ pub fn Round.apply(edit self, agreement: Agreement, term: Term) -> Outcome {
   }
 
   // No pick is lost, added or reordered, and a term that isn't paid changes nothing.
-  claim @picks.size == before.size and every i, pick in @picks { pick.origin == before[i].origin }
+  claim @continues(old self) and @confirms(agreement, result)
   claim result.is_payment() or identical(self, old self)
 
   // Nothing in the protected range changes hands.
