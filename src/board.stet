@@ -10,15 +10,39 @@ pub type Board { pub readonly rounds: Map<RoundId, Round> }
 
 pub fn RoundId.of(term: Term) -> RoundId { RoundId { year: term.year, number: term.round } }
 
+pub spec fn has_one_per_year(drafts: [Draft]) -> Bool {
+  every i, draft in drafts {
+    every j in 0..i { drafts[j].year != draft.year }
+  }
+}
+
+// Says that each of a draft's rounds is on the board, with exactly the picks of its order.
+pub spec fn Board.has_picks_of(self, draft: Draft) -> Bool {
+  every index, order in draft.rounds {
+    @rounds.get(RoundId { year: draft.year, number: index + 1 }) is some(round)
+      and round.follows(order)
+  }
+}
+
 pub fn Board.new(drafts: [Draft]) -> Board {
-  var rounds = Map<RoundId, Round>()
-  for draft in drafts {
-    for index, order in draft.rounds {
-      rounds[RoundId { year: draft.year, number: index + 1 }] = Round(order)
-    }
+  claim if has_one_per_year(drafts) {
+    every draft in drafts { result.has_picks_of(draft) }
   }
 
-  Board { rounds }
+  var board = Board { rounds: Map() }
+  for draft in drafts { board.add(draft) }
+  board
+}
+
+fn Board.add(edit self, draft: Draft) {
+  claim @has_picks_of(draft)
+  claim every id: RoundId {
+    id.year == draft.year or identical(@rounds.get(id), (old @rounds).get(id))
+  }
+
+  for index, order in draft.rounds {
+    @rounds[RoundId { year: draft.year, number: index + 1 }] = Round(order)
+  }
 }
 
 pub spec fn Board.can_decide(self, term: Term) -> Bool { @rounds.has(RoundId.of(term)) }

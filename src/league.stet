@@ -1,7 +1,7 @@
 // Everything that a caller provides, and the mistakes in it that are refused.
 import json { Json }
 import ./agreement { Agreement, Name, Team, Term }
-import ./board { Draft }
+import ./board { Draft, has_one_per_year }
 
 pub data League { teams: List<Team>, drafts: List<Draft>, agreements: List<Agreement> }
 
@@ -54,6 +54,8 @@ fn Problem.message(self) -> Text {
 // Fails with the first mistake. Each of them could give a pick to the wrong team, or leave a debt
 // waiting for a draft that's already over.
 pub fn League.validate(self) {
+  claim if succeeds { has_one_per_year(@drafts) }
+
   if first_repeat(@teams) is some(team) {
     fail Invalid { subject: :teams, problem: :team_listed_twice(team) }
   }

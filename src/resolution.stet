@@ -19,6 +19,7 @@ pub fn resolve(league: League) -> Resolution {
   // end.
   claim if succeeds {
     result.board.continues(Board(league.drafts))
+      and every draft in league.drafts { result.board.has_picks_of(draft) }
       and every settlement in result.settlements { settlement.agrees_with(result.board) }
   }
 

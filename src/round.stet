@@ -26,6 +26,10 @@ pub fn Round.new(order: [Team]) -> Round {
   Round { picks: order.map(team => Pick(team)), stands_for: order }
 }
 
+pub spec fn Round.follows(self, order: [Team]) -> Bool {
+  @picks.size == order.size and every i, pick in @picks { pick.origin == order[i] }
+}
+
 // Says that the same picks are in the same order as in `earlier`, and that no move was undone.
 pub spec fn Round.continues(self, earlier: Round) -> Bool {
   @picks.size == earlier.picks.size and every i, pick in earlier.picks {
