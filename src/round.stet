@@ -83,30 +83,36 @@ fn Round.decide(self, agreement: Agreement, term: Term) -> Outcome {
   if position < offered { :swapped(position, offered) } else { :not_better(position, offered) }
 }
 
+// Says that an outcome names the promised picks, and that any reason it gives for not paying is
+// true.
+spec fn Round.justifies(self, agreement: Agreement, term: Term, outcome: Outcome) -> Bool {
+  Agreement { from, to, .. } = agreement
+  pick_of = term.pick_of else from
+  match outcome {
+    :conveyed(position) => @holds(from, pick_of, position)
+    :protected(position) => @holds(from, pick_of, position) and position <= term.protected_top
+    :swapped(position, offered) | :not_better(position, offered) => {
+      is_offered = term.swap_for is some(swap_for) and @holds(to, swap_for, offered)
+      @holds(from, pick_of, position)
+        and is_offered
+        and outcome.is_payment() == (position < offered)
+    }
+    :not_held(team, name) => {
+      is_needed = (team == from and name == pick_of) or (team == to and term.swap_for == name)
+      is_needed and every position in 1..=@picks.size { not @holds(team, name, position) }
+    }
+  }
+}
+
 // Pays a term if it can be paid, and says what happened.
 pub fn Round.apply(edit self, agreement: Agreement, term: Term) -> Outcome {
   spec before = old @picks
-  spec pick_of = term.pick_of else agreement.from
 
-  // The picks in an outcome are the promised ones, and a term only goes unpaid for a true reason.
-  claim match result {
-    :conveyed(position) => (old self).holds(agreement.from, pick_of, position)
-    :protected(position) =>
-      (old self).holds(agreement.from, pick_of, position) and position <= term.protected_top
-    :swapped(position, offered) | :not_better(position, offered) => (old self).holds(
-      agreement.from, pick_of, position,
-    )
-      and term.swap_for is some(swap_for)
-      and (old self).holds(agreement.to, swap_for, offered)
-      and result.is_payment() == (position < offered)
-    :not_held(team, name) => ((team == agreement.from and name == pick_of)
-        or (team == agreement.to and term.swap_for == name))
-      and every position in 1..=before.size { not (old self).holds(team, name, position) }
-  }
-
-  // No pick is lost, added or reordered, and a term that isn't paid changes nothing.
+  claim (old self).justifies(agreement, term, result)
   claim @continues(old self) and @confirms(agreement, result)
-  claim result.is_payment() or identical(self, old self)
+
+  // A term counts as paid only if a pick moved, and one that isn't paid changes nothing.
+  claim if result.is_payment() { @picks != before } else { identical(self, old self) }
 
   // Nothing in the protected range changes hands.
   claim every i, pick in @picks {
