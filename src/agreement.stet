@@ -29,10 +29,19 @@ pub data Agreement {
   converts_to: List<Term> = [],  // If none does, all of these are owed instead.
 }
 
+// Says that `senior` has an earlier date than `junior`, or the same date and is listed first.
+pub spec fn outranks(listed: [Agreement], senior: Agreement, junior: Agreement) -> Bool {
+  senior.date < junior.date
+    or (senior.date == junior.date and appears_before(listed, senior, junior))
+}
+
 // Puts the earliest agreement first. Those of the same date keep their order.
 pub fn by_seniority(agreements: [Agreement]) -> List<Agreement> {
   claim is_permutation(result, agreements)
   claim every i in 1..result.size { result[i - 1].date <= result[i].date }
+  claim every j, junior in result {
+    every i in 0..j { outranks(agreements, result[i], junior) }
+  }
 
   agreements.sorted_by(agreement => agreement.date)
 }
