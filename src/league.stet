@@ -51,36 +51,111 @@ fn Problem.message(self) -> Text {
   }
 }
 
+// Says that a league has none of the mistakes that are refused.
+pub spec fn League.is_valid(self) -> Bool {
+  @teams.all_distinct(team => team)
+    and has_one_per_year(@drafts)
+    and @agreements.all_distinct(agreement => agreement.id)
+    and every draft in @drafts { @allows_draft(draft) }
+    and every agreement in @agreements { @allows_agreement(agreement) }
+}
+
+spec fn League.allows_draft(self, draft: Draft) -> Bool {
+  every order in draft.rounds {
+    order.size > 0 and order.all_distinct(team => team) and every team in order { @teams.has(team) }
+  }
+}
+
+spec fn League.allows_agreement(self, agreement: Agreement) -> Bool {
+  Agreement { from, to, terms, converts_to, .. } = agreement
+  @teams.has(from)
+    and @teams.has(to)
+    and from != to
+    and terms.size > 0
+    and every i in 1..terms.size { terms[i - 1].year <= terms[i].year }
+    and every term in converts_to { terms[terms.size - 1].year <= term.year }
+    and every term in terms + converts_to { @allows_term(agreement, term) }
+}
+
+spec fn League.allows_term(self, agreement: Agreement, term: Term) -> Bool {
+  pick_of = term.pick_of else agreement.from
+  has_order = any draft in @drafts { draft.year == term.year and term.round <= draft.rounds.size }
+  @teams.has(pick_of)
+    and (if term.swap_for is some(team) { @teams.has(team) and team != pick_of })
+    and agreement.date.year <= term.year
+    and term.protected_top <= @teams.size
+    and (has_order or @ends_before(term.year))
+}
+
+// Says that all of the league's drafts are earlier than `year`.
+pub spec fn League.ends_before(self, year: Int) -> Bool {
+  every draft in @drafts { draft.year < year }
+}
+
 // Fails with the first mistake. Each of them could give a pick to the wrong team, or leave a debt
 // waiting for a draft that's already over.
 pub fn League.validate(self) {
-  claim if succeeds { has_one_per_year(@drafts) }
+  claim succeeds == @is_valid()
 
   if first_repeat(@teams) is some(team) {
     fail Invalid { subject: :teams, problem: :team_listed_twice(team) }
   }
 
-  var known = Known { teams: Set.of(@teams), last_year: @drafts.map(draft => draft.year).max() }
-  for draft in @drafts {
+  var known = Known {
+    league: proof_only(self),
+    teams: Set.of(@teams),
+    last_year: @drafts.map(draft => draft.year).max(),
+  }
+
+  for at, draft in @drafts {
+    invariant identical(known.league, self) and known.ids.is_empty()
+    invariant has_one_per_year(@drafts[..at]) and known.has_rounds_of(@drafts[..at])
+    invariant every checked in @drafts[..at] { @allows_draft(checked) }
+
     known.add_draft(draft) catch problem { fail Invalid { subject: :draft(draft.year), problem } }
   }
 
-  for agreement in @agreements {
+  for at, agreement in @agreements {
+    invariant identical(known.league, self) and known.has_rounds_of(@drafts)
+    invariant every id: Name {
+      known.ids.has(id) == any checked in @agreements[..at] { checked.id == id }
+    }
+
+    invariant @agreements[..at].all_distinct(checked => checked.id)
+    invariant every checked in @agreements[..at] { @allows_agreement(checked) }
+
     known.add_agreement(agreement) catch problem {
       fail Invalid { subject: :agreement(agreement.id), problem }
     }
   }
 }
 
-// What has been checked so far.
+// What has been checked so far of `league`.
 type Known {
+  league: ProofOnly<League>,
   teams: Set<Team>,
   last_year: Int?,
   rounds_by_year: Map<Int, Int> = Map(),
   ids: Set<Name> = Set(),
 }
+  claim every team: Team { @teams.has(team) == @league.teams.has(team) }
+  claim @teams.size == @league.teams.size
+  claim every year: Int {
+    @league.ends_before(year) == not (@last_year is some(last) and year <= last)
+  }
+
+spec fn Known.has_rounds_of(self, drafts: [Draft]) -> Bool {
+  every draft in drafts { @rounds_by_year.get(draft.year) == draft.rounds.size }
+    and every year: Int {
+      if @rounds_by_year.has(year) {
+        any draft in drafts { draft.year == year }
+      }
+    }
+}
 
 fn Known.add_draft(edit self, draft: Draft) {
+  claim succeeds == (not (old @rounds_by_year).has(draft.year) and @league.allows_draft(draft))
+
   if @rounds_by_year.has(draft.year) { fail Problem.listed_twice }
   for order in draft.rounds {
     if order.is_empty() { fail Problem.empty_round }
@@ -92,6 +167,9 @@ fn Known.add_draft(edit self, draft: Draft) {
 }
 
 fn Known.add_agreement(edit self, agreement: Agreement) {
+  proved require @has_rounds_of(@league.drafts)
+  claim succeeds == (not (old @ids).has(agreement.id) and @league.allows_agreement(agreement))
+
   if @ids.has(agreement.id) { fail Problem.listed_twice }
   @check_team(agreement.from)
   @check_team(agreement.to)
@@ -108,6 +186,9 @@ fn Known.add_agreement(edit self, agreement: Agreement) {
 }
 
 fn Known.check_term(self, agreement: Agreement, term: Term) {
+  proved require @has_rounds_of(@league.drafts)
+  claim succeeds == @league.allows_term(agreement, term)
+
   pick_of = term.pick_of else agreement.from
   @check_team(pick_of)
   if term.swap_for is some(team) {
@@ -128,8 +209,12 @@ fn Known.check_team(self, team: Team) {
 }
 
 fn first_repeat(teams: [Team]) -> Team? {
+  claim (result is none) == teams.all_distinct(team => team)
+
   var seen = Set<Team>()
-  for team in teams {
+  for at, team in teams {
+    invariant every other: Team { seen.has(other) == teams[..at].has(other) }
+
     if seen.has(team) { return team }
     seen.add(team)
   }

@@ -9,6 +9,8 @@ pub data Resolution { board: Board, settlements: List<Settlement> }
 
 // Fails with a `league.Invalid` if the league has a mistake in it.
 pub fn resolve(league: League) -> Resolution {
+  claim succeeds == league.is_valid()
+
   // Every agreement is settled once, in order of seniority, and none of its terms goes missing.
   claim if succeeds {
     result.settlements.map(settlement => settlement.agreement) == by_seniority(league.agreements)
