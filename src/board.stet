@@ -1,14 +1,28 @@
 // Every round whose order is known.
 import ./agreement { Agreement, Team, Term }
+import ./ledger { Entry, Ledger, order_of }
 import ./round { Outcome, Round }
 
 // Each round lists the teams that earned its picks, in order, before any trades.
 pub data Draft { year: Int, rounds: List<List<Team>> }
 
 pub data RoundId { year: Int, number: Int }
-pub type Board { pub readonly rounds: Map<RoundId, Round> }
 
-pub fn RoundId.of(term: Term) -> RoundId { RoundId { year: term.year, number: term.round } }
+pub type Board { pub readonly rounds: Map<RoundId, Round>, pub readonly ledger: ProofOnly<Ledger> }
+  // It has exactly the drafts' rounds, and nothing happens to them that isn't in the ledger.
+  claim every id: RoundId {
+    @rounds.has(id) == (order_of(@ledger.drafts, id) is not none)
+  }
+  claim every id: RoundId {
+    if @rounds.has(id) { @ledger.explains(id, @rounds[id]) }
+  }
+
+pub fn RoundId.of(term: Term) -> RoundId {
+  // Other claims call this too, so they wouldn't notice a mistake in it.
+  claim result.year == term.year and result.number == term.round
+
+  RoundId { year: term.year, number: term.round }
+}
 
 pub spec fn has_one_per_year(drafts: [Draft]) -> Bool {
   every i, draft in drafts {
@@ -25,23 +39,50 @@ pub spec fn Board.has_picks_of(self, draft: Draft) -> Bool {
 }
 
 pub fn Board.new(drafts: [Draft]) -> Board {
+  claim result.ledger == Ledger { drafts, entries: [] }
   claim if has_one_per_year(drafts) {
     every draft in drafts { result.has_picks_of(draft) }
   }
 
-  var board = Board { rounds: Map() }
-  for draft in drafts { board.add(draft) }
-  board
+  var rounds = Map<RoundId, Round>()
+  for at, draft in drafts {
+    invariant every id: RoundId {
+      match order_of(drafts[..at], id) {
+        some(order) => rounds.has(id) and rounds[id].is_untraded(order)
+        none => not rounds.has(id)
+      }
+    }
+
+    add_rounds(edit rounds, draft)
+  }
+
+  proof orders_are_found(drafts)
+  Board { rounds, ledger: proof_only(Ledger { drafts, entries: [] }) }
 }
 
-fn Board.add(edit self, draft: Draft) {
-  claim @has_picks_of(draft)
+proof fn orders_are_found(drafts: [Draft]) {
+  claim if has_one_per_year(drafts) {
+    every draft in drafts {
+      every index, order in draft.rounds {
+        order_of(drafts, RoundId { year: draft.year, number: index + 1 }) == order
+      }
+    }
+  }
+
+  if drafts.size > 0 { orders_are_found(drafts[..drafts.size - 1]) }
+}
+
+fn add_rounds(edit rounds: Map<RoundId, Round>, draft: Draft) {
   claim every id: RoundId {
-    id.year == draft.year or identical(@rounds.get(id), (old @rounds).get(id))
+    if id.year == draft.year and 1 <= id.number <= draft.rounds.size {
+      rounds.has(id) and rounds[id].is_untraded(draft.rounds[id.number - 1])
+    } else {
+      identical(rounds.get(id), (old rounds).get(id))
+    }
   }
 
   for index, order in draft.rounds {
-    @rounds[RoundId { year: draft.year, number: index + 1 }] = Round(order)
+    rounds[RoundId { year: draft.year, number: index + 1 }] = Round(order)
   }
 }
 
@@ -64,10 +105,13 @@ pub fn Board.apply(edit self, agreement: Agreement, term: Term) -> Outcome? {
   claim @continues(old self)
   claim if result is some(outcome) {
     @confirms(agreement, term, outcome)
+      and @ledger == (old @ledger).plus([Entry { agreement, term, outcome }])
   } else {
-    not @can_decide(term)
+    not @can_decide(term) and @ledger == old @ledger
   }
 
   edit round = @rounds.get(RoundId.of(term)) else return none
-  round.apply(agreement, term)
+  outcome = round.apply(agreement, term)
+  @ledger = proof_only(@ledger.plus([Entry { agreement, term, outcome }]))
+  outcome
 }

@@ -1,6 +1,7 @@
 // Follows an agreement's debt from draft to draft until it's paid or runs out of terms.
 import ./agreement { Agreement, Term }
 import ./board { Board }
+import ./ledger { Entry }
 import ./round { Outcome }
 
 pub type Status = delivered | converted | expired | carried_forward
@@ -50,6 +51,19 @@ pub spec fn Settlement.agrees_with(self, board: Board) -> Bool {
     and every replacement in @replacements { replacement.agrees_with(board, @agreement) }
 }
 
+spec fn entries_of(agreement: Agreement, attempts: [Attempt]) -> [Entry] {
+  attempts.map(attempt => Entry { agreement, term: attempt.term, outcome: attempt.outcome })
+}
+
+spec fn entries_of_all(agreement: Agreement, obligations: [Obligation]) -> [Entry] {
+  obligations.flat_map(obligation => entries_of(agreement, obligation.attempts))
+}
+
+// Every attempt that a settlement reports, in order.
+pub spec fn Settlement.entries(self) -> [Entry] {
+  entries_of(@agreement, @original.attempts) + entries_of_all(@agreement, @replacements)
+}
+
 pub proof fn settlement_stands(settlement: Settlement, earlier: Board, later: Board) {
   require settlement.agrees_with(earlier), later.continues(earlier)
   claim settlement.agrees_with(later)
@@ -60,20 +74,37 @@ pub proof fn settlement_stands(settlement: Settlement, earlier: Board, later: Bo
 pub fn settle(edit board: Board, agreement: Agreement) -> Settlement {
   claim result.agreement == agreement and result.is_complete()
   claim board.continues(old board) and result.agrees_with(board)
+  claim board.ledger == (old board).ledger.plus(result.entries())
 
   var original = collect(edit board, agreement, agreement.terms)
   var replacements = List<Obligation>()
   if original.status == :expired and not agreement.converts_to.is_empty() {
     original.status = :converted
-    for term in agreement.converts_to { replacements.push(collect(edit board, agreement, [term])) }
+    replacements = collect_replacements(edit board, agreement)
   }
 
   Settlement { agreement, original, replacements }
 }
 
+fn collect_replacements(edit board: Board, agreement: Agreement) -> List<Obligation> {
+  claim result.size == agreement.converts_to.size
+  claim every i, replacement in result {
+    replacement.accounts_for([agreement.converts_to[i]]) and replacement.status != :converted
+  }
+
+  claim board.continues(old board)
+  claim every replacement in result { replacement.agrees_with(board, agreement) }
+  claim board.ledger == (old board).ledger.plus(entries_of_all(agreement, result))
+
+  var replacements = List<Obligation>()
+  for term in agreement.converts_to { replacements.push(collect(edit board, agreement, [term])) }
+  replacements
+}
+
 fn collect(edit board: Board, agreement: Agreement, terms: [Term]) -> Obligation {
   claim result.accounts_for(terms) and result.status != :converted
   claim board.continues(old board) and result.agrees_with(board, agreement)
+  claim board.ledger == (old board).ledger.plus(entries_of(agreement, result.attempts))
 
   var attempts = List<Attempt>()
   for index, term in terms {

@@ -17,17 +17,38 @@ pub fn Outcome.is_payment(self) -> Bool {
   }
 }
 
+// The move, if any, that an outcome makes of the pick at `position`.
+pub spec fn Outcome.moves(self, agreement: Agreement, position: Int) -> [Move] {
+  Agreement { id, date, from, to, .. } = agreement
+  match self {
+    :conveyed(given) if position == given => [Move { agreement: id, date, from, to }]
+    :swapped(given, returned) if position == given => {
+      [Move { agreement: id, date, from, to, swapped_for: returned }]
+    }
+    :swapped(given, returned) if position == returned => {
+      [Move { agreement: id, date, from: to, to: from, swapped_for: given }]
+    }
+    else => []
+  }
+}
+
 // The picks are in draft order. `stands_for[i]` is the team whose pick agreements mean by
 // `picks[i]`. That's its origin until a swap, in which the two picks take each other's place.
 pub type Round { pub readonly picks: List<Pick>, stands_for: List<Team> }
   claim @stands_for.size == @picks.size
 
 pub fn Round.new(order: [Team]) -> Round {
+  claim result.is_untraded(order)
+
   Round { picks: order.map(team => Pick(team)), stands_for: order }
 }
 
 pub spec fn Round.follows(self, order: [Team]) -> Bool {
   @picks.size == order.size and every i, pick in @picks { pick.origin == order[i] }
+}
+
+pub spec fn Round.is_untraded(self, order: [Team]) -> Bool {
+  @follows(order) and @stands_for == order and every pick in @picks { pick.chain.is_empty() }
 }
 
 // Says that the same picks are in the same order as in `earlier`, and that no move was undone.
@@ -110,6 +131,9 @@ pub fn Round.apply(edit self, agreement: Agreement, term: Term) -> Outcome {
 
   claim (old self).justifies(agreement, term, result)
   claim @continues(old self) and @confirms(agreement, result)
+  claim every i, pick in @picks {
+    pick.chain == before[i].chain + result.moves(agreement, i + 1)
+  }
 
   // A term counts as paid only if a pick moved, and one that isn't paid changes nothing.
   claim if result.is_payment() { @picks != before } else { identical(self, old self) }
