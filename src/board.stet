@@ -16,6 +16,7 @@ pub type Board { pub readonly rounds: Map<RoundId, Round>, pub readonly ledger: 
   claim every id: RoundId {
     if @rounds.has(id) { @ledger.explains(id, @rounds[id]) }
   }
+  claim @ledger.is_right()
 
 pub fn RoundId.of(term: Term) -> RoundId {
   // Other claims call this too, so they wouldn't notice a mistake in it.

@@ -7,11 +7,21 @@ import ./round { Outcome, Round }
 
 pub data Entry { agreement: Agreement, term: Term, outcome: Outcome }
 
+// A pick at some point in the ledger. `stands_for` is the team whose pick agreements mean by it.
+pub data Slot { origin: Team, owner: Team, stands_for: Team }
+
 // The entries are in the order in which they were tried.
 pub spec data Ledger { drafts: List<Draft>, entries: List<Entry> }
 
 pub spec fn Ledger.plus(self, entries: [Entry]) -> Ledger {
   Ledger { drafts: @drafts, entries: @entries + entries }
+}
+
+// The ledger as it stood before the entry at index `at`.
+pub spec fn Ledger.before(self, at: Int) -> Ledger {
+  require 0 <= at <= @entries.size
+
+  Ledger { drafts: @drafts, entries: @entries[..at] }
 }
 
 // The teams that earned a round's picks, or none if its order isn't known.
@@ -35,5 +45,66 @@ pub spec fn Ledger.chain(self, id: RoundId, position: Int) -> [Move] {
 pub spec fn Ledger.explains(self, id: RoundId, round: Round) -> Bool {
   order_of(@drafts, id) is some(order)
     and round.follows(order)
+    and round.slots() == @slots(id)
     and every i, pick in round.picks { pick.chain == @chain(id, i + 1) }
+}
+
+// Who holds each pick of a round after all the entries.
+pub spec fn Ledger.slots(self, id: RoundId) -> [Slot] {
+  decreases @entries.size
+
+  entry = @entries.last() else {
+    order = order_of(@drafts, id) else return []
+    return order.map(team => Slot { origin: team, owner: team, stands_for: team })
+  }
+
+  slots = @before(@entries.size - 1).slots(id)
+  if RoundId.of(entry.term) == id { entry.leaves(slots) } else { slots }
+}
+
+// Who holds each pick of an entry's round, given who held it just before.
+pub spec fn Entry.leaves(self, slots: [Slot]) -> [Slot] {
+  Agreement { from, to, .. } = @agreement
+  match @outcome {
+    :conveyed(position) if 1 <= position <= slots.size => {
+      slots.with_item_at(position - 1, Slot { ..slots[position - 1], owner: to })
+    }
+    :swapped(better, worse) if 1 <= better < worse <= slots.size => {
+      (given, returned) = (slots[better - 1], slots[worse - 1])
+      slots
+        .with_item_at(better - 1, Slot { ..given, owner: to, stands_for: returned.stands_for })
+        .with_item_at(worse - 1, Slot { ..returned, owner: from, stands_for: given.stands_for })
+    }
+    else => slots
+  }
+}
+
+// The position of the pick that `team` means by `pick_of`'s: the one that it holds in that one's
+// place, or else the original.
+pub spec fn meant(slots: [Slot], team: Team, pick_of: Team) -> Int? {
+  in_its_place = slots.find_where(slot => slot.owner == team and slot.stands_for == pick_of)
+  original = slots.find_where(slot => slot.owner == team and slot.origin == pick_of)
+  index = try (in_its_place else original)
+  index + 1
+}
+
+// Says that an entry has the one outcome that its term calls for, given who holds each pick.
+pub spec fn Entry.is_right(self, slots: [Slot]) -> Bool {
+  Agreement { from, to, .. } = @agreement
+  pick_of = @term.pick_of else from
+  position = meant(slots, from, pick_of) else return @outcome == :not_held(from, pick_of)
+  if position <= @term.protected_top { return @outcome is :protected(at) and at == position }
+
+  swap_for = @term.swap_for else return @outcome is :conveyed(at) and at == position
+  offered = meant(slots, to, swap_for) else return @outcome == :not_held(to, swap_for)
+  if position < offered {
+    @outcome is :swapped(at, other) and at == position and other == offered
+  } else {
+    @outcome is :not_better(at, other) and at == position and other == offered
+  }
+}
+
+// Says that every term was decided rightly, on just what the entries before it had left.
+pub spec fn Ledger.is_right(self) -> Bool {
+  every at, entry in @entries { entry.is_right(@before(at).slots(RoundId.of(entry.term))) }
 }

@@ -31,8 +31,9 @@ pub fn resolve(league: League) -> Resolution {
       and every settlement in result.settlements { settlement.agrees_with(result.board) }
   }
 
-  // The board's ledger is just what the settlements report. So by Board's claims, every move in a
-  // chain is a reported payment, or the other half of its swap.
+  // The board's ledger is just what the settlements report. So by Board's claims, each reported
+  // outcome is right for its turn, and every move in a chain is a reported payment, or the other
+  // half of its swap.
   claim if succeeds {
     result.board.ledger == Ledger { drafts: league.drafts, entries: entries_in(result.settlements) }
   }

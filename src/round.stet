@@ -1,5 +1,6 @@
 // One round of one draft, and what a single term of an agreement does to it.
 import ./agreement { Agreement, Team, Term }
+import ./ledger { Entry, Slot, meant }
 import ./pick { Move, Pick }
 
 // What came of a term. A position is a pick's place in its round, counted from 1.
@@ -47,6 +48,17 @@ pub spec fn Round.follows(self, order: [Team]) -> Bool {
   @picks.size == order.size and every i, pick in @picks { pick.origin == order[i] }
 }
 
+pub spec fn Round.slots(self) -> [Slot] {
+  claim result.size == @picks.size
+  claim every i, pick in @picks {
+    result[i].origin == pick.origin and result[i].owner == pick.owner
+  }
+
+  range_list(0, @picks.size).map(i => {
+    Slot { origin: @picks[i].origin, owner: @picks[i].owner, stands_for: @stands_for[i] }
+  })
+}
+
 pub spec fn Round.is_untraded(self, order: [Team]) -> Bool {
   @follows(order) and @stands_for == order and every pick in @picks { pick.chain.is_empty() }
 }
@@ -80,6 +92,7 @@ spec fn Round.holds(self, team: Team, pick_of: Team, position: Int) -> Bool {
 // Returns the position of the pick that `team` would give if it promised `pick_of`'s. That's the
 // one which stands for it after the swaps so far, or else the original.
 fn Round.find_held(self, team: Team, pick_of: Team) -> Int? {
+  claim result == meant(@slots(), team, pick_of)
   claim match result {
     some(position) => @holds(team, pick_of, position)
     none => every position in 1..=@picks.size { not @holds(team, pick_of, position) }
@@ -89,6 +102,9 @@ fn Round.find_held(self, team: Team, pick_of: Team) -> Int? {
     if @stands_for[index] == pick_of and pick.owner == team { return index + 1 }
   }
 
+  prove @slots().find_where(slot => slot.owner == team and slot.stands_for == pick_of) is none
+  prove @slots().find_where(slot => slot.owner == team and slot.origin == pick_of)
+    == @picks.find_where(pick => pick.owner == team and pick.origin == pick_of)
   original = try @picks.find_where(pick => pick.owner == team and pick.origin == pick_of)
   original + 1
 }
@@ -128,7 +144,10 @@ spec fn Round.justifies(self, agreement: Agreement, term: Term, outcome: Outcome
 // Pays a term if it can be paid, and says what happened.
 pub fn Round.apply(edit self, agreement: Agreement, term: Term) -> Outcome {
   spec before = old @picks
+  spec slots = (old self).slots()
 
+  claim Entry { agreement, term, outcome: result }.is_right(slots)
+  claim @slots() == Entry { agreement, term, outcome: result }.leaves(slots)
   claim (old self).justifies(agreement, term, result)
   claim @continues(old self) and @confirms(agreement, result)
   claim every i, pick in @picks {
