@@ -29,6 +29,8 @@ pub data Agreement {
   converts_to: List<Term> = [],  // If none does, all of these are owed instead.
 }
 
+pub spec fn Agreement.all_terms(self) -> [Term] { @terms + @converts_to }
+
 // Says that `senior` has an earlier date than `junior`, or the same date and is listed first.
 pub spec fn outranks(listed: [Agreement], senior: Agreement, junior: Agreement) -> Bool {
   senior.date < junior.date

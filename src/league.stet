@@ -74,7 +74,7 @@ spec fn League.allows_agreement(self, agreement: Agreement) -> Bool {
     and terms.size > 0
     and every i in 1..terms.size { terms[i - 1].year <= terms[i].year }
     and every term in converts_to { terms[terms.size - 1].year <= term.year }
-    and every term in terms + converts_to { @allows_term(agreement, term) }
+    and every term in agreement.all_terms() { @allows_term(agreement, term) }
 }
 
 spec fn League.allows_term(self, agreement: Agreement, term: Term) -> Bool {

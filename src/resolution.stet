@@ -1,9 +1,12 @@
 // The library's entry point: works out who owns each pick, and what became of each agreement.
-import ./agreement { by_seniority }
-import ./board { Board }
+part proofs/resolution
+
+import ./agreement { Agreement, Term, by_seniority }
+import ./board { Board, RoundId }
 import ./league { League }
 import ./ledger { Entry, Ledger }
 import ./obligation { Settlement, settle, settlement_stands }
+import ./pick { Move }
 
 // There's one settlement for each agreement, with the most senior first.
 pub data Resolution { board: Board, settlements: List<Settlement> }
@@ -11,6 +14,38 @@ pub data Resolution { board: Board, settlements: List<Settlement> }
 // Every attempt that the settlements report, in order.
 spec fn entries_in(settlements: [Settlement]) -> [Entry] {
   settlements.flat_map(settlement => settlement.entries())
+}
+
+// Says that a move is between an agreement's teams, and that one of its terms puts that position
+// of that round at stake. A pick only goes back to the giver in a swap, for an earlier one.
+spec fn permits(agreement: Agreement, id: RoundId, position: Int, move: Move) -> Bool {
+  move.agreement == agreement.id and any term in agreement.all_terms() {
+    is_given = move.from == agreement.from and move.to == agreement.to
+    is_returned = move.from == agreement.to and move.to == agreement.from
+    (term.year, term.round) == (id.year, id.number)
+      and term.protected_top < position
+      and match move.swapped_for {
+        none => term.swap_for is none and is_given
+        some(other) => term.swap_for is not none
+          and ((is_given and position < other) or (is_returned and other < position))
+      }
+  }
+}
+
+spec fn has_only_permitted_moves(board: Board, league: League) -> Bool {
+  every id, round in board.rounds {
+    every i, pick in round.picks {
+      every move in pick.chain {
+        any agreement in league.agreements { permits(agreement, id, i + 1, move) }
+      }
+    }
+  }
+}
+
+spec fn waits_only_for_later_drafts(settlement: Settlement, league: League) -> Bool {
+  every debt in [settlement.original] + settlement.replacements {
+    every term in debt.remaining { league.ends_before(term.year) }
+  }
 }
 
 // Fails with a `league.Invalid` if the league has a mistake in it.
@@ -38,6 +73,14 @@ pub fn resolve(league: League) -> Resolution {
     result.board.ledger == Ledger { drafts: league.drafts, entries: entries_in(result.settlements) }
   }
 
+  // No team loses a pick that it protected or never put at stake, or swaps down by its own right.
+  claim if succeeds { has_only_permitted_moves(result.board, league) }
+
+  // No debt is left waiting for a draft that's over.
+  claim if succeeds {
+    every settlement in result.settlements { waits_only_for_later_drafts(settlement, league) }
+  }
+
   league.validate()
   var board = Board(league.drafts), settlements = List<Settlement>()
   spec untraded = board
@@ -53,6 +96,11 @@ pub fn resolve(league: League) -> Resolution {
     }
 
     settlements.push(settlement)
+  }
+
+  proof moves_are_permitted(league, board, settlements)
+  prove every settlement in settlements { waits_only_for_later_drafts(settlement, league) } by {
+    no_debt_is_overdue(league, board, settlement)
   }
 
   Resolution { board, settlements }

@@ -1,0 +1,93 @@
+// The lemmas behind the claims in resolution.stet.
+part of resolution
+
+spec fn is_agreed(league: League, entry: Entry) -> Bool {
+  league.agreements.has(entry.agreement) and entry.agreement.all_terms().has(entry.term)
+}
+
+proof fn moves_are_permitted(league: League, board: Board, settlements: [Settlement]) {
+  require board.ledger.entries == entries_in(settlements)
+  require every settlement in settlements {
+    settlement.is_complete() and league.agreements.has(settlement.agreement)
+  }
+
+  claim has_only_permitted_moves(board, league)
+
+  prove every settlement in settlements {
+    every entry in settlement.entries() { is_agreed(league, entry) }
+  } by {
+    entries_are_agreed(league, settlement)
+  }
+
+  prove every id, round in board.rounds {
+    every i, pick in round.picks {
+      every move in pick.chain {
+        any agreement in league.agreements { permits(agreement, id, i + 1, move) }
+      }
+    }
+  } by {
+    chain_is_permitted(league, board.ledger, id, i + 1)
+  }
+}
+
+proof fn entries_are_agreed(league: League, settlement: Settlement) {
+  require settlement.is_complete(), league.agreements.has(settlement.agreement)
+  claim every entry in settlement.entries() { is_agreed(league, entry) }
+
+  terms = settlement.agreement.all_terms()
+  prove every attempt in settlement.original.attempts { terms.has(attempt.term) }
+  prove every replacement in settlement.replacements {
+    every attempt in replacement.attempts { terms.has(attempt.term) }
+  }
+}
+
+proof fn chain_is_permitted(league: League, ledger: Ledger, id: RoundId, position: Int) {
+  require ledger.is_right(), every entry in ledger.entries { is_agreed(league, entry) }
+  claim every move in ledger.chain(id, position) {
+    any agreement in league.agreements { permits(agreement, id, position, move) }
+  }
+
+  prove every entry in ledger.entries {
+    every move in entry.outcome.moves(entry.agreement, position) {
+      permits(entry.agreement, RoundId.of(entry.term), position, move)
+    }
+  }
+}
+
+proof fn no_debt_is_overdue(league: League, board: Board, settlement: Settlement) {
+  require league.is_valid(), league.agreements.has(settlement.agreement)
+  require every draft in league.drafts { board.has_picks_of(draft) }
+  require settlement.is_complete(), settlement.agrees_with(board)
+  claim waits_only_for_later_drafts(settlement, league)
+
+  terms = settlement.agreement.terms
+  prove every term in settlement.agreement.all_terms() {
+    board.can_decide(term) or league.ends_before(term.year)
+  } by {
+    due_round_is_known(league, board, term)
+  }
+
+  prove every j in 0..terms.size {
+    every i in 0..j { terms[i].year <= terms[j].year }
+  }
+
+  prove every term in settlement.original.remaining { league.ends_before(term.year) }
+  prove every replacement in settlement.replacements {
+    every term in replacement.remaining { league.ends_before(term.year) }
+  }
+}
+
+proof fn due_round_is_known(league: League, board: Board, term: Term) {
+  require every draft in league.drafts { board.has_picks_of(draft) }
+  claim every draft in league.drafts {
+    if draft.year == term.year and term.round <= draft.rounds.size { board.can_decide(term) }
+  }
+
+  due = league.drafts.first_where(
+    draft => draft.year == term.year and term.round <= draft.rounds.size
+  )
+  if due is some(draft) {
+    prove board.rounds.get(RoundId.of(term)) is some(round)
+      and round.follows(draft.rounds[term.round - 1])
+  }
+}
