@@ -51,11 +51,11 @@ pub spec fn Settlement.agrees_with(self, board: Board) -> Bool {
     and every replacement in @replacements { replacement.agrees_with(board, @agreement) }
 }
 
-spec fn entries_of(agreement: Agreement, attempts: [Attempt]) -> [Entry] {
+pub spec fn entries_of(agreement: Agreement, attempts: [Attempt]) -> [Entry] {
   attempts.map(attempt => Entry { agreement, term: attempt.term, outcome: attempt.outcome })
 }
 
-spec fn entries_of_all(agreement: Agreement, obligations: [Obligation]) -> [Entry] {
+pub spec fn entries_of_all(agreement: Agreement, obligations: [Obligation]) -> [Entry] {
   obligations.flat_map(obligation => entries_of(agreement, obligation.attempts))
 }
 

@@ -1,11 +1,13 @@
 // The library's entry point: works out who owns each pick, and what became of each agreement.
-part proofs/resolution
+part proofs/resolution, proofs/seniority
 
-import ./agreement { Agreement, Term, by_seniority }
-import ./board { Board, RoundId }
+import ./agreement { Agreement, Term, by_seniority, outranks }
+import ./board { Board, Draft, RoundId }
 import ./league { League }
-import ./ledger { Entry, Ledger }
-import ./obligation { Settlement, settle, settlement_stands }
+import ./ledger { Entry, Ledger, order_of }
+import ./obligation {
+  Attempt, Obligation, Settlement, entries_of, entries_of_all, settle, settlement_stands,
+}
 import ./pick { Move }
 
 // There's one settlement for each agreement, with the most senior first.
@@ -104,4 +106,28 @@ pub fn resolve(league: League) -> Resolution {
   }
 
   Resolution { board, settlements }
+}
+
+// Says that `longer` has the drafts and agreements of `league`, ranked the same way, and that any
+// others are junior to them all. Those may be listed anywhere.
+pub spec fn adds_only_juniors(league: League, longer: League) -> Bool {
+  longer.drafts == league.drafts and every agreement in league.agreements {
+    longer.agreements.has(agreement) and every other in longer.agreements {
+      if outranks(longer.agreements, other, agreement) {
+        league.agreements.has(other) and outranks(league.agreements, other, agreement)
+      }
+    }
+  }
+}
+
+// A later agreement never changes what an earlier one gets.
+pub proof fn later_agreements_change_nothing(league: League, longer: League) {
+  require adds_only_juniors(league, longer)
+  claim if resolve(league) returns before and resolve(longer) returns after {
+    before.settlements.is_prefix_of(after.settlements)
+  }
+
+  if resolve(league) returns before and resolve(longer) returns after {
+    same_seniors(league, longer, before, after)
+  }
 }
