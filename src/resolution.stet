@@ -131,3 +131,34 @@ pub proof fn later_agreements_change_nothing(league: League, longer: League) {
     same_seniors(league, longer, before, after)
   }
 }
+
+// Says that the agreement at `at` has the latest date, and is listed last among those that do.
+pub spec fn is_latest(listed: [Agreement], at: Int) -> Bool {
+  0 <= at < listed.size and every i, other in listed {
+    other.date < listed[at].date or (other.date == listed[at].date and i <= at)
+  }
+}
+
+// The same in terms of dates alone, so that a mistake in `adds_only_juniors` can't leave the rule
+// about nothing. Striking out the latest agreement leaves every other settlement as it was.
+pub proof fn latest_agreement_changes_nothing(league: League, longer: League, latest: Int) {
+  require is_latest(longer.agreements, latest)
+  require league.drafts == longer.drafts, league.agreements == longer.agreements.without(latest)
+  claim if resolve(league) returns before and resolve(longer) returns after {
+    before.settlements.is_prefix_of(after.settlements)
+  }
+
+  if longer.is_valid() {
+    prove every senior in longer.agreements {
+      every junior in league.agreements {
+        if outranks(longer.agreements, senior, junior) {
+          league.agreements.has(senior) and outranks(league.agreements, senior, junior)
+        }
+      }
+    } by {
+      still_outranks(longer.agreements, latest, senior, junior)
+    }
+
+    later_agreements_change_nothing(league, longer)
+  }
+}

@@ -231,3 +231,18 @@ proof fn same_seniors(league: League, longer: League, a: Resolution, b: Resoluti
   prove start.plus(entries_in(b.settlements)) == b.board.ledger
   same_settlements(start, a.settlements, b.settlements)
 }
+
+proof fn still_outranks(listed: [Agreement], latest: Int, senior: Agreement, junior: Agreement) {
+  require is_latest(listed, latest), listed.all_distinct(agreement => agreement.id)
+  require listed.has(senior), listed.without(latest).has(junior), outranks(listed, senior, junior)
+  claim listed.without(latest).has(senior) and outranks(listed.without(latest), senior, junior)
+
+  rest = listed.without(latest)
+  if listed.find(senior) is some(i) and listed.find(junior) is some(j) {
+    prove j != latest
+    prove senior.date < junior.date or i < j
+    prove i != latest
+    prove rest[if i < latest { i } else { i - 1 }] == senior
+    prove rest[if j < latest { j } else { j - 1 }] == junior
+  }
+}
