@@ -53,6 +53,8 @@ spec fn waits_only_for_later_drafts(settlement: Settlement, league: League) -> B
 // Fails with a `league.Invalid` if the league has a mistake in it.
 pub fn resolve(league: League) -> Resolution {
   claim succeeds == league.is_valid()
+  claim terminates
+  claim never panics
 
   // Every agreement is settled once, in order of seniority, and none of its terms goes missing.
   claim if succeeds {
