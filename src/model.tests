@@ -151,6 +151,29 @@ test "holding another draft never changes an earlier one" (small: SmallLeague) {
   }
 }
 
+test "holding another draft changes only the debts that were carried forward" (small: SmallLeague) {
+  league = small.league()
+  settlements = resolve(league).settlements
+  for index, earlier in resolve(League { ..league, drafts: league.drafts[..1] }).settlements {
+    debts = [settlements[index].original] + settlements[index].replacements
+    for at, debt in [earlier.original] + earlier.replacements {
+      if debt.status == :carried_forward {
+        expect debts[at].attempts.first_items(debt.attempts.size) == debt.attempts
+      } else {
+        expect debts[at] == debt
+      }
+    }
+  }
+}
+
+test "the order in which drafts are listed changes no result" (small: SmallLeague) {
+  league = small.league()
+  forward = resolve(league)
+  backward = resolve(League { ..league, drafts: league.drafts.reversed() })
+  expect backward.settlements == forward.settlements
+  expect backward.board.rounds == forward.board.rounds
+}
+
 test "busy leagues reach every status and long chains, and agree with the model" {
   var statuses = Set<Text>(), longest_chain = 0
   for seed in 0..300 {

@@ -2,6 +2,7 @@ import ./board { Draft }
 import ./league { League }
 import ./resolution { resolve }
 import ./samples { first_round, trade }
+import ./small_league { SmallLeague }
 
 fn report_on(agreements: List<Agreement>) -> Text {
   draft = Draft { year: 2027, rounds: [["A", "B", "C", "D"]] }
@@ -47,4 +48,50 @@ test "a report with every outcome and every status" {
           C's 2028 round 1: due next
 
     """
+}
+
+test "drafts are reported in the order that they're listed" {
+  drafts = [2028, 2029, 2027].map(year => Draft { year, rounds: [["A"], ["A"]] })
+  text = report(resolve(League { teams: ["A"], drafts, agreements: [] }))
+  expect text.lines().filter(line => line.contains("round")).join(", ")
+    == "2028 round 1, 2028 round 2, 2029 round 1, 2029 round 2, 2027 round 1, 2027 round 2"
+}
+
+test "a report has each pick's owner and whole chain" (small: SmallLeague) {
+  resolution = resolve(small.league())
+  var expected = List<Text>()
+  for _, round in resolution.board.rounds {
+    for index, pick in round.picks {
+      var chain = if pick.chain.is_empty() { "own pick" } else { "{pick.origin}" }
+      for move in pick.chain {
+        chain.add(" -> {move.to} ({move.agreement}")
+        if move.swapped_for is some(position) { chain.add(", swap for #{position}") }
+        chain.add(")")
+      }
+
+      expected.push("  #{index + 1}  {pick.owner}  {chain}")
+    }
+  }
+
+  text = report(resolution)
+  expect text.lines().filter(line => line.starts_with("  #")).join("\n") == expected.join("\n")
+}
+
+test "a report has each debt's status, and a line for each of its terms" (small: SmallLeague) {
+  resolution = resolve(small.league())
+  text = report(resolution)
+  (_, section) = text.cut_text("Agreements, most senior first\n")
+  var lines = (section else "").lines()
+  for settlement in resolution.settlements {
+    expect lines[0].starts_with("  {settlement.agreement.id} (")
+    for debt in [settlement.original] + settlement.replacements {
+      expect lines.remove(0).ends_with(": " + debt.status.name.replace("_", " "))
+      for term in debt.attempts.map(attempt => attempt.term) + debt.remaining {
+        pick_of = term.pick_of else settlement.agreement.from
+        expect lines.remove(0).contains(" {pick_of}'s {term.year} round {term.round}")
+      }
+    }
+  }
+
+  expect lines.is_empty()
 }
