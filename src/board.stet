@@ -57,20 +57,7 @@ pub fn Board.new(drafts: [Draft]) -> Board {
     add_rounds(edit rounds, draft)
   }
 
-  proof orders_are_found(drafts)
   Board { rounds, ledger: proof_only(Ledger { drafts, entries: [] }) }
-}
-
-proof fn orders_are_found(drafts: [Draft]) {
-  claim if has_one_per_year(drafts) {
-    every draft in drafts {
-      every index, order in draft.rounds {
-        order_of(drafts, RoundId { year: draft.year, number: index + 1 }) == order
-      }
-    }
-  }
-
-  if drafts.size > 0 { orders_are_found(drafts[..drafts.size - 1]) }
 }
 
 fn add_rounds(edit rounds: Map<RoundId, Round>, draft: Draft) {

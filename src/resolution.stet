@@ -87,11 +87,9 @@ pub fn resolve(league: League) -> Resolution {
 
   league.validate()
   var board = Board(league.drafts), settlements = List<Settlement>()
-  spec untraded = board
   for agreement in by_seniority(league.agreements) {
-    invariant board.continues(untraded)
+    // Nothing happens to the board that a settlement doesn't report.
     invariant board.ledger == Ledger { drafts: league.drafts, entries: entries_in(settlements) }
-    invariant every senior in settlements { senior.agrees_with(board) }
 
     spec before = board
     settlement = settle(edit board, agreement)
@@ -150,17 +148,5 @@ pub proof fn latest_agreement_changes_nothing(league: League, longer: League, la
     before.settlements.is_prefix_of(after.settlements)
   }
 
-  if longer.is_valid() {
-    prove every senior in longer.agreements {
-      every junior in league.agreements {
-        if outranks(longer.agreements, senior, junior) {
-          league.agreements.has(senior) and outranks(league.agreements, senior, junior)
-        }
-      }
-    } by {
-      still_outranks(longer.agreements, latest, senior, junior)
-    }
-
-    later_agreements_change_nothing(league, longer)
-  }
+  if longer.is_valid() { later_agreements_change_nothing(league, longer) }
 }

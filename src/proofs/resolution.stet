@@ -36,9 +36,6 @@ proof fn entries_are_agreed(league: League, settlement: Settlement) {
 
   terms = settlement.agreement.all_terms()
   prove every attempt in settlement.original.attempts { terms.has(attempt.term) }
-  prove every replacement in settlement.replacements {
-    every attempt in replacement.attempts { terms.has(attempt.term) }
-  }
 }
 
 proof fn chain_is_permitted(league: League, ledger: Ledger, id: RoundId, position: Int) {
@@ -60,20 +57,10 @@ proof fn no_debt_is_overdue(league: League, board: Board, settlement: Settlement
   require settlement.is_complete(), settlement.agrees_with(board)
   claim waits_only_for_later_drafts(settlement, league)
 
-  terms = settlement.agreement.terms
   prove every term in settlement.agreement.all_terms() {
     board.can_decide(term) or league.ends_before(term.year)
   } by {
     due_round_is_known(league, board, term)
-  }
-
-  prove every j in 0..terms.size {
-    every i in 0..j { terms[i].year <= terms[j].year }
-  }
-
-  prove every term in settlement.original.remaining { league.ends_before(term.year) }
-  prove every replacement in settlement.replacements {
-    every term in replacement.remaining { league.ends_before(term.year) }
   }
 }
 

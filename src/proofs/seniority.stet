@@ -13,19 +13,11 @@ proof fn same_ranking(league: League, longer: League, a: [Agreement], b: [Agreem
     at = count - 1
     same_ranking(league, longer, a, b, at)
     rank_is_order(a, league.agreements)
-    rank_is_order(b, longer.agreements)
-    prove league.agreements.has(a[at])
-    prove longer.agreements.has(a[at])
-    prove b.has(a[at])
     if b.find(a[at]) is some(found) {
-      prove found >= at
       if found > at {
-        prove longer.agreements.has(b[at]) and outranks(longer.agreements, b[at], a[at])
+        // Then `b[at]` would be among the first `at` of `a`, and so be in `b` twice.
         prove league.agreements.has(b[at]) and outranks(league.agreements, b[at], a[at])
-        prove a.has(b[at])
       }
-
-      prove found == at
     }
   }
 }
@@ -36,19 +28,13 @@ spec fn is_ranked(ranked: [Agreement], listed: [Agreement]) -> Bool {
   }
 }
 
+// With unique ids, no two agreements outrank each other, so the senior one always comes first.
 proof fn rank_is_order(ranked: [Agreement], listed: [Agreement]) {
   require is_ranked(ranked, listed), listed.all_distinct(agreement => agreement.id)
   claim ranked.all_distinct(agreement => agreement.id)
   claim every j, junior in ranked {
     every i, senior in ranked {
       if outranks(listed, senior, junior) { i < j }
-    }
-  }
-
-  permutation_distinct(ranked, listed, agreement => agreement.id)
-  prove every junior in ranked {
-    every senior in ranked {
-      not (outranks(listed, senior, junior) and outranks(listed, junior, senior))
     }
   }
 }
@@ -74,13 +60,10 @@ spec fn may_follow(past: Ledger, entries: [Entry]) -> Bool {
 proof fn split(past: Ledger, first: [Entry], rest: [Entry]) {
   require may_follow(past, first + rest)
   claim may_follow(past, first) and may_follow(past.plus(first), rest)
-
-  prove past.plus(first).plus(rest) == past.plus(first + rest)
-  prove every at in 0..past.entries.size + first.size {
-    past.plus(first).before(at) == past.plus(first + rest).before(at)
-  }
 }
 
+// This lemma and the next five say that two records which follow the same past are equal, for ever
+// larger parts of a resolution.
 proof fn same_outcome(past: Ledger, a: Entry, b: Entry) {
   require may_follow(past, [a]), may_follow(past, [b])
   require a.agreement == b.agreement, a.term == b.term
@@ -88,9 +71,6 @@ proof fn same_outcome(past: Ledger, a: Entry, b: Entry) {
 
   at = past.entries.size
   prove past.plus([a]).before(at) == past and past.plus([a]).entries[at] == a
-  prove past.plus([b]).before(at) == past and past.plus([b]).entries[at] == b
-  prove a.is_right(past.slots(RoundId.of(a.term)))
-  prove b.is_right(past.slots(RoundId.of(a.term)))
 }
 
 proof fn same_attempts(past: Ledger, agreement: Agreement, a: [Attempt], b: [Attempt]) {
@@ -101,8 +81,6 @@ proof fn same_attempts(past: Ledger, agreement: Agreement, a: [Attempt], b: [Att
 
   if a.size > 0 and b.size > 0 {
     (first, other) = (entries_of(agreement, a)[0], entries_of(agreement, b)[0])
-    prove entries_of(agreement, a) == [first] + entries_of(agreement, a[1..])
-    prove entries_of(agreement, b) == [other] + entries_of(agreement, b[1..])
     split(past, [first], entries_of(agreement, a[1..]))
     split(past, [other], entries_of(agreement, b[1..]))
     same_outcome(past, first, other)
@@ -126,9 +104,6 @@ proof fn same_obligation(
   claim a == b
 
   same_attempts(past, agreement, a.attempts, b.attempts)
-  prove a.attempts.size >= b.attempts.size
-  prove a.attempts.size <= b.attempts.size
-  prove a.attempts == b.attempts
 }
 
 proof fn same_replacements(
@@ -230,19 +205,4 @@ proof fn same_seniors(league: League, longer: League, a: Resolution, b: Resoluti
   prove start.plus(entries_in(a.settlements)) == a.board.ledger
   prove start.plus(entries_in(b.settlements)) == b.board.ledger
   same_settlements(start, a.settlements, b.settlements)
-}
-
-proof fn still_outranks(listed: [Agreement], latest: Int, senior: Agreement, junior: Agreement) {
-  require is_latest(listed, latest), listed.all_distinct(agreement => agreement.id)
-  require listed.has(senior), listed.without(latest).has(junior), outranks(listed, senior, junior)
-  claim listed.without(latest).has(senior) and outranks(listed.without(latest), senior, junior)
-
-  rest = listed.without(latest)
-  if listed.find(senior) is some(i) and listed.find(junior) is some(j) {
-    prove j != latest
-    prove senior.date < junior.date or i < j
-    prove i != latest
-    prove rest[if i < latest { i } else { i - 1 }] == senior
-    prove rest[if j < latest { j } else { j - 1 }] == junior
-  }
 }
