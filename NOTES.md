@@ -23,15 +23,18 @@ SPEC.md leaves these open. Each says what the program does today.
 5. A swap gives its holder the better of the two picks, and leaves the other team the worse one.
 6. An obligation is delivered, converted, expired or carried forward, and never silently disappears.
 7. No obligation is paid twice.
+8. Every move in a chain is a reported payment, or the other half of its swap.
 
 ## Other rules
 - A team that's left out of a round has forfeited that pick, so a claim on it goes unpaid. A team
   can't earn two picks in one round, and a round can't be empty.
 - Drafts may be listed in any order, and are reported in that order. No year may be listed twice.
+  A draft with no rounds is accepted, and its year counts as over.
 - Teams and agreement ids are unique, are matched exactly, and can't be blank or hold control
   characters.
 - An agreement needs two different teams and at least one term, and can't swap a pick for itself.
-- An agreement's terms may share a year, but never go back one, and nor may its replacements.
+- An agreement's terms may share a year, but never go back one. Its replacements may come in any
+  order, but none may be for a year before its last term's.
 - Drafts have no dates, so an agreement may claim any draft from its own calendar year on.
 - A protection can't be wider than the number of teams.
 - A swap that isn't worth using counts as unpaid, so it rolls over, converts or expires.

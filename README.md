@@ -112,26 +112,43 @@ fn main() {
 
 ## What's proved, and what's tested
 
-These are proved for every league that `resolve` returns an answer for:
+It's proved that `resolve` always finishes without a panic, and that it refuses a league exactly
+when that breaks a rule of `League.is_valid`, in src/league.stet. These are proved of every answer:
 
-- Each round has exactly the picks of its draft order. Each pick has one owner, and a chain that
-  leads there with no gap from the team that earned it.
-- A team only ever gives a pick that it holds at that agreement's turn, and a team that's no party
-  to an agreement loses nothing to it.
-- A term moves no pick in its protected range. It goes unpaid only if the pick is protected, a team
-  doesn't hold the pick that it needs, or the swap is no better.
-- A swap gives its holder the earlier pick and the other team the later one, and moves no others.
-- Every agreement is listed once, in date order. Its terms are tried in order, at most one pays, and
-  it converts or expires only when all have failed. Every replacement is accounted for too.
-- A delivered obligation is in its pick's chain, whatever later agreements do. One that's carried
-  forward keeps all its untried terms, and the next is in a round whose order isn't known.
+- **Picks.** It has exactly the drafts' rounds, each with the picks of its order. Each pick has one
+  owner, and a chain that leads there with no gap from the team that earned it.
+- **Seniority.** Every agreement is settled once, by date, and those of one date as they're listed.
+  Each term is decided on just what the terms before it left.
+- **Later agreements change nothing.** If two accepted leagues differ only by agreements that are
+  junior to all the rest, the rest are settled exactly alike in both.
+- **Protections and swaps.** A term pays unless the pick is protected, a team doesn't hold the pick
+  that it needs, or the swap is no better, and then it gives the true reason. A swap gives its
+  holder the earlier pick and the other team the later one. Afterward, a team's name means the pick
+  that came back, or else the original.
+- **Chains match payments.** A pick's chain has exactly the reported payments of that pick and the
+  other halves of their swaps, in order. So nothing moves unreported, and no payment is undone.
+- **No pick is taken without a promise.** Every move is between the teams of the agreement that it
+  names, which has a term for that round that doesn't protect that position.
+- **No debt is lost or paid twice.** An obligation's terms are tried in order, at most one pays, and
+  it converts or expires only when all have failed. Every replacement is accounted for too. A debt
+  that's carried forward keeps all its untried terms, and they're all after the last draft.
+
+The proofs begin at the `League` that `resolve` is given, and stop at the `Resolution` that it
+returns. They say nothing of time or memory. src/ledger.stet has the rules that each term is held
+to, written apart from the code. Where SPEC.md is silent, those follow [NOTES.md](NOTES.md).
 
 These are only tested:
 
-- That later agreements never change what earlier ones get, that later drafts never change earlier
-  ones, how ties of date are broken, and which pick a team's name means after a swap. Generated
-  leagues check these, along with a separate model that holds one draft at a time.
-- Which leagues are accepted or refused, reading the JSON, and the text of the report.
-- That the program finishes without a crash. Indexes and arithmetic are checked at run time where
-  they aren't proved. The largest test has 100 seven-round drafts of 32 teams and 100,000
-  agreements, and takes about a second and 270 MB.
+- That a later draft changes no earlier one, and no debt but those that were carried forward, and
+  that drafts may be listed in any order. Generated leagues check these, and compare the library
+  with a separate model that holds one draft at a time.
+- Which mistake a refusal names.
+- The command: reading the JSON, the text and order of the report, and the exit codes.
+- Its speed. The largest test has 100 seven-round drafts of 32 teams and 100,000 agreements, and
+  takes about a second and 270 MB.
+
+These are checked at run time:
+
+- That a name is printable and not blank, that a round is at least 1, and that a protection isn't
+  negative, as each value is read or made.
+- Indexes and arithmetic outside `resolve`, where they aren't proved.
