@@ -1,4 +1,4 @@
-import ./agreement { Agreement, Term }
+import ./agreement { Agreement, Name, Team, Term }
 import ./board { Draft }
 import ./samples { first_round, trade }
 
@@ -54,4 +54,48 @@ test "a debt that's due in a draft with no order is refused, and not carried pas
     problem: :missing_order(2026, 1),
     ..,
   }
+}
+
+// B swaps its #2 for A's #1.
+const swap_up = trade("swap", "A", "B", [Term { ..first_round(2027), swap_for: "B" }])
+
+fn first_of(pick_of: Team, id: Name, from: Team, to: Team) -> Agreement {
+  trade(id, from, to, [Term { ..first_round(2027), pick_of }])
+}
+
+test "a pick that's promised twice is paid once, even by a team that holds both swapped picks" {
+  result = resolved([
+    swap_up,
+    first_of("A", "bought", "A", "B"),
+    first_of("A", "senior", "B", "C"),
+    first_of("A", "junior", "B", "C"),
+    first_of("B", "own", "B", "A"),
+  ])
+
+  expect result.settlements[3].original.attempts[0].outcome == :not_held("B", "A")
+  expect result.settlements[4].original.attempts[0].outcome == :conveyed(1)
+  expect result.owners() == "ACC ABC ABC ABC"
+}
+
+test "a pick that's promised twice is paid once, even if the other swapped pick arrives between" {
+  result = resolved([
+    swap_up,
+    first_of("A", "senior", "A", "C"),
+    first_of("B", "bought", "B", "A"),
+    first_of("A", "junior", "A", "C"),
+  ])
+
+  expect result.settlements[3].original.attempts[0].outcome == :not_held("A", "A")
+  expect result.owners() == "ACC ABC ABC ABC"
+}
+
+test "a team that's paid a swapped pick again can pass it on again" {
+  result = resolved([
+    swap_up,
+    first_of("A", "out", "B", "C"),
+    first_of("A", "back", "C", "B"),
+    first_of("A", "out again", "B", "C"),
+  ])
+
+  expect result.owners() == "CAC ABC ABC ABC"
 }
