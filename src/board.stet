@@ -39,7 +39,12 @@ pub spec fn Board.has_picks_of(self, draft: Draft) -> Bool {
   }
 }
 
+pub spec fn Draft.has_one_pick_per_team(self) -> Bool {
+  every order in @rounds { order.all_distinct(team => team) }
+}
+
 pub fn Board.new(drafts: [Draft]) -> Board {
+  proved require every draft in drafts { draft.has_one_pick_per_team() }
   claim result.ledger == Ledger { drafts, entries: [] }
   claim if has_one_per_year(drafts) {
     every draft in drafts { result.has_picks_of(draft) }
@@ -61,6 +66,7 @@ pub fn Board.new(drafts: [Draft]) -> Board {
 }
 
 fn add_rounds(edit rounds: Map<RoundId, Round>, draft: Draft) {
+  proved require draft.has_one_pick_per_team()
   claim every id: RoundId {
     if id.year == draft.year and 1 <= id.number <= draft.rounds.size {
       rounds.has(id) and rounds[id].is_untraded(draft.rounds[id.number - 1])

@@ -1,6 +1,7 @@
 import ./agreement { Agreement, Name, Team, Term }
-import ./board { Draft }
+import ./board { Draft, RoundId }
 import ./samples { first_round, trade }
+import ./small_league { SmallLeague }
 
 // Resolves the drafts of 2027 and 2028, in which the order of both rounds is always A, B, C.
 fn resolved(agreements: List<Agreement>) -> Resolution {
@@ -98,4 +99,35 @@ test "a team that's paid a swapped pick again can pass it on again" {
   ])
 
   expect result.owners() == "CAC ABC ABC ABC"
+}
+
+// Follows a report's payments in one round. A team that has conveyed a pick may pay with that name
+// again only after it's been paid under that name, or has got the pick that stands for it.
+fn expect_each_pick_spent_once(result: Resolution, id: RoundId) {
+  var names = result.board.rounds[id].picks.map(pick => pick.origin)
+  var spent = List<(Team, Team)>()
+  for settlement in result.settlements {
+    Agreement { from, to, .. } = settlement.agreement
+    for debt in [settlement.original] + settlement.replacements {
+      Attempt { term, outcome } = debt.attempts.last() else continue
+      if RoundId.of(term) != id or not outcome.is_payment() { continue }
+
+      pick_of = term.pick_of else from
+      expect not spent.has((from, pick_of))
+      spent.retain(each => each != (to, pick_of))
+      if outcome is :conveyed(position) {
+        spent.retain(each => each != (to, names[position - 1]))
+        spent.push((from, pick_of))
+      } else if outcome is :swapped(position, offered) and term.swap_for is some(swap_for) {
+        expect not spent.has((to, swap_for))
+        spent.retain(each => each != (from, swap_for))
+        names.swap(position - 1, offered - 1)
+      }
+    }
+  }
+}
+
+test "no team pays twice with a pick that it got once" (small: SmallLeague) {
+  result = resolve(small.in_one_round())
+  for id, _ in result.board.rounds { expect_each_pick_spent_once(result, id) }
 }

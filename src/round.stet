@@ -37,8 +37,10 @@ pub spec fn Outcome.moves(self, agreement: Agreement, position: Int) -> [Move] {
 // `picks[i]`. That's its origin until a swap, in which the two picks take each other's place.
 pub type Round { pub readonly picks: List<Pick>, stands_for: List<Team> }
   claim @stands_for.size == @picks.size
+  claim @stands_for.all_distinct(team => team)
 
 pub fn Round.new(order: [Team]) -> Round {
+  proved require order.all_distinct(team => team)
   claim result.is_untraded(order)
 
   Round { picks: order.map(team => Pick(team)), stands_for: order }
@@ -169,6 +171,11 @@ pub fn Round.apply(edit self, agreement: Agreement, term: Term) -> Outcome {
       and before[position - 1].owner == agreement.from
       and @picks[position - 1].owner == agreement.to
       and every i, pick in @picks { i == position - 1 or pick == before[i] }
+  }
+
+  // Once a pick is conveyed, a second promise of it finds nothing to take.
+  claim if result is :conveyed(_) and agreement.from != agreement.to {
+    @find_held(agreement.from, term.pick_of else agreement.from) is none
   }
 
   // A swap gives the receiver the earlier pick and the giver the later one, and no other pick

@@ -19,6 +19,17 @@ pub fn SmallLeague.league(self) -> League {
   League { teams, drafts, agreements }
 }
 
+// The same, but with every term in one round, so that its picks change hands again and again.
+pub fn SmallLeague.in_one_round(self) -> League {
+  var league = @league()
+  for edit agreement in league.agreements {
+    agreement.terms = agreement.terms.map(term => Term { ..term, year: 2027, round: 1 })
+    agreement.converts_to = agreement.converts_to.map(term => Term { ..term, year: 2027, round: 1 })
+  }
+
+  league
+}
+
 fn shuffled_teams(edit rng: random.Rng) -> List<Team> {
   var order = copy teams
   rng.shuffle(edit order)
