@@ -9,7 +9,7 @@ SPEC.md leaves these open. Each says what the program does today.
 - **Which of two agreements of the same date is senior?** The one that's listed first.
 - **What does "Atlanta's pick" mean once it has been swapped?** The pick that came back in its
   place, since that's what the swap left to Atlanta. A team that doesn't hold that one, but does
-  hold Atlanta's original pick, hands over the original.
+  hold Atlanta's original pick, hands over the original, unless that would break rule 9.
 - **Can an agreement claim a pick that its maker only gets by a later agreement?** No. Each
   agreement has one turn, and sees only what the earlier ones left.
 
@@ -24,6 +24,8 @@ SPEC.md leaves these open. Each says what the program does today.
 6. An obligation is delivered, converted, expired or carried forward, and never silently disappears.
 7. No obligation is paid twice.
 8. Every move in a chain is a reported payment, or the other half of its swap.
+9. A pick that's promised twice pays once. A team that has conveyed "Atlanta's pick" has nothing
+   more to give under that name until it gets that pick again.
 
 ## Other rules
 - A team that's left out of a round has forfeited that pick, so a claim on it goes unpaid. A team

@@ -125,6 +125,8 @@ when that breaks a rule of `League.is_valid`, in src/league.stet. These are prov
   that it needs, or the swap is no better, and then it gives the true reason. A swap gives its
   holder the earlier pick and the other team the later one. Afterward, a team's name means the pick
   that came back, or else the original.
+- **A pick that's promised twice pays once.** Right after a team conveys a pick, it has no other
+  pick to give under that name, even if it holds both picks of a swap.
 - **Chains match payments.** A pick's chain has exactly the reported payments of that pick and the
   other halves of their swaps, in order. So nothing moves unreported, and no payment is undone.
 - **No pick is taken without a promise.** Every move is between the teams of the agreement that it
@@ -142,6 +144,7 @@ These are only tested:
 - That a later draft changes no earlier one, and no debt but those that were carried forward, and
   that drafts may be listed in any order. Generated leagues check these, and compare the library
   with a separate model that holds one draft at a time.
+- That a pick which is promised twice still pays once when other trades come between the promises.
 - Which mistake a refusal names.
 - The command: reading the JSON, the text and order of the report, and the exit codes.
 - Its speed. The largest test has 100 seven-round drafts of 32 teams and 100,000 agreements, and

@@ -1,6 +1,6 @@
 // Every round whose order is known.
 import ./agreement { Agreement, Team, Term }
-import ./ledger { Entry, Ledger, order_of }
+import ./ledger { Entry, Ledger, only_its_round_changes, order_of, stays_right }
 import ./round { Outcome, Round }
 
 // Each round lists the teams that earned its picks, in order, before any trades.
@@ -106,6 +106,14 @@ pub fn Board.apply(edit self, agreement: Agreement, term: Term) -> Outcome? {
 
   edit round = @rounds.get(RoundId.of(term)) else return none
   outcome = round.apply(agreement, term)
+  prove @ledger.calls_for(Entry { agreement, term, outcome })
+  proof stays_right(@ledger, Entry { agreement, term, outcome })
   @ledger = proof_only(@ledger.plus([Entry { agreement, term, outcome }]))
+  prove every id: RoundId {
+    if @rounds.has(id) { @ledger.explains(id, @rounds[id]) }
+  } by {
+    only_its_round_changes(old @ledger, Entry { agreement, term, outcome }, id)
+  }
+
   outcome
 }

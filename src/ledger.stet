@@ -46,6 +46,9 @@ pub spec fn Ledger.explains(self, id: RoundId, round: Round) -> Bool {
   order_of(@drafts, id) is some(order)
     and round.follows(order)
     and round.slots() == @slots(id)
+    and every team: Team {
+      every name: Team { round.has_spent(team, name) == @has_spent(id, team, name) }
+    }
     and every i, pick in round.picks { pick.chain == @chain(id, i + 1) }
 }
 
@@ -79,24 +82,49 @@ pub spec fn Entry.leaves(self, slots: [Slot]) -> [Slot] {
   }
 }
 
+// Says that `team` has conveyed `name`'s pick in a round, and hasn't been paid that pick since.
+pub spec fn Ledger.has_spent(self, id: RoundId, team: Team, name: Team) -> Bool {
+  decreases @entries.size
+
+  entry = @entries.last() else return false
+  had_spent = @before(@entries.size - 1).has_spent(id, team, name)
+  if RoundId.of(entry.term) == id { entry.leaves_spent(team, name, had_spent) } else { had_spent }
+}
+
+// Says the same just after an entry, given whether it was so just before.
+pub spec fn Entry.leaves_spent(self, team: Team, name: Team, had_spent: Bool) -> Bool {
+  Agreement { from, to, .. } = @agreement
+  is_promised = name == (@term.pick_of else from)
+  gives = team == from and is_promised
+  gets = team == to and is_promised
+  gets_back = team == from and @term.swap_for == name
+  match @outcome {
+    :conveyed(_) => (had_spent or gives) and not gets
+    :swapped(_, _) => had_spent and not gets and not gets_back
+    else => had_spent
+  }
+}
+
 // The position of the pick that `team` means by `pick_of`'s: the one that it holds in that one's
-// place, or else the original.
-pub spec fn meant(slots: [Slot], team: Team, pick_of: Team) -> Int? {
+// place, or else the original, unless it has spent that name.
+pub spec fn meant(slots: [Slot], team: Team, pick_of: Team, has_spent: Bool) -> Int? {
   in_its_place = slots.find_where(slot => slot.owner == team and slot.stands_for == pick_of)
   original = slots.find_where(slot => slot.owner == team and slot.origin == pick_of)
-  index = try (in_its_place else original)
+  index = try (if has_spent { in_its_place } else { in_its_place else original })
   index + 1
 }
 
 // Says that an entry has the one outcome that its term calls for, given who holds each pick.
-pub spec fn Entry.is_right(self, slots: [Slot]) -> Bool {
+pub spec fn Entry.is_right(self, slots: [Slot], has_spent: fn(Team, Team) -> Bool) -> Bool {
   Agreement { from, to, .. } = @agreement
   pick_of = @term.pick_of else from
-  position = meant(slots, from, pick_of) else return @outcome == :not_held(from, pick_of)
+  position = meant(slots, from, pick_of, has_spent(from, pick_of))
+    else return @outcome == :not_held(from, pick_of)
   if position <= @term.protected_top { return @outcome is :protected(at) and at == position }
 
   swap_for = @term.swap_for else return @outcome is :conveyed(at) and at == position
-  offered = meant(slots, to, swap_for) else return @outcome == :not_held(to, swap_for)
+  offered = meant(slots, to, swap_for, has_spent(to, swap_for))
+    else return @outcome == :not_held(to, swap_for)
   if position < offered {
     @outcome is :swapped(at, other) and at == position and other == offered
   } else {
@@ -104,7 +132,37 @@ pub spec fn Entry.is_right(self, slots: [Slot]) -> Bool {
   }
 }
 
+// Says that an entry is right if it comes next.
+pub spec fn Ledger.calls_for(self, entry: Entry) -> Bool {
+  id = RoundId.of(entry.term)
+  entry.is_right(@slots(id), (team, name) => @has_spent(id, team, name))
+}
+
 // Says that every term was decided rightly, on just what the entries before it had left.
 pub spec fn Ledger.is_right(self) -> Bool {
-  every at, entry in @entries { entry.is_right(@before(at).slots(RoundId.of(entry.term))) }
+  every at, entry in @entries { @before(at).calls_for(entry) }
+}
+
+pub proof fn stays_right(ledger: Ledger, entry: Entry) {
+  require ledger.is_right(), ledger.calls_for(entry)
+  claim ledger.plus([entry]).is_right()
+
+  prove ledger.plus([entry]).before(ledger.entries.size) == ledger
+}
+
+// A new entry changes only its own round.
+pub proof fn only_its_round_changes(ledger: Ledger, entry: Entry, id: RoundId) {
+  spec after = ledger.plus([entry])
+  spec is_own = RoundId.of(entry.term) == id
+
+  claim after.slots(id) == if is_own { entry.leaves(ledger.slots(id)) } else { ledger.slots(id) }
+  claim every team: Team {
+    every name: Team {
+      had_spent = ledger.has_spent(id, team, name)
+      after.has_spent(id, team, name)
+        == if is_own { entry.leaves_spent(team, name, had_spent) } else { had_spent }
+    }
+  }
+
+  prove after.before(ledger.entries.size) == ledger
 }

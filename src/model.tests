@@ -25,7 +25,10 @@ data Debt {
   status: Text = "carried_forward",
 }
 
-type Model { slots: List<Slot> = [], debts: List<Debt> = [] }
+// One pick's side of a payment, under the name that the term gave it.
+data Transfer { year: Int, round: Int, name: Team, from: Team, to: Team, is_swap: Bool }
+
+type Model { slots: List<Slot> = [], debts: List<Debt> = [], transfers: List<Transfer> = [] }
 
 fn Model.new(league: League) -> Model {
   var model = Model {}
@@ -86,22 +89,40 @@ fn Model.held(self, term: Term, team: Team, name: Team) -> Int? {
     if slot.origin == name { found = index }
   }
 
-  found
+  latest = @transfers.last_where(each => {
+    (each.year, each.round, each.name) == (term.year, term.round, name)
+      and (each.to == team or (each.from == team and not each.is_swap))
+  })
+
+  if latest?.from == team { none } else { found }
 }
 
 fn Model.pay(edit self, agreement: Agreement, term: Term) -> Bool {
-  wanted = @held(term, agreement.from, term.pick_of else agreement.from) else return false
+  Agreement { from, to, .. } = agreement
+  Term { year, round, .. } = term
+  pick_of = term.pick_of else from
+  wanted = @held(term, from, pick_of) else return false
   if @slots[wanted].position <= term.protected_top { return false }
   if term.swap_for is some(name) {
-    offered = @held(term, agreement.to, name) else return false
+    offered = @held(term, to, name) else return false
     if @slots[offered].position < @slots[wanted].position { return false }
     @slots.edit_two(wanted, offered, (a, b) => swap(edit a.known_as, edit b.known_as))
-    @slots[offered].owner = agreement.from
+    @slots[offered].owner = from
     @slots[offered].via.push(agreement.id)
+    @transfers.push(Transfer { year, round, name, from: to, to: from, is_swap: true })
   }
 
-  @slots[wanted].owner = agreement.to
+  @slots[wanted].owner = to
   @slots[wanted].via.push(agreement.id)
+  @transfers.push(Transfer {
+    year,
+    round,
+    name: pick_of,
+    from,
+    to,
+    is_swap: term.swap_for is not none,
+  })
+
   true
 }
 
@@ -130,7 +151,7 @@ fn summary(result: Resolution) -> List<Text> {
 }
 
 test "the library agrees with the model" (small: SmallLeague) {
-  league = small.league()
+  league = each(small.league(), small.in_one_round())
   expect summary(resolve(league)) == Model(league).summary()
 }
 

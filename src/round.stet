@@ -35,7 +35,8 @@ pub spec fn Outcome.moves(self, agreement: Agreement, position: Int) -> [Move] {
 
 // The picks are in draft order. `stands_for[i]` is the team whose pick agreements mean by
 // `picks[i]`. That's its origin until a swap, in which the two picks take each other's place.
-pub type Round { pub readonly picks: List<Pick>, stands_for: List<Team> }
+// `spent` has `(team, pick_of)` if the team has conveyed that pick, and hasn't been paid it since.
+pub type Round { pub readonly picks: List<Pick>, stands_for: List<Team>, spent: Set<(Team, Team)> }
   claim @stands_for.size == @picks.size
   claim @stands_for.all_distinct(team => team)
 
@@ -43,7 +44,7 @@ pub fn Round.new(order: [Team]) -> Round {
   proved require order.all_distinct(team => team)
   claim result.is_untraded(order)
 
-  Round { picks: order.map(team => Pick(team)), stands_for: order }
+  Round { picks: order.map(team => Pick(team)), stands_for: order, spent: Set() }
 }
 
 pub spec fn Round.follows(self, order: [Team]) -> Bool {
@@ -61,8 +62,13 @@ pub spec fn Round.slots(self) -> [Slot] {
   })
 }
 
+pub spec fn Round.has_spent(self, team: Team, name: Team) -> Bool { @spent.has((team, name)) }
+
 pub spec fn Round.is_untraded(self, order: [Team]) -> Bool {
-  @follows(order) and @stands_for == order and every pick in @picks { pick.chain.is_empty() }
+  @follows(order)
+    and @stands_for == order
+    and @spent.is_empty()
+    and every pick in @picks { pick.chain.is_empty() }
 }
 
 // Says that the same picks are in the same order as in `earlier`, and that no move was undone.
@@ -88,13 +94,15 @@ pub spec fn Round.confirms(self, agreement: Agreement, outcome: Outcome) -> Bool
 spec fn Round.holds(self, team: Team, pick_of: Team, position: Int) -> Bool {
   1 <= position <= @picks.size
     and @picks[position - 1].owner == team
-    and (@stands_for[position - 1] == pick_of or @picks[position - 1].origin == pick_of)
+    and (@stands_for[position - 1] == pick_of
+      or (@picks[position - 1].origin == pick_of and not @spent.has((team, pick_of))))
 }
 
 // Returns the position of the pick that `team` would give if it promised `pick_of`'s. That's the
-// one which stands for it after the swaps so far, or else the original.
+// one which stands for it after the swaps so far, or else the original, unless the team has spent
+// that name.
 fn Round.find_held(self, team: Team, pick_of: Team) -> Int? {
-  claim result == meant(@slots(), team, pick_of)
+  claim result == meant(@slots(), team, pick_of, @has_spent(team, pick_of))
   claim match result {
     some(position) => @holds(team, pick_of, position)
     none => every position in 1..=@picks.size { not @holds(team, pick_of, position) }
@@ -105,6 +113,10 @@ fn Round.find_held(self, team: Team, pick_of: Team) -> Int? {
   }
 
   prove @slots().find_where(slot => slot.owner == team and slot.stands_for == pick_of) is none
+
+  // The original would be a second pick under one name, so a repeated promise would take both.
+  if @spent.has((team, pick_of)) { return none }
+
   prove @slots().find_where(slot => slot.owner == team and slot.origin == pick_of)
     == @picks.find_where(pick => pick.owner == team and pick.origin == pick_of)
   original = try @picks.find_where(pick => pick.owner == team and pick.origin == pick_of)
@@ -147,9 +159,16 @@ spec fn Round.justifies(self, agreement: Agreement, term: Term, outcome: Outcome
 pub fn Round.apply(edit self, agreement: Agreement, term: Term) -> Outcome {
   spec before = old @picks
   spec slots = (old self).slots()
+  spec entry = Entry { agreement, term, outcome: result }
 
-  claim Entry { agreement, term, outcome: result }.is_right(slots)
-  claim @slots() == Entry { agreement, term, outcome: result }.leaves(slots)
+  claim entry.is_right(slots, (team, name) => (old self).has_spent(team, name))
+  claim @slots() == entry.leaves(slots)
+  claim every team: Team {
+    every name: Team {
+      @has_spent(team, name) == entry.leaves_spent(team, name, (old self).has_spent(team, name))
+    }
+  }
+
   claim (old self).justifies(agreement, term, result)
   claim @continues(old self) and @confirms(agreement, result)
   claim every i, pick in @picks {
@@ -196,12 +215,19 @@ pub fn Round.apply(edit self, agreement: Agreement, term: Term) -> Outcome {
   outcome = @decide(agreement, term)
   Agreement { id, date, from, to, .. } = agreement
   move = Move { agreement: id, date, from, to }
+  pick_of = term.pick_of else from
   match outcome {
-    :conveyed(position) => @picks[position - 1].hand_over(move)
+    :conveyed(position) => {
+      @picks[position - 1].hand_over(move)
+      @spent.add((from, pick_of))
+      _ = @spent.swap_remove((to, pick_of))
+    }
     :swapped(better, worse) => {
       @picks[better - 1].hand_over(Move { ..move, swapped_for: worse })
       @picks[worse - 1].hand_over(Move { ..move, from: to, to: from, swapped_for: better })
       @stands_for.swap(better - 1, worse - 1)
+      _ = @spent.swap_remove((to, pick_of))
+      if term.swap_for is some(swap_for) { _ = @spent.swap_remove((from, swap_for)) }
     }
     :protected(_) | :not_better(_, _) | :not_held(_, _) => {}
   }
