@@ -81,15 +81,13 @@ the earlier drafts, since a term that's already due is refused if its round isn'
 
 ## The library
 
-Call `resolve` in src/resolution.stet. It does no input or output, and fails with a `league.Invalid`
-that names any mistake in the league. From a file in src/:
+Add it to your Stet project with `stet add THIS_FOLDER league/draft_picks`, and call `resolve`. It
+does no input or output, and fails with an `Invalid` that names any mistake in the league.
+[draft_picks.stet](draft_picks.stet) lists the types that it takes and returns.
 
 ```stet
 import time
-import ./agreement { Agreement, Term }
-import ./board { Draft }
-import ./league { League }
-import ./resolution { resolve }
+import league/draft_picks { Agreement, Draft, League, Term, resolve }
 
 fn main() {
   swap_right = Agreement {

@@ -8,7 +8,10 @@ pub data Draft { year: Int, rounds: List<List<Team>> }
 
 pub data RoundId { year: Int, number: Int }
 
-pub type Board { pub readonly rounds: Map<RoundId, Round>, pub readonly ledger: ProofOnly<Ledger> }
+pub type Board {
+  pub readonly rounds: Map<RoundId, Round>,
+  internal readonly ledger: ProofOnly<Ledger>,
+}
   // It has exactly the drafts' rounds, and nothing happens to them that isn't in the ledger.
   claim every id: RoundId {
     @rounds.has(id) == (order_of(@ledger.drafts, id) is not none)
@@ -43,7 +46,7 @@ pub spec fn Draft.has_one_pick_per_team(self) -> Bool {
   every order in @rounds { order.all_distinct(team => team) }
 }
 
-pub fn Board.new(drafts: [Draft]) -> Board {
+internal fn Board.new(drafts: [Draft]) -> Board {
   proved require every draft in drafts { draft.has_one_pick_per_team() }
   claim result.ledger == Ledger { drafts, entries: [] }
   claim if has_one_per_year(drafts) {
@@ -95,7 +98,7 @@ pub spec fn Board.confirms(self, agreement: Agreement, term: Term, outcome: Outc
 }
 
 // Returns none if the order of the term's round isn't known.
-pub fn Board.apply(edit self, agreement: Agreement, term: Term) -> Outcome? {
+internal fn Board.apply(edit self, agreement: Agreement, term: Term) -> Outcome? {
   claim @continues(old self)
   claim if result is some(outcome) {
     @confirms(agreement, term, outcome)

@@ -94,7 +94,7 @@ pub spec fn League.ends_before(self, year: Int) -> Bool {
 
 // Fails with the first mistake. Each of them could give a pick to the wrong team, or leave a debt
 // waiting for a draft that's already over.
-pub fn League.validate(self) {
+internal fn League.validate(self) {
   claim succeeds == @is_valid()
 
   if first_repeat(@teams) is some(team) {

@@ -3,9 +3,8 @@ import cli
 import io
 import json
 import system
-import ./league { League }
+import ../draft_picks { League, resolve }
 import ./report { report }
-import ./resolution { resolve }
 
 // Works out who owns each draft pick. FILE holds the teams, drafts and agreements as JSON. With no
 // FILE, or with -, they're read from standard input.

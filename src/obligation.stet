@@ -60,7 +60,7 @@ pub spec fn entries_of_all(agreement: Agreement, obligations: [Obligation]) -> [
 }
 
 // Every attempt that a settlement reports, in order.
-pub spec fn Settlement.entries(self) -> [Entry] {
+internal spec fn Settlement.entries(self) -> [Entry] {
   entries_of(@agreement, @original.attempts) + entries_of_all(@agreement, @replacements)
 }
 

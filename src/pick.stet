@@ -23,9 +23,9 @@ pub type Pick {
   }
   claim @owner == if @chain.last() is some(move) { move.to } else { @origin }
 
-pub fn Pick.new(origin: Team) -> Pick { Pick { origin, owner: origin, chain: [] } }
+internal fn Pick.new(origin: Team) -> Pick { Pick { origin, owner: origin, chain: [] } }
 
-pub fn Pick.hand_over(edit self, take move: Move) {
+internal fn Pick.hand_over(edit self, take move: Move) {
   // No team ever gives away a pick that it doesn't own.
   proved require move.from == @owner
 

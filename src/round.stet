@@ -40,7 +40,7 @@ pub type Round { pub readonly picks: List<Pick>, stands_for: List<Team>, spent: 
   claim @stands_for.size == @picks.size
   claim @stands_for.all_distinct(team => team)
 
-pub fn Round.new(order: [Team]) -> Round {
+internal fn Round.new(order: [Team]) -> Round {
   proved require order.all_distinct(team => team)
   claim result.is_untraded(order)
 
@@ -51,7 +51,7 @@ pub spec fn Round.follows(self, order: [Team]) -> Bool {
   @picks.size == order.size and every i, pick in @picks { pick.origin == order[i] }
 }
 
-pub spec fn Round.slots(self) -> [Slot] {
+internal spec fn Round.slots(self) -> [Slot] {
   claim result.size == @picks.size
   claim every i, pick in @picks {
     result[i].origin == pick.origin and result[i].owner == pick.owner
@@ -156,7 +156,7 @@ spec fn Round.justifies(self, agreement: Agreement, term: Term, outcome: Outcome
 }
 
 // Pays a term if it can be paid, and says what happened.
-pub fn Round.apply(edit self, agreement: Agreement, term: Term) -> Outcome {
+internal fn Round.apply(edit self, agreement: Agreement, term: Term) -> Outcome {
   spec before = old @picks
   spec slots = (old self).slots()
   spec entry = Entry { agreement, term, outcome: result }
