@@ -9,9 +9,23 @@ SPEC.md leaves these open. Each says what the program does today.
 - **Which of two agreements of the same date is senior?** The one that's listed first.
 - **What does "Atlanta's pick" mean once it has been swapped?** The pick that came back in its
   place, since that's what the swap left to Atlanta. A team that doesn't hold that one, but does
-  hold Atlanta's original pick, hands over the original, unless that would break rule 9.
+  hold Atlanta's original pick, hands over the original, unless that would break rule 9. So if
+  Boston wins Atlanta's pick in a swap, it can pass that on as "Atlanta's" or "Boston's". But if
+  Atlanta then loses a second swap to Chicago, Chicago can't pass that one on as "Atlanta's", and
+  such a promise goes unpaid. The alternative is to give each pick only one name at a time.
 - **Can an agreement claim a pick that its maker only gets by a later agreement?** No. Each
   agreement has one turn, and sees only what the earlier ones left.
+- **Is an unused swap right still owed?** Yes, so it rolls over, converts or expires. That holds if
+  it wasn't worth using, and even if its holder had traded away the pick that it would give back.
+  The alternative is that it lapses, and the other team owes no replacement.
+- **Can an agreement claim a draft that was held earlier in the same year?** Yes, since drafts have
+  no dates. One from December takes a pick in that year's draft, so a mistyped year gets no warning.
+  The alternative is to date each draft, and refuse it.
+- **What if a team is left out of a round?** It has forfeited that pick, so a claim on it goes
+  unpaid. If that was a slip, the later picks each move up a place, perhaps into their protections,
+  with no warning. The alternative is to make a draft list its forfeits.
+- **Can a team earn two picks in one round, as with compensatory picks?** No, that's refused. To
+  allow it, a term would need a way to say which one it means.
 
 ## Rules that must always hold
 1. Every pick in the draft order ends with exactly one owner. None is lost, added or reordered.
@@ -28,8 +42,7 @@ SPEC.md leaves these open. Each says what the program does today.
    more to give under that name until it gets that pick again.
 
 ## Other rules
-- A team that's left out of a round has forfeited that pick, so a claim on it goes unpaid. A team
-  can't earn two picks in one round, and a round can't be empty.
+- A round can't be empty.
 - Drafts may be listed in any order, and are reported in that order. No year may be listed twice.
   A draft with no rounds is accepted, and its year counts as over.
 - Teams and agreement ids are unique, are matched exactly, and can't be blank or hold control
@@ -37,8 +50,7 @@ SPEC.md leaves these open. Each says what the program does today.
 - An agreement needs two different teams and at least one term, and can't swap a pick for itself.
 - An agreement's terms may share a year, but never go back one. Its replacements may come in any
   order, but none may be for a year before its last term's.
-- Drafts have no dates, so an agreement may claim any draft from its own calendar year on.
+- An agreement can't claim a draft from before its own calendar year.
 - A protection can't be wider than the number of teams.
-- A swap that isn't worth using counts as unpaid, so it rolls over, converts or expires.
 - A replacement has one term, and doesn't convert again.
 - The command refuses JSON with a field that it doesn't know.

@@ -30,7 +30,7 @@ With no file, it reads standard input. Here's part of [the report](examples/repo
           ATL's 2029 round 2: due next
 
 It exits with 1 for a mistake in the league, 2 for a wrong option or a file that can't be read, and
-3 if the report can't be written.
+3 if the report can't be written, or 141 if that's because its pipe was closed.
 
 ## Describing a league
 
@@ -145,7 +145,8 @@ These are only tested:
 - That a pick which is promised twice still pays once when other trades come between the promises.
 - Which mistake a refusal names.
 - The command: reading the JSON, the text and order of the report, and the exit codes.
-- Its speed. The largest test has 100 seven-round drafts of 32 teams and 100,000 agreements, and
+- That another project can add the library and run the example above.
+- Speed. The largest test has 100 seven-round drafts of 32 teams and 100,000 agreements, and
   takes about a second and 270 MB.
 
 These are checked at run time:
