@@ -1,0 +1,118 @@
+// The names under which a team can give a pick that it got by trade.
+import ./agreement { Agreement, Name, Team, Term }
+import ./board { Draft }
+import ./league { League }
+import ./report { report }
+import ./resolution { resolve }
+import ./samples { first_round, trade }
+
+const four_teams: List<Team> = ["ATL", "BOS", "CHI", "DEN"]
+
+// Reports on one round in the order of `teams`. The agreements are a month apart.
+fn report_on(teams: List<Team>, take agreements: List<Agreement>) -> Text {
+  for index, edit agreement in agreements { agreement.date = samples.day("2025-0{index + 1}-01") }
+
+  report(resolve(League { teams, drafts: [Draft { year: 2027, rounds: [teams] }], agreements }))
+}
+
+fn promise(id: Name, from: Team, to: Team, protected_top: Size = 0) -> Agreement {
+  trade(id, from, to, [Term { ..first_round(2027, protected_top), pick_of: "ATL" }])
+}
+
+fn swap_right(id: Name, from: Team, to: Team) -> Agreement {
+  trade(id, from, to, [Term { ..first_round(2027), pick_of: "ATL", swap_for: to }])
+}
+
+test "the winner of a second swap passes the pick on, once, under the name that it won it by" {
+  text = report_on(four_teams, [
+    swap_right("first-swap", "ATL", "BOS"),
+    swap_right("second-swap", "ATL", "CHI"),
+    promise("passed-on", "CHI", "DEN"),
+    promise("again", "CHI", "BOS"),
+    promise("onward", "DEN", "BOS"),
+  ])
+
+  expect text == """
+    2027 round 1
+      #1  BOS  ATL -> BOS (first-swap, swap for #2)
+      #2  BOS  BOS -> ATL (first-swap, swap for #1) -> CHI (second-swap, swap for #3) -> DEN (passed-on) -> BOS (onward)
+      #3  ATL  CHI -> ATL (second-swap, swap for #2)
+      #4  DEN  own pick
+
+    Agreements, most senior first
+      first-swap (2025-01-01), ATL to BOS: delivered
+        ATL's 2027 round 1 in a swap for BOS's: took #1 for #2
+      second-swap (2025-02-01), ATL to CHI: delivered
+        ATL's 2027 round 1 in a swap for CHI's: took #2 for #3
+      passed-on (2025-03-01), CHI to DEN: delivered
+        ATL's 2027 round 1: conveyed #2
+      again (2025-04-01), CHI to BOS: expired
+        ATL's 2027 round 1: CHI didn't hold ATL's pick
+      onward (2025-05-01), DEN to BOS: delivered
+        ATL's 2027 round 1: conveyed #2
+
+    """
+}
+
+test "the loser of a swap passes on the pick that came back, and protections go by that pick" {
+  text = report_on(four_teams, [
+    swap_right("first-swap", "ATL", "BOS"),
+    swap_right("second-swap", "BOS", "CHI"),
+    promise("guarded", "BOS", "DEN", protected_top: 3),
+    promise("passed-on", "BOS", "DEN", protected_top: 2),
+  ])
+
+  expect text == """
+    2027 round 1
+      #1  CHI  ATL -> BOS (first-swap, swap for #2) -> CHI (second-swap, swap for #3)
+      #2  ATL  BOS -> ATL (first-swap, swap for #1)
+      #3  DEN  CHI -> BOS (second-swap, swap for #1) -> DEN (passed-on)
+      #4  DEN  own pick
+
+    Agreements, most senior first
+      first-swap (2025-01-01), ATL to BOS: delivered
+        ATL's 2027 round 1 in a swap for BOS's: took #1 for #2
+      second-swap (2025-02-01), BOS to CHI: delivered
+        ATL's 2027 round 1 in a swap for CHI's: took #1 for #3
+      guarded (2025-03-01), BOS to DEN: expired
+        ATL's 2027 round 1, top 3 protected: stayed home at #3
+      passed-on (2025-04-01), BOS to DEN: delivered
+        ATL's 2027 round 1, top 2 protected: conveyed #3
+
+    """
+}
+
+test "a team with two picks that it got under one name gives the earlier, and only that" {
+  text = report_on(four_teams + ["LAC"], [
+    swap_right("first-swap", "ATL", "BOS"),
+    swap_right("second-swap", "ATL", "CHI"),
+    swap_right("third-swap", "ATL", "DEN"),
+    promise("sold", "DEN", "CHI"),
+    promise("passed-on", "CHI", "LAC"),
+    promise("again", "CHI", "BOS"),
+  ])
+
+  expect text == """
+    2027 round 1
+      #1  BOS  ATL -> BOS (first-swap, swap for #2)
+      #2  LAC  BOS -> ATL (first-swap, swap for #1) -> CHI (second-swap, swap for #3) -> LAC (passed-on)
+      #3  CHI  CHI -> ATL (second-swap, swap for #2) -> DEN (third-swap, swap for #4) -> CHI (sold)
+      #4  ATL  DEN -> ATL (third-swap, swap for #3)
+      #5  LAC  own pick
+
+    Agreements, most senior first
+      first-swap (2025-01-01), ATL to BOS: delivered
+        ATL's 2027 round 1 in a swap for BOS's: took #1 for #2
+      second-swap (2025-02-01), ATL to CHI: delivered
+        ATL's 2027 round 1 in a swap for CHI's: took #2 for #3
+      third-swap (2025-03-01), ATL to DEN: delivered
+        ATL's 2027 round 1 in a swap for DEN's: took #3 for #4
+      sold (2025-04-01), DEN to CHI: delivered
+        ATL's 2027 round 1: conveyed #3
+      passed-on (2025-05-01), CHI to LAC: delivered
+        ATL's 2027 round 1: conveyed #2
+      again (2025-06-01), CHI to BOS: expired
+        ATL's 2027 round 1: CHI didn't hold ATL's pick
+
+    """
+}
