@@ -5,6 +5,7 @@ import ./league { League }
 import ./report { report }
 import ./resolution { resolve }
 import ./samples { first_round, trade }
+import ./small_league { SmallLeague }
 
 const four_teams: List<Team> = ["ATL", "BOS", "CHI", "DEN"]
 
@@ -115,4 +116,30 @@ test "a team with two picks that it got under one name gives the earlier, and on
         ATL's 2027 round 1: CHI didn't hold ATL's pick
 
     """
+}
+
+// Adds a promise of `pick_of`'s pick that's junior to all the others, and says whether it's paid.
+fn can_give(league: League, team: Team, pick_of: Team) -> Bool {
+  other = league.teams.first_where(each => each != team) else panic("a trade has two teams")
+  probe = trade("probe", team, other, [Term { ..first_round(2027), pick_of }], date: "2026-12-31")
+  settlements = resolve(League { ..league, agreements: league.agreements + [probe] }).settlements
+  settlements.last()?.original.status == :delivered
+}
+
+test "a team that's just been paid has a pick under each of the term's names" (small: SmallLeague) {
+  whole = small.in_one_round()
+  var league = League { ..whole, agreements: [] }
+  for settlement in resolve(whole).settlements {
+    league.agreements.push(settlement.agreement)
+    debts = [settlement.original] + settlement.replacements
+    paid = debts.last_where(debt => debt.status == :delivered) else continue
+    term = paid.attempts[paid.attempts.size - 1].term
+    Agreement { from, to, .. } = settlement.agreement
+    pick_of = term.pick_of else from
+    expect can_give(league, to, pick_of)
+    if term.swap_for is some(swap_for) {
+      expect can_give(league, to, swap_for)
+      expect can_give(league, from, pick_of) and can_give(league, from, swap_for)
+    }
+  }
 }

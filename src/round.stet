@@ -155,6 +155,12 @@ spec fn Round.justifies(self, agreement: Agreement, term: Term, outcome: Outcome
   }
 }
 
+// Says that `team` has a pick to give under each name that a term uses.
+spec fn Round.has_each_name(self, team: Team, agreement: Agreement, term: Term) -> Bool {
+  @find_held(team, term.pick_of else agreement.from) is not none
+    and if term.swap_for is some(name) { @find_held(team, name) is not none }
+}
+
 // Pays a term if it can be paid, and says what happened.
 internal fn Round.apply(edit self, agreement: Agreement, term: Term) -> Outcome {
   spec before = old @picks
@@ -195,6 +201,13 @@ internal fn Round.apply(edit self, agreement: Agreement, term: Term) -> Outcome 
   // Once a pick is conveyed, a second promise of it finds nothing to take.
   claim if result is :conveyed(_) and agreement.from != agreement.to {
     @find_held(agreement.from, term.pick_of else agreement.from) is none
+  }
+
+  // A team that's paid a pick, or gets one back in a swap, has a pick to give under each name that
+  // the term used.
+  claim if result.is_payment() {
+    @has_each_name(agreement.to, agreement, term)
+      and if result is :swapped(_, _) { @has_each_name(agreement.from, agreement, term) }
   }
 
   // A swap gives the receiver the earlier pick and the giver the later one, and no other pick
