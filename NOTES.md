@@ -7,12 +7,6 @@ SPEC.md leaves these open. Each says what the program does today.
   the years that its agreement lists. After those it converts or expires, even if it had no
   protection, and the report says why it went unpaid.
 - **Which of two agreements of the same date is senior?** The one that's listed first.
-- **What does "Atlanta's pick" mean once it has been swapped?** The pick that came back in its
-  place, since that's what the swap left to Atlanta. A team that doesn't hold that one, but does
-  hold Atlanta's original pick, hands over the original, unless that would break rule 9. So if
-  Boston wins Atlanta's pick in a swap, it can pass that on as "Atlanta's" or "Boston's". But if
-  Atlanta then loses a second swap to Chicago, Chicago can't pass that one on as "Atlanta's", and
-  such a promise goes unpaid. The alternative is to give each pick only one name at a time.
 - **Can an agreement claim a pick that its maker only gets by a later agreement?** No. Each
   agreement has one turn, and sees only what the earlier ones left.
 - **Is an unused swap right still owed?** Yes, so it rolls over, converts or expires. That holds if
@@ -39,9 +33,20 @@ SPEC.md leaves these open. Each says what the program does today.
 7. No obligation is paid twice.
 8. Every move in a chain is a reported payment, or the other half of its swap.
 9. A pick that's promised twice pays once. A team that has conveyed "Atlanta's pick" has nothing
-   more to give under that name until it gets that pick again.
+   more to give under that name until it gets that pick again. That covers every pick that answers
+   to the name.
+10. Right after a team is paid a pick, or gets one back in a swap, it has a pick to give under each
+    name that the term used.
 
 ## Other rules
+- When a team promises "Atlanta's pick", or gives it back in a swap, that means the first of these
+  that it holds. Once it has conveyed "Atlanta's pick", only the first counts, until it's paid that
+  pick again or gets it from a swap's holder (rule 9).
+  1. The pick that stands in its place. That's Atlanta's own until a swap, in which the two picks
+     take each other's place.
+  2. The pick that Atlanta earned.
+  3. The earliest in the round that was last moved by a term which promised "Atlanta's pick". After
+     a swap, both picks answer to both of the term's names.
 - A round can't be empty.
 - Drafts may be listed in any order, and are reported in that order. No year may be listed twice.
   A draft with no rounds is accepted, and its year counts as over.

@@ -65,7 +65,8 @@ converts. Its `terms` are tried in order until one pays:
 | `swap_for` | Makes the term a swap right, and names the team whose pick `to` gives back, usually `to` itself. The swap happens only if it gets `to` an earlier pick. |
 
 After a swap, "ATL's pick" means the one that came back for it, and a protection goes by where that
-one lands. [NOTES.md](NOTES.md) has the finer points.
+one lands. A team can also pass a pick on under any name in the term that brought it.
+[NOTES.md](NOTES.md) has the finer points.
 
 Every obligation ends up in one of four states:
 
@@ -122,7 +123,9 @@ when that breaks a rule of `League.is_valid`, in src/league.stet. These are prov
 - **Protections and swaps.** A term pays unless the pick is protected, a team doesn't hold the pick
   that it needs, or the swap is no better, and then it gives the true reason. A swap gives its
   holder the earlier pick and the other team the later one. Afterward, a team's name means the pick
-  that came back, or else the original.
+  that came back, or else the original, or else the earliest that was last traded under that name.
+- **A pick that's won can be passed on.** Right after a team is paid a pick, or gets one back in a
+  swap, it has a pick to give under each name that the term used.
 - **A pick that's promised twice pays once.** Right after a team conveys a pick, it has no other
   pick to give under that name, even if it holds both picks of a swap.
 - **Chains match payments.** A pick's chain has exactly the reported payments of that pick and the

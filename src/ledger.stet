@@ -7,8 +7,9 @@ import ./round { Outcome, Round }
 
 pub data Entry { agreement: Agreement, term: Term, outcome: Outcome }
 
-// A pick at some point in the ledger. `stands_for` is the team whose pick agreements mean by it.
-pub data Slot { origin: Team, owner: Team, stands_for: Team }
+// A pick at some point in the ledger. `stands_for` is the team whose pick agreements mean by it,
+// and `traded_as` has the names in the term that last moved it.
+pub data Slot { origin: Team, owner: Team, stands_for: Team, traded_as: List<Team> }
 
 // The entries are in the order in which they were tried.
 pub spec data Ledger { drafts: List<Draft>, entries: List<Entry> }
@@ -58,7 +59,7 @@ pub spec fn Ledger.slots(self, id: RoundId) -> [Slot] {
 
   entry = @entries.last() else {
     order = order_of(@drafts, id) else return []
-    return order.map(team => Slot { origin: team, owner: team, stands_for: team })
+    return order.map(team => Slot { origin: team, owner: team, stands_for: team, traded_as: [] })
   }
 
   slots = @before(@entries.size - 1).slots(id)
@@ -68,15 +69,27 @@ pub spec fn Ledger.slots(self, id: RoundId) -> [Slot] {
 // Who holds each pick of an entry's round, given who held it just before.
 pub spec fn Entry.leaves(self, slots: [Slot]) -> [Slot] {
   Agreement { from, to, .. } = @agreement
+  pick_of = @term.pick_of else from
+  traded_as: List<Team> = if @term.swap_for is some(name) { [pick_of, name] } else { [pick_of] }
   match @outcome {
     :conveyed(position) if 1 <= position <= slots.size => {
-      slots.with_item_at(position - 1, Slot { ..slots[position - 1], owner: to })
+      slots.with_item_at(position - 1, Slot { ..slots[position - 1], owner: to, traded_as })
     }
     :swapped(better, worse) if 1 <= better < worse <= slots.size => {
       (given, returned) = (slots[better - 1], slots[worse - 1])
       slots
-        .with_item_at(better - 1, Slot { ..given, owner: to, stands_for: returned.stands_for })
-        .with_item_at(worse - 1, Slot { ..returned, owner: from, stands_for: given.stands_for })
+        .with_item_at(better - 1, Slot {
+          ..given,
+          owner: to,
+          stands_for: returned.stands_for,
+          traded_as,
+        })
+        .with_item_at(worse - 1, Slot {
+          ..returned,
+          owner: from,
+          stands_for: given.stands_for,
+          traded_as,
+        })
     }
     else => slots
   }
@@ -106,11 +119,13 @@ pub spec fn Entry.leaves_spent(self, team: Team, name: Team, had_spent: Bool) ->
 }
 
 // The position of the pick that `team` means by `pick_of`'s: the one that it holds in that one's
-// place, or else the original, unless it has spent that name.
+// place. Failing that, and unless it has spent that name, it's the original, or else the earliest
+// that was last traded under that name.
 pub spec fn meant(slots: [Slot], team: Team, pick_of: Team, has_spent: Bool) -> Int? {
   in_its_place = slots.find_where(slot => slot.owner == team and slot.stands_for == pick_of)
   original = slots.find_where(slot => slot.owner == team and slot.origin == pick_of)
-  index = try (if has_spent { in_its_place } else { in_its_place else original })
+  so_traded = slots.find_where(slot => slot.owner == team and slot.traded_as.has(pick_of))
+  index = try (if has_spent { in_its_place } else { in_its_place else original else so_traded })
   index + 1
 }
 

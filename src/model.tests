@@ -15,6 +15,7 @@ data Slot {
   known_as: Team,
   owner: Team,
   via: List<Text> = [],
+  last_term_names: List<Team> = [],
 }
 
 // `path` is [i] for the debt of the i-th most senior agreement, and [i, j] for its replacements.
@@ -82,11 +83,12 @@ fn Model.hold(edit self, draft: Draft) {
 }
 
 fn Model.held(self, term: Term, team: Team, name: Team) -> Int? {
-  var found: Int? = none
+  var found: Int? = none, by_last_term = List<Int>()
   for index, slot in @slots {
     if slot.year != term.year or slot.round != term.round or slot.owner != team { continue }
     if slot.known_as == name { return index }
     if slot.origin == name { found = index }
+    if slot.last_term_names.has(name) { by_last_term.push(index) }
   }
 
   latest = @transfers.last_where(each => {
@@ -94,7 +96,7 @@ fn Model.held(self, term: Term, team: Team, name: Team) -> Int? {
       and (each.to == team or (each.from == team and not each.is_swap))
   })
 
-  if latest?.from == team { none } else { found }
+  if latest?.from == team { none } else { found else by_last_term.min() }
 }
 
 fn Model.pay(edit self, agreement: Agreement, term: Term) -> Bool {
@@ -103,17 +105,21 @@ fn Model.pay(edit self, agreement: Agreement, term: Term) -> Bool {
   pick_of = term.pick_of else from
   wanted = @held(term, from, pick_of) else return false
   if @slots[wanted].position <= term.protected_top { return false }
+  var names: List<Team> = [pick_of]
   if term.swap_for is some(name) {
+    names.push(name)
     offered = @held(term, to, name) else return false
     if @slots[offered].position < @slots[wanted].position { return false }
     @slots.edit_two(wanted, offered, (a, b) => swap(edit a.known_as, edit b.known_as))
     @slots[offered].owner = from
     @slots[offered].via.push(agreement.id)
+    @slots[offered].last_term_names = names
     @transfers.push(Transfer { year, round, name, from: to, to: from, is_swap: true })
   }
 
   @slots[wanted].owner = to
   @slots[wanted].via.push(agreement.id)
+  @slots[wanted].last_term_names = names
   @transfers.push(Transfer {
     year,
     round,

@@ -132,14 +132,7 @@ test "no team pays twice with a pick that it got once" (small: SmallLeague) {
   for id, _ in result.board.rounds { expect_each_pick_spent_once(result, id) }
 }
 
-// The next three pin today's answers to open questions in NOTES.md.
-test "the winner of a second swap can't pass the pick on under its last holder's name" {
-  second = trade("second", "A", "C", [Term { ..first_round(2027), swap_for: "C" }])
-  result = resolved([swap_up, second, first_of("A", "on", "C", "B")])
-  expect result.settlements[1].original.attempts[0].outcome == :swapped(2, 3)
-  expect result.settlements[2].original.attempts[0].outcome == :not_held("C", "A")
-}
-
+// The next two pin today's answers to open questions in NOTES.md.
 test "a swap right converts if its holder has traded away the pick that it would give back" {
   convertible = Agreement { ..swap_up, converts_to: [Term { year: 2028, round: 2 }] }
   expect resolved([first_of("B", "sold", "B", "C"), convertible]).owners() == "ACC ABC ABC BBC"

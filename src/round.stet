@@ -35,16 +35,27 @@ pub spec fn Outcome.moves(self, agreement: Agreement, position: Int) -> [Move] {
 
 // The picks are in draft order. `stands_for[i]` is the team whose pick agreements mean by
 // `picks[i]`. That's its origin until a swap, in which the two picks take each other's place.
+// `traded_as[i]` has the names in the term that last moved `picks[i]`.
 // `spent` has `(team, pick_of)` if the team has conveyed that pick, and hasn't been paid it since.
-pub type Round { pub readonly picks: List<Pick>, stands_for: List<Team>, spent: Set<(Team, Team)> }
-  claim @stands_for.size == @picks.size
+pub type Round {
+  pub readonly picks: List<Pick>,
+  stands_for: List<Team>,
+  traded_as: List<List<Team>>,
+  spent: Set<(Team, Team)>,
+}
+  claim @stands_for.size == @picks.size and @traded_as.size == @picks.size
   claim @stands_for.all_distinct(team => team)
 
 internal fn Round.new(order: [Team]) -> Round {
   proved require order.all_distinct(team => team)
   claim result.is_untraded(order)
 
-  Round { picks: order.map(team => Pick(team)), stands_for: order, spent: Set() }
+  Round {
+    picks: order.map(team => Pick(team)),
+    stands_for: order,
+    traded_as: List.filled(order.size, List<Team>()),
+    spent: Set(),
+  }
 }
 
 pub spec fn Round.follows(self, order: [Team]) -> Bool {
@@ -58,7 +69,12 @@ internal spec fn Round.slots(self) -> [Slot] {
   }
 
   range_list(0, @picks.size).map(i => {
-    Slot { origin: @picks[i].origin, owner: @picks[i].owner, stands_for: @stands_for[i] }
+    Slot {
+      origin: @picks[i].origin,
+      owner: @picks[i].owner,
+      stands_for: @stands_for[i],
+      traded_as: @traded_as[i],
+    }
   })
 }
 
@@ -67,6 +83,7 @@ pub spec fn Round.has_spent(self, team: Team, name: Team) -> Bool { @spent.has((
 pub spec fn Round.is_untraded(self, order: [Team]) -> Bool {
   @follows(order)
     and @stands_for == order
+    and every names in @traded_as { names.is_empty() }
     and @spent.is_empty()
     and every pick in @picks { pick.chain.is_empty() }
 }
@@ -95,12 +112,13 @@ spec fn Round.holds(self, team: Team, pick_of: Team, position: Int) -> Bool {
   1 <= position <= @picks.size
     and @picks[position - 1].owner == team
     and (@stands_for[position - 1] == pick_of
-      or (@picks[position - 1].origin == pick_of and not @spent.has((team, pick_of))))
+      or ((@picks[position - 1].origin == pick_of or @traded_as[position - 1].has(pick_of))
+        and not @spent.has((team, pick_of))))
 }
 
 // Returns the position of the pick that `team` would give if it promised `pick_of`'s. That's the
-// one which stands for it after the swaps so far, or else the original, unless the team has spent
-// that name.
+// one which stands for it after the swaps so far. Failing that, and unless the team has spent that
+// name, it's the original, or else the earliest that was last traded under that name.
 fn Round.find_held(self, team: Team, pick_of: Team) -> Int? {
   claim result == meant(@slots(), team, pick_of, @has_spent(team, pick_of))
   claim match result {
@@ -114,13 +132,19 @@ fn Round.find_held(self, team: Team, pick_of: Team) -> Int? {
 
   prove @slots().find_where(slot => slot.owner == team and slot.stands_for == pick_of) is none
 
-  // The original would be a second pick under one name, so a repeated promise would take both.
+  // Any other would be a second pick under one name, so a repeated promise would take both.
   if @spent.has((team, pick_of)) { return none }
 
   prove @slots().find_where(slot => slot.owner == team and slot.origin == pick_of)
     == @picks.find_where(pick => pick.owner == team and pick.origin == pick_of)
-  original = try @picks.find_where(pick => pick.owner == team and pick.origin == pick_of)
-  original + 1
+  original = @picks.find_where(pick => pick.owner == team and pick.origin == pick_of)
+  if original is some(index) { return index + 1 }
+
+  for index, pick in @picks {
+    if @traded_as[index].has(pick_of) and pick.owner == team { return index + 1 }
+  }
+
+  none
 }
 
 // Says what a term would get from the round as it stands.
@@ -232,6 +256,7 @@ internal fn Round.apply(edit self, agreement: Agreement, term: Term) -> Outcome 
   match outcome {
     :conveyed(position) => {
       @picks[position - 1].hand_over(move)
+      @traded_as[position - 1] = [pick_of]
       @spent.add((from, pick_of))
       _ = @spent.swap_remove((to, pick_of))
     }
@@ -240,7 +265,11 @@ internal fn Round.apply(edit self, agreement: Agreement, term: Term) -> Outcome 
       @picks[worse - 1].hand_over(Move { ..move, from: to, to: from, swapped_for: better })
       @stands_for.swap(better - 1, worse - 1)
       _ = @spent.swap_remove((to, pick_of))
-      if term.swap_for is some(swap_for) { _ = @spent.swap_remove((from, swap_for)) }
+      if term.swap_for is some(swap_for) {
+        @traded_as[better - 1] = [pick_of, swap_for]
+        @traded_as[worse - 1] = [pick_of, swap_for]
+        _ = @spent.swap_remove((from, swap_for))
+      }
     }
     :protected(_) | :not_better(_, _) | :not_held(_, _) => {}
   }

@@ -90,3 +90,37 @@ test "a team that holds both swapped picks passes on the one that it got under t
   expect round.apply(trade("from B", "B", "C"), own_pick) == :conveyed(1)
   expect round.apply(trade("on", "C", "D"), Term { ..own_pick, pick_of: "A" }) == :conveyed(2)
 }
+
+// Leaves C with #2, which is B's by origin, stands for C's, and was last traded as A's and C's.
+fn after_two_swaps() -> Round {
+  var round = Round(["A", "B", "C", "D", "E"])
+  expect round.apply(trade("first", "A", "B"), swap_for("B")) == :swapped(1, 2)
+  expect round.apply(trade("second", "A", "C"), swap_for("C")) == :swapped(2, 3)
+  round
+}
+
+test "a swap's holder can give back a pick under the name that it was last traded by" {
+  var round = after_two_swaps()
+  expect round.apply(trade("t", "B", "C"), swap_for("A")) == :swapped(1, 2)
+}
+
+test "a pick keeps only the names in the term that last moved it" {
+  var round = after_two_swaps()
+  expect round.apply(trade("as C's", "C", "D"), own_pick) == :conveyed(2)
+  expect round.apply(trade("as A's", "D", "E"), Term { ..own_pick, pick_of: "A" })
+    == :not_held("D", "A")
+}
+
+test "a name from a trade gives way to the pick that stands for it, even if that's later" {
+  var round = after_two_swaps()
+  expect round.apply(trade("bought", "A", "C"), own_pick) == :conveyed(3)
+  expect round.apply(trade("on", "C", "D"), Term { ..own_pick, pick_of: "A" }) == :conveyed(3)
+}
+
+test "a name from a trade gives way to the original, even if that's later" {
+  var round = after_two_swaps()
+  pick_of_b = Term { ..own_pick, pick_of: "B" }
+  expect round.apply(trade("third", "B", "D"), swap_for("D")) == :swapped(1, 4)
+  expect round.apply(trade("bought", "C", "D"), own_pick) == :conveyed(2)
+  expect round.apply(trade("on", "D", "E"), pick_of_b) == :conveyed(2)
+}
