@@ -59,3 +59,23 @@ test "a reader that goes away ends the tool with 141" with scenarios {
     expect process.wait_for_exit(1m) == 141
   })
 }
+
+// CHI owes DEN its pick, top 2 protected. `draft` has the fields of the 2027 draft.
+fn league_with(draft: Str) -> Text {
+  `{"teams": ["ATL", "BOS", "CHI", "DEN"], "drafts": [{"year": 2027, `
+    + draft
+    + `}], `
+    + `"agreements": [{"id": "owed", "date": "2025-01-03", "from": "CHI", "to": "DEN", `
+    + `"terms": [{"year": 2027, "round": 1, "protected_top": 2}]}]}`
+}
+
+fn refused(message: Str) -> CommandResult {
+  CommandResult { exit_code: 1, stderr: "draft-picks: {message}\n" }
+}
+
+test "a team that's left out of a round doesn't move a pick into its protection" with scenarios {
+  with_tool(() => {
+    expect run_command("", input: league_with(`"rounds": [["ATL", "CHI", "DEN"]]`))
+      == refused("draft 2027: round 1 leaves out BOS, which hasn't forfeited it")
+  })
+}
