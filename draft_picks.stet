@@ -13,6 +13,7 @@ import ./src/round
 // What a caller provides.
 pub type League = input.League
 pub type Draft = board.Draft
+pub type Forfeit = board.Forfeit
 pub type Agreement = agreement.Agreement
 pub type Term = agreement.Term
 pub type Name = agreement.Name

@@ -1,10 +1,13 @@
 // Every round whose order is known.
-import ./agreement { Agreement, Team, Term }
+import ./agreement { Agreement, RoundNumber, Team, Term }
 import ./ledger { Entry, Ledger, only_its_round_changes, order_of, stays_right }
 import ./round { Outcome, Round }
 
 // Each round lists the teams that earned its picks, in order, before any trades.
-pub data Draft { year: Int, rounds: List<List<Team>> }
+pub data Draft { year: Int, rounds: List<List<Team>>, forfeits: List<Forfeit> = [] }
+
+// A team has no pick in this round, or in any round of the draft if none is given.
+pub data Forfeit { team: Team, round: RoundNumber? = none }
 
 pub data RoundId { year: Int, number: Int }
 

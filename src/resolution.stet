@@ -50,6 +50,22 @@ spec fn waits_only_for_later_drafts(settlement: Settlement, league: League) -> B
   }
 }
 
+// Says that in each round of a draft, every team either earned a pick or forfeited it, and not
+// both.
+spec fn accounts_for_every_team(board: Board, league: League, draft: Draft) -> Bool {
+  every index, _ in draft.rounds {
+    board.rounds.get(RoundId { year: draft.year, number: index + 1 }) is some(round)
+      and every team in league.teams {
+        has_pick = any pick in round.picks { pick.origin == team }
+        has_forfeit = any forfeit in draft.forfeits {
+          forfeit.team == team and if forfeit.round is some(number) { number == index + 1 }
+        }
+
+        has_pick != has_forfeit
+      }
+  }
+}
+
 // Fails with a `league.Invalid` if the league has a mistake in it.
 pub fn resolve(league: League) -> Resolution {
   claim succeeds == league.is_valid()
@@ -83,6 +99,11 @@ pub fn resolve(league: League) -> Resolution {
   // No debt is left waiting for a draft that's over.
   claim if succeeds {
     every settlement in result.settlements { waits_only_for_later_drafts(settlement, league) }
+  }
+
+  // No pick moves up a place because a team was left out, or down because a forfeit was ignored.
+  claim if succeeds {
+    every draft in league.drafts { accounts_for_every_team(result.board, league, draft) }
   }
 
   league.validate()
