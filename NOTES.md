@@ -15,9 +15,6 @@ SPEC.md leaves these open. Each says what the program does today.
 - **Can an agreement claim a draft that was held earlier in the same year?** Yes, since drafts have
   no dates. One from December takes a pick in that year's draft, so a mistyped year gets no warning.
   The alternative is to date each draft, and refuse it.
-- **What if a team is left out of a round?** It has forfeited that pick, so a claim on it goes
-  unpaid. If that was a slip, the later picks each move up a place, perhaps into their protections,
-  with no warning. The alternative is to make a draft list its forfeits.
 - **Can a team earn two picks in one round, as with compensatory picks?** No, that's refused. To
   allow it, a term would need a way to say which one it means.
 
@@ -37,6 +34,7 @@ SPEC.md leaves these open. Each says what the program does today.
    to the name.
 10. Right after a team is paid a pick, or gets one back in a swap, it has a pick to give under each
     name that the term used.
+11. No league is accepted in which a round leaves out a team that hasn't forfeited it.
 
 ## Other rules
 - When a team promises "Atlanta's pick", or gives it back in a swap, that means the first of these
@@ -47,7 +45,11 @@ SPEC.md leaves these open. Each says what the program does today.
   2. The pick that Atlanta earned.
   3. The earliest in the round that was last moved by a term which promised "Atlanta's pick". After
      a swap, both picks answer to both of the term's names.
-- A round can't be empty.
+- A round can't be empty, even if every team has forfeited it.
+- A round that's empty, or that repeats a team or has an unknown one, is refused for that, and not
+  for a team that it leaves out.
+- A forfeit's team has to be one of the teams, and its round at least 1. One that's repeated, or is
+  for a round that isn't listed, does no harm.
 - Drafts may be listed in any order, and are reported in that order. No year may be listed twice.
   A draft with no rounds is accepted, and its year counts as over.
 - Teams and agreement ids are unique, are matched exactly, and can't be blank or hold control

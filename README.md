@@ -51,7 +51,10 @@ It exits with 1 for a mistake in the league, 2 for a wrong option or a file that
 }
 ```
 
-Each round of a draft lists the teams that earned its picks, in order, before any trades.
+Each round of a draft lists the teams that earned its picks, in order, before any trades. It has to
+list exactly the teams that haven't forfeited it, so a draft with a short round needs a field such
+as `"forfeits": [{"team": "BOS", "round": 1}]`. A forfeit with no `round` covers every round of that
+draft. A forfeited pick takes no place in its round, and a claim on it goes unpaid.
 
 An agreement owes one pick or one swap, so a trade of several picks is several agreements with the
 same date. Agreements take their turns by date, and a debt keeps its seniority when it rolls over or
@@ -116,6 +119,8 @@ when that breaks a rule of `League.is_valid`, in src/league.stet. These are prov
 
 - **Picks.** It has exactly the drafts' rounds, each with the picks of its order. Each pick has one
   owner, and a chain that leads there with no gap from the team that earned it.
+- **No team is left out.** In each round, every team either earned a pick or forfeited it, and never
+  both.
 - **Seniority.** Every agreement is settled once, by date, and those of one date as they're listed.
   Each term is decided on just what the terms before it left.
 - **Later agreements change nothing.** If two accepted leagues differ only by agreements that are

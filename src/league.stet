@@ -1,7 +1,7 @@
 // Everything that a caller provides, and the mistakes in it that are refused.
 import json { Json }
-import ./agreement { Agreement, Name, Team, Term }
-import ./board { Draft, has_one_per_year }
+import ./agreement { Agreement, Name, RoundNumber, Team, Term }
+import ./board { Draft, Forfeit, has_one_per_year }
 
 pub data League { teams: List<Team>, drafts: List<Draft>, agreements: List<Agreement> }
 
@@ -15,6 +15,8 @@ pub type Problem =
   | team_listed_twice(Team)
   | unknown_team(Team)
   | empty_round
+  | left_out(round: Int, team: Team)
+  | listed_despite_forfeit(round: Int, team: Team)
   | trade_with_itself
   | no_terms
   | years_out_of_order
@@ -41,6 +43,8 @@ fn Problem.message(self) -> Text {
     :team_listed_twice(team) => "{team} is listed twice"
     :unknown_team(team) => "{team} isn't one of the teams"
     :empty_round => "a round has no picks"
+    :left_out(round, team) => "round {round} leaves out {team}, which hasn't forfeited it"
+    :listed_despite_forfeit(round, team) => "round {round} lists {team}, which has forfeited it"
     :trade_with_itself => "a team can't trade with itself"
     :no_terms => "it has no terms"
     :years_out_of_order => "a debt can't roll or convert into an earlier year"
@@ -61,8 +65,21 @@ pub spec fn League.is_valid(self) -> Bool {
 }
 
 spec fn League.allows_draft(self, draft: Draft) -> Bool {
-  every order in draft.rounds {
+  @allows_forfeits(draft) and every order in draft.rounds {
     order.size > 0 and order.all_distinct(team => team) and every team in order { @teams.has(team) }
+  }
+}
+
+spec fn League.allows_forfeits(self, draft: Draft) -> Bool {
+  every forfeit in draft.forfeits { @teams.has(forfeit.team) }
+    and every index, order in draft.rounds {
+      every team in @teams { order.has(team) != has_forfeited(draft, team, index + 1) }
+    }
+}
+
+spec fn has_forfeited(draft: Draft, team: Team, round: Int) -> Bool {
+  any forfeit in draft.forfeits {
+    forfeit.team == team and (forfeit.round is none or forfeit.round == round)
   }
 }
 
@@ -163,7 +180,31 @@ fn Known.add_draft(edit self, draft: Draft) {
     if first_repeat(order) is some(team) { fail Problem.team_listed_twice(team) }
   }
 
+  @check_forfeits(draft)
   @rounds_by_year[draft.year] = draft.rounds.size
+}
+
+fn Known.check_forfeits(self, draft: Draft) {
+  claim succeeds == @league.allows_forfeits(draft)
+
+  for forfeit in draft.forfeits { @check_team(forfeit.team) }
+
+  forfeits = Set.of(draft.forfeits)
+  for index, order in draft.rounds { @check_round(index + 1, order, forfeits) }
+}
+
+// A team that's left out by mistake would move the later picks up, perhaps into their protections.
+fn Known.check_round(self, round: RoundNumber, order: [Team], forfeits: Set<Forfeit>) {
+  claim succeeds == every team in @league.teams {
+    order.has(team) != (forfeits.has(Forfeit { team }) or forfeits.has(Forfeit { team, round }))
+  }
+
+  listed = Set.of(order)
+  for team in @teams {
+    is_forfeited = forfeits.has(Forfeit { team }) or forfeits.has(Forfeit { team, round })
+    if listed.has(team) and is_forfeited { fail Problem.listed_despite_forfeit(round, team) }
+    if not listed.has(team) and not is_forfeited { fail Problem.left_out(round, team) }
+  }
 }
 
 fn Known.add_agreement(edit self, agreement: Agreement) {

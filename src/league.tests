@@ -3,7 +3,10 @@ import ./samples { first_round, trade }
 fn valid_league() -> League {
   League {
     teams: ["A", "B"],
-    drafts: [Draft { year: 2029, rounds: [["B"]] }, Draft { year: 2027, rounds: [["A", "B"]] }],
+    drafts: [
+      Draft { year: 2029, rounds: [["B"]], forfeits: [Forfeit { team: "A" }] },
+      Draft { year: 2027, rounds: [["A", "B"]] },
+    ],
     agreements: [trade("t", "A", "B", [first_round(2027)], date: "2026-12-31")],
   }
 }
@@ -18,7 +21,7 @@ fn verdict(change: fn(edit League)) -> Text {
 
 fn verdict_on(term: Term) -> Text { verdict(league => league.agreements[0].terms = [term]) }
 
-test "drafts may come in any order, skip years, leave out a team or be missing altogether" {
+test "drafts may come in any order, skip years, have forfeits or be missing altogether" {
   expect verdict(_ => {}) == "ok"
   expect verdict(league => league.drafts.clear()) == "ok"
   League { teams: [], drafts: [], agreements: [] }.validate()
@@ -31,6 +34,42 @@ test "mistakes in the teams and the draft order" {
   expect verdict(league => league.drafts[0].rounds[0].push("B")) == "draft 2029: B is listed twice"
   expect verdict(league => league.drafts[0].rounds[0].push("a"))
     == "draft 2029: a isn't one of the teams"
+}
+
+// The verdict once the 2027 draft has these rounds and forfeits.
+fn verdict_on_draft(rounds: List<List<Team>>, forfeits: List<Forfeit>) -> Text {
+  verdict(league => league.drafts[1] = Draft { year: 2027, rounds, forfeits })
+}
+
+const a_in_every_round = Forfeit { team: "A" }
+const a_in_round_2 = Forfeit { team: "A", round: 2 }
+
+test "a round lists exactly the teams that haven't forfeited it" {
+  expect verdict_on_draft([["A", "B"], ["B"]], [a_in_round_2]) == "ok"
+  expect verdict_on_draft([["B"], ["B"]], [a_in_every_round]) == "ok"
+  expect verdict_on_draft([["A", "B"], ["B"]], [])
+    == "draft 2027: round 2 leaves out A, which hasn't forfeited it"
+  expect verdict_on_draft([["B"], ["B"]], [a_in_round_2])
+    == "draft 2027: round 1 leaves out A, which hasn't forfeited it"
+  expect verdict_on_draft([["A", "B"], ["A"]], [a_in_round_2])
+    == "draft 2027: round 2 lists A, which has forfeited it"
+  expect verdict_on_draft([["B"], ["B", "A"]], [a_in_every_round])
+    == "draft 2027: round 2 lists A, which has forfeited it"
+}
+
+test "a forfeit may be repeated, or be for a round that isn't listed" {
+  expect verdict_on_draft([["B"], ["B"]], [a_in_round_2, a_in_every_round, a_in_round_2]) == "ok"
+  expect verdict_on_draft([["A", "B"]], [a_in_round_2]) == "ok"
+}
+
+test "a forfeit's team has to exist, even if its round isn't listed" {
+  expect verdict_on_draft([["A", "B"]], [Forfeit { team: "X", round: 2 }])
+    == "draft 2027: X isn't one of the teams"
+}
+
+test "a round can't be empty, even if every team has forfeited it" {
+  expect verdict_on_draft([["A", "B"], []], [a_in_round_2, Forfeit { team: "B", round: 2 }])
+    == "draft 2027: a round has no picks"
 }
 
 test "mistakes in an agreement" {

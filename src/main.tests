@@ -79,3 +79,50 @@ test "a team that's left out of a round doesn't move a pick into its protection"
       == refused("draft 2027: round 1 leaves out BOS, which hasn't forfeited it")
   })
 }
+
+test "a forfeit that can't be right is refused" with scenarios {
+  with_tool(() => {
+    rounds = `"rounds": [["ATL", "CHI", "DEN"], ["ATL", "BOS", "CHI", "DEN"]]`
+    expect run_command("", input: league_with(rounds + `, "forfeits": [{"team": "BOS"}]`))
+      == refused("draft 2027: round 2 lists BOS, which has forfeited it")
+    expect run_command(
+      "",
+      input: league_with(rounds + `, "forfeits": [{"team": "BOS", "round": 0}]`),
+    ) == refused(`"drafts[0].forfeits[0].round": must be at least 1`)
+  })
+}
+
+test "a forfeited pick isn't listed, and a claim on it goes unpaid" with scenarios {
+  input = `{"teams": ["ATL", "BOS", "CHI", "DEN", "LAC"], "drafts": [{"year": 2027, `
+    + `"rounds": [["ATL", "CHI", "DEN"], ["ATL", "BOS", "CHI", "DEN"]], `
+    + `"forfeits": [{"team": "BOS", "round": 1}, {"team": "LAC"}, `
+    + `{"team": "LAC", "round": 2}, {"team": "ATL", "round": 3}]}], `
+    + `"agreements": [{"id": "owed", "date": "2025-01-03", "from": "CHI", "to": "DEN", `
+    + `"terms": [{"year": 2027, "round": 1, "protected_top": 2}]}, `
+    + `{"id": "lost", "date": "2025-02-01", "from": "BOS", "to": "ATL", `
+    + `"terms": [{"year": 2027, "round": 1}], "converts_to": [{"year": 2027, "round": 2}]}]}`
+  stdout = """
+    2027 round 1
+      #1  ATL  own pick
+      #2  CHI  own pick
+      #3  DEN  own pick
+
+    2027 round 2
+      #1  ATL  own pick
+      #2  ATL  BOS -> ATL (lost)
+      #3  CHI  own pick
+      #4  DEN  own pick
+
+    Agreements, most senior first
+      owed (2025-01-03), CHI to DEN: expired
+        CHI's 2027 round 1, top 2 protected: stayed home at #2
+      lost (2025-02-01), BOS to ATL: converted
+        BOS's 2027 round 1: BOS didn't hold its own pick
+        replacement 1: delivered
+          BOS's 2027 round 2: conveyed #2
+
+    """
+  with_tool(() => {
+    expect run_command("", input: input) == CommandResult { stdout }
+  })
+}

@@ -126,6 +126,10 @@ pub fn resolve(league: League) -> Resolution {
     no_debt_is_overdue(league, board, settlement)
   }
 
+  prove every draft in league.drafts { accounts_for_every_team(board, league, draft) } by {
+    no_team_is_left_out(league, board, draft)
+  }
+
   Resolution { board, settlements }
 }
 

@@ -1,7 +1,7 @@
 // Generates valid leagues that are small enough for agreements to compete for the same picks.
 import random
 import ./agreement { Agreement, Team, Term }
-import ./board { Draft }
+import ./board { Draft, Forfeit }
 import ./league { League }
 import ./samples { trade }
 
@@ -13,8 +13,7 @@ pub type AgreementCount = Int where 0 <= it <= 24
 // The drafts of 2027 and 2028 are known, and terms run into 2029.
 pub fn SmallLeague.league(self) -> League {
   var rng = random.new(@seed)
-  drafts =
-    [2027, 2028].map(year => Draft { year, rounds: [some_order(edit rng), some_order(edit rng)] })
+  drafts = [2027, 2028].map(year => some_draft(edit rng, year))
   agreements = List.filled_by(@agreements, index => some_agreement(edit rng, index))
   League { teams, drafts, agreements }
 }
@@ -37,10 +36,18 @@ fn shuffled_teams(edit rng: random.Rng) -> List<Team> {
 }
 
 // Now and then a team has forfeited its pick.
-fn some_order(edit rng: random.Rng) -> List<Team> {
-  var order = shuffled_teams(edit rng)
-  if rng.below(8) == 0 { _ = order.pop() }
-  order
+fn some_draft(edit rng: random.Rng, year: Int) -> Draft {
+  var draft = Draft { year, rounds: [] }
+  for round in 1..=2 {
+    var order = shuffled_teams(edit rng)
+    if rng.below(8) == 0 and order.pop() is some(team) {
+      draft.forfeits.push(Forfeit { team, round })
+    }
+
+    draft.rounds.push(order)
+  }
+
+  draft
 }
 
 fn some_agreement(edit rng: random.Rng, index: Int) -> Agreement {

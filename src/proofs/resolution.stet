@@ -78,3 +78,8 @@ proof fn due_round_is_known(league: League, board: Board, term: Term) {
       and round.follows(draft.rounds[term.round - 1])
   }
 }
+
+proof fn no_team_is_left_out(league: League, board: Board, draft: Draft) {
+  require league.is_valid(), league.drafts.has(draft), board.has_picks_of(draft)
+  claim accounts_for_every_team(board, league, draft)
+}
