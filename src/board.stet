@@ -1,10 +1,16 @@
 // Every round whose order is known.
+import time
 import ./agreement { Agreement, RoundNumber, Team, Term }
 import ./ledger { Entry, Ledger, only_its_round_changes, order_of, stays_right }
 import ./round { Outcome, Round }
 
 // Each round lists the teams that earned its picks, in order, before any trades.
-pub data Draft { year: Int, rounds: List<List<Team>>, forfeits: List<Forfeit> = [] }
+pub data Draft {
+  year: Int,
+  rounds: List<List<Team>>,
+  forfeits: List<Forfeit> = [],
+  date: time.Date? = none,  // The last day on which its picks can be traded.
+}
 
 // A team has no pick in this round, or in any round of the draft if none is given.
 pub data Forfeit { team: Team, round: RoundNumber? = none }

@@ -126,3 +126,20 @@ test "a forfeited pick isn't listed, and a claim on it goes unpaid" with scenari
     expect run_command("", input: input) == CommandResult { stdout }
   })
 }
+
+// A league whose 2027 draft is dated June 24. `agreements` has the items of that list.
+fn dated_league(agreements: Str) -> Text {
+  `{"teams": ["ATL", "BOS", "CHI", "DEN"], "drafts": [{"year": 2027, "date": "2027-06-24", `
+    + `"rounds": [["ATL", "BOS", "CHI", "DEN"]]}], "agreements": [`
+    + agreements
+    + "]}"
+}
+
+test "a trade in December can't take a pick that was used in June" with scenarios {
+  late = `{"id": "late", "date": "2027-12-15", "from": "ATL", "to": "DEN", `
+    + `"terms": [{"year": 2027, "round": 1}]}`
+  with_tool(() => {
+    expect run_command("", input: dated_league(late))
+      == refused("agreement late: it's dated after the 2027 draft")
+  })
+}
