@@ -66,6 +66,13 @@ spec fn accounts_for_every_team(board: Board, league: League, draft: Draft) -> B
   }
 }
 
+// Says that an agreement has no term or replacement for a draft whose date had passed.
+spec fn is_in_time_for(agreement: Agreement, draft: Draft) -> Bool {
+  if draft.date is some(last_day) and agreement.date > last_day {
+    every term in agreement.terms + agreement.converts_to { term.year != draft.year }
+  }
+}
+
 // Fails with a `league.Invalid` if the league has a mistake in it.
 pub fn resolve(league: League) -> Resolution {
   claim succeeds == league.is_valid()
@@ -104,6 +111,13 @@ pub fn resolve(league: League) -> Resolution {
   // No pick moves up a place because a team was left out, or down because a forfeit was ignored.
   claim if succeeds {
     every draft in league.drafts { accounts_for_every_team(result.board, league, draft) }
+  }
+
+  // No agreement claims a pick that's already used.
+  claim if succeeds {
+    every agreement in league.agreements {
+      every draft in league.drafts { is_in_time_for(agreement, draft) }
+    }
   }
 
   league.validate()
