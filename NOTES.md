@@ -12,9 +12,6 @@ SPEC.md leaves these open. Each says what the program does today.
 - **Is an unused swap right still owed?** Yes, so it rolls over, converts or expires. That holds if
   it wasn't worth using, and even if its holder had traded away the pick that it would give back.
   The alternative is that it lapses, and the other team owes no replacement.
-- **Can an agreement claim a draft that was held earlier in the same year?** Yes, since drafts have
-  no dates. One from December takes a pick in that year's draft, so a mistyped year gets no warning.
-  The alternative is to date each draft, and refuse it.
 - **Can a team earn two picks in one round, as with compensatory picks?** No, that's refused. To
   allow it, a term would need a way to say which one it means.
 
@@ -35,6 +32,7 @@ SPEC.md leaves these open. Each says what the program does today.
 10. Right after a team is paid a pick, or gets one back in a swap, it has a pick to give under each
     name that the term used.
 11. No league is accepted in which a round leaves out a team that hasn't forfeited it.
+12. No league is accepted in which an agreement claims a draft whose date had passed.
 
 ## Other rules
 - When a team promises "Atlanta's pick", or gives it back in a swap, that means the first of these
@@ -57,7 +55,6 @@ SPEC.md leaves these open. Each says what the program does today.
 - An agreement needs two different teams and at least one term, and can't swap a pick for itself.
 - An agreement's terms may share a year, but never go back one. Its replacements may come in any
   order, but none may be for a year before its last term's.
-- An agreement can't claim a draft from before its own calendar year.
 - A protection can't be wider than the number of teams.
 - A replacement has one term, and doesn't convert again.
 - The command refuses JSON with a field that it doesn't know.

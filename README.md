@@ -56,6 +56,12 @@ list exactly the teams that haven't forfeited it, so a draft with a short round 
 as `"forfeits": [{"team": "BOS", "round": 1}]`. A forfeit with no `round` covers every round of that
 draft. A forfeited pick takes no place in its round, and a claim on it goes unpaid.
 
+A draft may have a `"date"`, the last day on which its picks can be traded, which needn't fall in
+the draft's own year. An agreement that's dated after that day is refused if any of its terms or
+replacements is for that draft. So is one from a later calendar year than the draft's `year`.
+**An undated draft has only that check by year,** so a trade from December can still take a pick
+that was used in June.
+
 An agreement owes one pick or one swap, so a trade of several picks is several agreements with the
 same date. Agreements take their turns by date, and a debt keeps its seniority when it rolls over or
 converts. Its `terms` are tried in order until one pays:
@@ -137,6 +143,8 @@ when that breaks a rule of `League.is_valid`, in src/league.stet. These are prov
   other halves of their swaps, in order. So nothing moves unreported, and no payment is undone.
 - **No pick is taken without a promise.** Every move is between the teams of the agreement that it
   names, which has a term for that round that doesn't protect that position.
+- **No trade comes too late.** No agreement has a term or a replacement for a draft whose date had
+  passed.
 - **No debt is lost or paid twice.** An obligation's terms are tried in order, at most one pays, and
   it converts or expires only when all have failed. Every replacement is accounted for too. A debt
   that's carried forward keeps all its untried terms, and they're all after the last draft.

@@ -1,5 +1,6 @@
 // Everything that a caller provides, and the mistakes in it that are refused.
 import json { Json }
+import time
 import ./agreement { Agreement, Name, RoundNumber, Team, Term }
 import ./board { Draft, Forfeit, has_one_per_year }
 
@@ -100,6 +101,9 @@ spec fn League.allows_term(self, agreement: Agreement, term: Term) -> Bool {
   @teams.has(pick_of)
     and (if term.swap_for is some(team) { @teams.has(team) and team != pick_of })
     and agreement.date.year <= term.year
+    and every draft in @drafts {
+      if draft.year == term.year and draft.date is some(last_day) { agreement.date <= last_day }
+    }
     and term.protected_top <= @teams.size
     and (has_order or @ends_before(term.year))
 }
@@ -126,14 +130,14 @@ internal fn League.validate(self) {
 
   for at, draft in @drafts {
     invariant identical(known.league, self) and known.ids.is_empty()
-    invariant has_one_per_year(@drafts[..at]) and known.has_rounds_of(@drafts[..at])
+    invariant has_one_per_year(@drafts[..at]) and known.has_drafts(@drafts[..at])
     invariant every checked in @drafts[..at] { @allows_draft(checked) }
 
     known.add_draft(draft) catch problem { fail Invalid { subject: :draft(draft.year), problem } }
   }
 
   for at, agreement in @agreements {
-    invariant identical(known.league, self) and known.has_rounds_of(@drafts)
+    invariant identical(known.league, self) and known.has_drafts(@drafts)
     invariant every id: Name {
       known.ids.has(id) == any checked in @agreements[..at] { checked.id == id }
     }
@@ -152,7 +156,7 @@ type Known {
   league: ProofOnly<League>,
   teams: Set<Team>,
   last_year: Int?,
-  rounds_by_year: Map<Int, Int> = Map(),
+  drafts_by_year: Map<Int, KnownDraft> = Map(),
   ids: Set<Name> = Set(),
 }
   claim every team: Team { @teams.has(team) == @league.teams.has(team) }
@@ -161,19 +165,23 @@ type Known {
     @league.ends_before(year) == not (@last_year is some(last) and year <= last)
   }
 
-spec fn Known.has_rounds_of(self, drafts: [Draft]) -> Bool {
-  every draft in drafts { @rounds_by_year.get(draft.year) == draft.rounds.size }
+data KnownDraft { rounds: Int, date: time.Date? }
+
+spec fn Known.has_drafts(self, drafts: [Draft]) -> Bool {
+  every draft in drafts {
+    @drafts_by_year.get(draft.year) == KnownDraft { rounds: draft.rounds.size, date: draft.date }
+  }
     and every year: Int {
-      if @rounds_by_year.has(year) {
+      if @drafts_by_year.has(year) {
         any draft in drafts { draft.year == year }
       }
     }
 }
 
 fn Known.add_draft(edit self, draft: Draft) {
-  claim succeeds == (not (old @rounds_by_year).has(draft.year) and @league.allows_draft(draft))
+  claim succeeds == (not (old @drafts_by_year).has(draft.year) and @league.allows_draft(draft))
 
-  if @rounds_by_year.has(draft.year) { fail Problem.listed_twice }
+  if @drafts_by_year.has(draft.year) { fail Problem.listed_twice }
   for order in draft.rounds {
     if order.is_empty() { fail Problem.empty_round }
     for team in order { @check_team(team) }
@@ -181,7 +189,7 @@ fn Known.add_draft(edit self, draft: Draft) {
   }
 
   @check_forfeits(draft)
-  @rounds_by_year[draft.year] = draft.rounds.size
+  @drafts_by_year[draft.year] = KnownDraft { rounds: draft.rounds.size, date: draft.date }
 }
 
 fn Known.check_forfeits(self, draft: Draft) {
@@ -208,7 +216,7 @@ fn Known.check_round(self, round: RoundNumber, order: [Team], forfeits: Set<Forf
 }
 
 fn Known.add_agreement(edit self, agreement: Agreement) {
-  proved require @has_rounds_of(@league.drafts)
+  proved require @has_drafts(@league.drafts)
   claim succeeds == (not (old @ids).has(agreement.id) and @league.allows_agreement(agreement))
 
   if @ids.has(agreement.id) { fail Problem.listed_twice }
@@ -227,7 +235,7 @@ fn Known.add_agreement(edit self, agreement: Agreement) {
 }
 
 fn Known.check_term(self, agreement: Agreement, term: Term) {
-  proved require @has_rounds_of(@league.drafts)
+  proved require @has_drafts(@league.drafts)
   claim succeeds == @league.allows_term(agreement, term)
 
   pick_of = term.pick_of else agreement.from
@@ -237,11 +245,13 @@ fn Known.check_term(self, agreement: Agreement, term: Term) {
     if team == pick_of { fail Problem.swap_for_same_pick }
   }
 
-  if term.year < agreement.date.year { fail Problem.dated_after_draft(term.year) }
+  draft = @drafts_by_year.get(term.year)
+  is_late = draft?.date is some(last_day) and agreement.date > last_day
+  if is_late or term.year < agreement.date.year { fail Problem.dated_after_draft(term.year) }
   if term.protected_top > @teams.size { fail Problem.protection_too_wide(term.protected_top) }
 
   is_due = @last_year is some(last_year) and term.year <= last_year
-  has_order = @rounds_by_year.get(term.year) is some(rounds) and term.round <= rounds
+  has_order = draft?.rounds is some(rounds) and term.round <= rounds
   if is_due and not has_order { fail Problem.missing_order(term.year, term.round) }
 }
 

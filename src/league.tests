@@ -1,4 +1,4 @@
-import ./samples { first_round, trade }
+import ./samples { day, first_round, trade }
 
 fn valid_league() -> League {
   League {
@@ -96,6 +96,41 @@ test "a debt never goes back in time" {
   expect verdict(league => league.agreements[0].converts_to.push(first_round(2026))) == backward
   expect verdict(league => league.agreements[0].converts_to.push(first_round(2027))) == "ok"
   expect verdict_on(first_round(2025)) == "agreement t: it's dated after the 2025 draft"
+}
+
+// The verdict on an agreement that's made on `date`, if the 2029 draft is dated `last_day`.
+fn verdict_on_dates(
+  date: Str,
+  last_day: Str,
+  terms: List<Term> = [first_round(2029)],
+  converts_to: List<Term> = [],
+) -> Text {
+  verdict(league => {
+    league.drafts[0].date = day(last_day)
+    league.agreements = [Agreement { ..trade("t", "A", "B", terms, date), converts_to }]
+  })
+}
+
+const too_late: Str = "agreement t: it's dated after the 2029 draft"
+
+test "a draft's picks can be traded up to and on its date" {
+  expect verdict_on_dates(each("2028-12-31", "2029-06-23", "2029-06-24"), "2029-06-24") == "ok"
+  expect verdict_on_dates(each("2029-06-25", "2029-07-01"), "2029-06-24") == too_late
+  expect verdict_on_dates("2029-06-25", "2029-06-24", [first_round(2030)]) == "ok"
+}
+
+test "a draft's date covers a later term or a replacement that would never be reached" {
+  (paid, unreached) = (first_round(2027), first_round(2029))
+  expect verdict_on_dates("2027-01-02", "2027-01-01", [paid]) == "ok"
+  expect verdict_on_dates("2027-01-02", "2027-01-01", [paid, unreached]) == too_late
+  expect verdict_on_dates("2027-01-02", "2027-01-01", [paid], [unreached]) == too_late
+}
+
+test "a draft's date may be in another year, and the calendar year is still checked" {
+  expect verdict_on_dates("2028-11-30", "2028-11-30") == "ok"
+  expect verdict_on_dates("2028-12-01", "2028-11-30") == too_late
+  expect verdict_on_dates("2029-12-31", "2030-02-01") == "ok"
+  expect verdict_on_dates("2030-01-01", "2030-02-01") == too_late
 }
 
 test "a term that's due needs its round's order" {

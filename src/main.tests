@@ -143,3 +143,27 @@ test "a trade in December can't take a pick that was used in June" with scenario
       == refused("agreement late: it's dated after the 2027 draft")
   })
 }
+
+test "a trade can be made on draft night, or later for the next draft" with scenarios {
+  agreements = `{"id": "draft-night", "date": "2027-06-24", "from": "ATL", "to": "DEN", `
+    + `"terms": [{"year": 2027, "round": 1}]}, `
+    + `{"id": "december", "date": "2027-12-15", "from": "BOS", "to": "CHI", `
+    + `"terms": [{"year": 2028, "round": 1}]}`
+  stdout = """
+    2027 round 1
+      #1  DEN  ATL -> DEN (draft-night)
+      #2  BOS  own pick
+      #3  CHI  own pick
+      #4  DEN  own pick
+
+    Agreements, most senior first
+      draft-night (2027-06-24), ATL to DEN: delivered
+        ATL's 2027 round 1: conveyed #1
+      december (2027-12-15), BOS to CHI: carried forward
+        BOS's 2028 round 1: due next
+
+    """
+  with_tool(() => {
+    expect run_command("", input: dated_league(agreements)) == CommandResult { stdout }
+  })
+}

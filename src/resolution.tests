@@ -132,13 +132,12 @@ test "no team pays twice with a pick that it got once" (small: SmallLeague) {
   for id, _ in result.board.rounds { expect_each_pick_spent_once(result, id) }
 }
 
-// The next two pin today's answers to open questions in NOTES.md.
 test "a swap right converts if its holder has traded away the pick that it would give back" {
   convertible = Agreement { ..swap_up, converts_to: [Term { year: 2028, round: 2 }] }
   expect resolved([first_of("B", "sold", "B", "C"), convertible]).owners() == "ACC ABC ABC BBC"
 }
 
-test "an agreement from the last day of a year can claim that year's draft" {
+test "an agreement from the last day of a year can claim that year's draft, if that's undated" {
   late = trade("t", "A", "B", [first_round(2027)], date: "2027-12-31")
   expect resolved([late]).owners() == "BBC ABC ABC ABC"
 }
