@@ -161,7 +161,7 @@ These are only tested:
 - That a pick which is promised twice still pays once when other trades come between the promises.
 - Which mistake a refusal names.
 - The command: reading the JSON, the text and order of the report, and the exit codes.
-- That another project can add the library and run the example above.
+- That another project can add the library, run the example above, and give forfeits and dates.
 - Speed. The largest test has 100 seven-round drafts of 32 teams and 100,000 agreements, and
   takes about a second and 270 MB.
 

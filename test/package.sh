@@ -13,3 +13,36 @@ BOS has ATL's pick
 ATL has BOS's pick
 delivered
 END
+
+# That example gives no forfeits and no date. This caller gives both.
+cat > src/main.stet <<'END'
+import time
+import league/draft_picks { Agreement, Draft, Forfeit, League, Term, resolve }
+
+fn main() {
+  draft = Draft {
+    year: 2027,
+    rounds: [["ATL"]],
+    forfeits: [Forfeit { team: "BOS", round: 1 }, Forfeit { team: "CHI" }],
+    date: time.Date { year: 2027, month: 6, day: 24 },
+  }
+
+  for day in [24, 25] {
+    date = time.Date { year: 2027, month: 6, day }
+    term = Term { year: 2027, round: 1 }
+    trade = Agreement { id: "t", date, from: "ATL", to: "BOS", terms: [term] }
+    league = League { teams: ["ATL", "BOS", "CHI"], drafts: [draft], agreements: [trade] }
+    resolved = resolve(league) catch invalid {
+      Console.print("{invalid}")
+      continue
+    }
+
+    Console.print(resolved.settlements[0].original.status.name)
+  }
+}
+END
+stet run src/main.stet > out
+diff - out <<'END'
+delivered
+agreement t: it's dated after the 2027 draft
+END
