@@ -126,8 +126,17 @@ fn Round.find_held(self, team: Team, pick_of: Team) -> Int? {
     none => every position in 1..=@picks.size { not @holds(team, pick_of, position) }
   }
 
+  var original: Int? = none, so_traded: Int? = none
   for index, pick in @picks {
-    if @stands_for[index] == pick_of and pick.owner == team { return index + 1 }
+    invariant original
+      == @slots()[..index].find_where(slot => slot.owner == team and slot.origin == pick_of)
+    invariant so_traded
+      == @slots()[..index].find_where(slot => slot.owner == team and slot.traded_as.has(pick_of))
+
+    if pick.owner != team { continue }
+    if @stands_for[index] == pick_of { return index + 1 }
+    if original is none and pick.origin == pick_of { original = index }
+    if so_traded is none and @traded_as[index].has(pick_of) { so_traded = index }
   }
 
   prove @slots().find_where(slot => slot.owner == team and slot.stands_for == pick_of) is none
@@ -135,16 +144,7 @@ fn Round.find_held(self, team: Team, pick_of: Team) -> Int? {
   // Any other would be a second pick under one name, so a repeated promise would take both.
   if @spent.has((team, pick_of)) { return none }
 
-  prove @slots().find_where(slot => slot.owner == team and slot.origin == pick_of)
-    == @picks.find_where(pick => pick.owner == team and pick.origin == pick_of)
-  original = @picks.find_where(pick => pick.owner == team and pick.origin == pick_of)
-  if original is some(index) { return index + 1 }
-
-  for index, pick in @picks {
-    if @traded_as[index].has(pick_of) and pick.owner == team { return index + 1 }
-  }
-
-  none
+  (original else so_traded).map(index => index + 1)
 }
 
 // Says what a term would get from the round as it stands.
