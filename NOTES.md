@@ -1,19 +1,9 @@
 # Notes
 
 ## Open questions
-SPEC.md leaves these open. Each says what the program does today.
-
-- **Does a debt roll on by itself when an earlier agreement took the pick?** No. It rolls only into
-  the years that its agreement lists. After those it converts or expires, even if it had no
-  protection, and the report says why it went unpaid.
-- **Which of two agreements of the same date is senior?** The one that's listed first.
-- **Can an agreement claim a pick that its maker only gets by a later agreement?** No. Each
-  agreement has one turn, and sees only what the earlier ones left.
-- **Is an unused swap right still owed?** Yes, so it rolls over, converts or expires. That holds if
-  it wasn't worth using, and even if its holder had traded away the pick that it would give back.
-  The alternative is that it lapses, and the other team owes no replacement.
-- **Can a team earn two picks in one round, as with compensatory picks?** No, that's refused. To
-  allow it, a term would need a way to say which one it means.
+- **Can a round be empty if every team has forfeited it?** Today it's refused, like any empty round.
+  So such a round can only be left off the end of its draft, and then a claim on it is refused too.
+  The alternative is to accept it, and have claims on it go unpaid.
 
 ## Rules that must always hold
 1. Every pick in the draft order ends with exactly one owner. None is lost, added or reordered.
@@ -35,6 +25,13 @@ SPEC.md leaves these open. Each says what the program does today.
 12. No league is accepted in which an agreement claims a draft whose date had passed.
 
 ## Other rules
+- A debt rolls only into the years that its agreement lists. After those it converts or expires,
+  even if it had no protection and an earlier agreement took the pick.
+- Of two agreements of one date, the first listed is senior.
+- An agreement can't claim a pick that its maker gets only by a later one.
+- An unused swap right is still owed, so it rolls over, converts or expires. That holds if it wasn't
+  worth using, and even if its holder had sold the pick to give back.
+- A team earns at most one pick in a round.
 - When a team promises "Atlanta's pick", or gives it back in a swap, that means the first of these
   that it holds. Once it has conveyed "Atlanta's pick", only the first counts, until it's paid that
   pick again or gets it from a swap's holder (rule 9).
@@ -43,7 +40,6 @@ SPEC.md leaves these open. Each says what the program does today.
   2. The pick that Atlanta earned.
   3. The earliest in the round that was last moved by a term which promised "Atlanta's pick". After
      a swap, both picks answer to both of the term's names.
-- A round can't be empty, even if every team has forfeited it.
 - A round that's empty, or that repeats a team or has an unknown one, is refused for that, and not
   for a team that it leaves out.
 - A forfeit's team has to be one of the teams, and its round at least 1. One that's repeated, or is

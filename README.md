@@ -56,6 +56,8 @@ list exactly the teams that haven't forfeited it, so a draft with a short round 
 as `"forfeits": [{"team": "BOS", "round": 1}]`. A forfeit with no `round` covers every round of that
 draft. A forfeited pick takes no place in its round, and a claim on it goes unpaid.
 
+A team earns at most one pick in a round, so a round with compensatory picks is refused.
+
 A draft may have a `"date"`, the last day on which its picks can be traded, which needn't fall in
 the draft's own year. An agreement that's dated after that day is refused if any of its terms or
 replacements is for that draft. So is one from a later calendar year than the draft's `year`.
