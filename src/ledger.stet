@@ -161,8 +161,6 @@ pub spec fn Ledger.is_right(self) -> Bool {
 pub proof fn stays_right(ledger: Ledger, entry: Entry) {
   require ledger.is_right(), ledger.calls_for(entry)
   claim ledger.plus([entry]).is_right()
-
-  prove ledger.plus([entry]).before(ledger.entries.size) == ledger
 }
 
 // A new entry changes only its own round.
@@ -178,6 +176,4 @@ pub proof fn only_its_round_changes(ledger: Ledger, entry: Entry, id: RoundId) {
         == if is_own { entry.leaves_spent(team, name, had_spent) } else { had_spent }
     }
   }
-
-  prove after.before(ledger.entries.size) == ledger
 }
