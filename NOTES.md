@@ -1,9 +1,11 @@
 # Notes
 
 ## Open questions
-- **Can a round be empty if every team has forfeited it?** Today it's refused, like any empty round.
-  So such a round can only be left off the end of its draft, and then a claim on it is refused too.
-  The alternative is to accept it, and have claims on it go unpaid.
+- **Should a name keep its pick in a ranking once that pick is gone?** Today each term looks the
+  names up afresh. Say that ATL and BOS both find #2, so "the 2nd best of ATL/BOS" has too few
+  picks. If #2 is then conveyed as "the best of ATL/BOS", and the team also holds a #3 that was last
+  traded as BOS's, BOS now finds #3, and "the 2nd best" pays with it. The alternative is to leave
+  out every name that found a pick which is gone under the group.
 
 ## Rules that must always hold
 1. Every pick in the draft order ends with exactly one owner. None is lost, added or reordered.
@@ -23,6 +25,12 @@
     name that the term used.
 11. No league is accepted in which a round leaves out a team that hasn't forfeited it.
 12. No league is accepted in which an agreement claims a draft whose date had passed.
+13. A ranked side moves the pick that its rank means, or nothing. It never falls to the next because
+    that one is protected or gone under the group.
+14. A group and rank that's promised outright twice pays once, and a team that's just been paid
+    under them has a pick to give under them.
+
+These all hold with ranked terms too. The names that such a term uses are those that its ranks meant.
 
 ## Other rules
 - A debt rolls only into the years that its agreement lists. After those it converts or expires,
@@ -40,8 +48,21 @@
   2. The pick that Atlanta earned.
   3. The earliest in the round that was last moved by a term which promised "Atlanta's pick". After
      a swap, both picks answer to both of the term's names.
+- A ranked side is decided at its term's turn, in that round, for the team that would give the pick.
+  1. Each of the group's names finds a pick as above, or is left out. A pick that several names find
+     counts once, under the first of them listed.
+  2. Picks that this team has conveyed outright under the same group, at any rank, keep their
+     places, each once.
+  3. If there are too few picks, or the one at the rank wasn't found in step 1, the term goes unpaid.
+  4. Otherwise the term goes on as if it had used that pick's name.
+- Once a team has got a pick under a group and rank, outright or in a swap, or has conveyed one
+  outright under them, they mean the name that was used, for that team in that round. The latest
+  such payment counts, and giving a pick up in a swap fixes nothing. So a second promise in those
+  words pays only if the team gets that pick again (rule 9).
+- The same teams in any order are the same group. A rank from the best is never the same rank as one
+  from the worst, even where both would count to one pick.
 - A round that's empty, or that repeats a team or has an unknown one, is refused for that, and not
-  for a team that it leaves out.
+  for a team that it leaves out. It can't be empty even if every team has forfeited it.
 - A forfeit's team has to be one of the teams, and its round at least 1. One that's repeated, or is
   for a round that isn't listed, does no harm.
 - Drafts may be listed in any order, and are reported in that order. No year may be listed twice.
@@ -49,6 +70,9 @@
 - Teams and agreement ids are unique, are matched exactly, and can't be blank or hold control
   characters.
 - An agreement needs two different teams and at least one term, and can't swap a pick for itself.
+  A swap with a ranked side may share names between its sides, or even its whole group and rank.
+- A group needs two or more of the league's teams, with none repeated, and exactly one of `best` and
+  `worst`, from 1 to the group's size. A side can't be both named and ranked.
 - An agreement's terms may share a year, but never go back one. Its replacements may come in any
   order, but none may be for a year before its last term's.
 - A protection can't be wider than the number of teams.
