@@ -16,6 +16,7 @@ pub type Draft = board.Draft
 pub type Forfeit = board.Forfeit
 pub type Agreement = agreement.Agreement
 pub type Term = agreement.Term
+pub type RankedPick = agreement.RankedPick
 pub type Name = agreement.Name
 pub type Team = agreement.Team
 pub type RoundNumber = agreement.RoundNumber

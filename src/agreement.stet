@@ -17,7 +17,25 @@ pub data Term {
   pick_of: Team? = none,    // Whose pick is promised, if it isn't the giving team's own.
   protected_top: Size = 0,  // The pick stays home if it's among this many at the top of its round.
   swap_for: Team? = none,   // Makes it a swap right: whose pick the receiving team gives back.
+
+  // A ranked pick takes the place of `pick_of`. It's Frozen so that a term without one stays small.
+  pick_among: Frozen<RankedPick>? = none,
 }
+
+// One of a group's picks, chosen by its rank. `best` counts from the earliest pick, and `worst`,
+// given instead, from the latest.
+pub data RankedPick { teams: List<Team>, best: Int? = none, worst: Int? = none }
+
+// How a term says which pick a team gives.
+internal type Side = named(Team) | ranked(Frozen<RankedPick>)
+
+// The side that `giver` gives.
+internal fn Term.promised(self, giver: Team) -> Side {
+  if @pick_among is some(ranked) { :ranked(ranked) } else { :named(@pick_of else giver) }
+}
+
+// The side that's given back, if the term is a swap right.
+internal fn Term.returned(self) -> Side? { :named(try @swap_for) }
 
 // `from` owes `to` one pick or one swap.
 pub data Agreement {

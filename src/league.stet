@@ -1,7 +1,7 @@
 // Everything that a caller provides, and the mistakes in it that are refused.
 import json { Json }
 import time
-import ./agreement { Agreement, Name, RoundNumber, Team, Term }
+import ./agreement { Agreement, Name, RankedPick, RoundNumber, Team, Term }
 import ./board { Draft, Forfeit, has_one_per_year }
 
 pub data League { teams: List<Team>, drafts: List<Draft>, agreements: List<Agreement> }
@@ -25,6 +25,10 @@ pub type Problem =
   | missing_order(year: Int, round: Int)
   | protection_too_wide(protected_top: Int)
   | swap_for_same_pick
+  | named_and_ranked
+  | group_too_small
+  | not_one_rank
+  | rank_out_of_range(rank: Int, group_size: Int)
 
 pub Invalid is Shown {
   fn text(self) -> Text {
@@ -53,6 +57,10 @@ fn Problem.message(self) -> Text {
     :missing_order(year, round) => "it needs the order of {year} round {round}"
     :protection_too_wide(top) => "top {top} is more picks than a round can have"
     :swap_for_same_pick => "a pick can't be swapped for itself"
+    :named_and_ranked => "a pick can't be both named and ranked"
+    :group_too_small => "a group needs at least two teams"
+    :not_one_rank => "a group needs exactly one of best and worst"
+    :rank_out_of_range(rank, size) => "a group of {size} has no rank {rank}"
   }
 }
 
@@ -99,13 +107,26 @@ spec fn League.allows_term(self, agreement: Agreement, term: Term) -> Bool {
   pick_of = term.pick_of else agreement.from
   has_order = any draft in @drafts { draft.year == term.year and term.round <= draft.rounds.size }
   @teams.has(pick_of)
-    and (if term.swap_for is some(team) { @teams.has(team) and team != pick_of })
+    and (if term.pick_among is some(ranked) { term.pick_of is none and @allows_ranked(ranked) })
+    and (if term.swap_for is some(team) {
+      @teams.has(team) and (term.pick_among is not none or team != pick_of)
+    })
     and agreement.date.year <= term.year
     and every draft in @drafts {
       if draft.year == term.year and draft.date is some(last_day) { agreement.date <= last_day }
     }
     and term.protected_top <= @teams.size
     and (has_order or @ends_before(term.year))
+}
+
+spec fn League.allows_ranked(self, ranked: RankedPick) -> Bool {
+  RankedPick { teams, best, worst } = ranked
+  teams.size >= 2
+    and teams.all_distinct(team => team)
+    and every team in teams { @teams.has(team) }
+    and (best is none) != (worst is none)
+    and (if best is some(rank) { 1 <= rank <= teams.size })
+    and (if worst is some(rank) { 1 <= rank <= teams.size })
 }
 
 // Says that all of the league's drafts are earlier than `year`.
@@ -240,9 +261,14 @@ fn Known.check_term(self, agreement: Agreement, term: Term) {
 
   pick_of = term.pick_of else agreement.from
   @check_team(pick_of)
+  if term.pick_among is some(ranked) {
+    if term.pick_of is not none { fail Problem.named_and_ranked }
+    @check_ranked(ranked)
+  }
+
   if term.swap_for is some(team) {
     @check_team(team)
-    if team == pick_of { fail Problem.swap_for_same_pick }
+    if team == pick_of and term.pick_among is none { fail Problem.swap_for_same_pick }
   }
 
   draft = @drafts_by_year.get(term.year)
@@ -253,6 +279,19 @@ fn Known.check_term(self, agreement: Agreement, term: Term) {
   is_due = @last_year is some(last_year) and term.year <= last_year
   has_order = draft?.rounds is some(rounds) and term.round <= rounds
   if is_due and not has_order { fail Problem.missing_order(term.year, term.round) }
+}
+
+fn Known.check_ranked(self, ranked: RankedPick) {
+  claim succeeds == @league.allows_ranked(ranked)
+
+  size = ranked.teams.size
+  if size < 2 { fail Problem.group_too_small }
+  for team in ranked.teams { @check_team(team) }
+  if first_repeat(ranked.teams) is some(team) { fail Problem.team_listed_twice(team) }
+
+  if ranked.best is not none and ranked.worst is not none { fail Problem.not_one_rank }
+  rank = ranked.best else ranked.worst else fail Problem.not_one_rank
+  if rank < 1 or rank > size { fail Problem.rank_out_of_range(rank, size) }
 }
 
 fn Known.check_team(self, team: Team) {

@@ -1,4 +1,4 @@
-import ./samples { day, first_round, trade }
+import ./samples { best, day, first_round, trade, worst }
 
 fn valid_league() -> League {
   League {
@@ -145,4 +145,38 @@ test "a protection counts within its round" {
   expect verdict_on(first_round(2027, 2)) == "ok"
   expect verdict_on(first_round(2027, 3))
     == "agreement t: top 3 is more picks than a round can have"
+}
+
+fn verdict_on_rank(ranked: Frozen<RankedPick>) -> Text {
+  verdict_on(Term { ..first_round(2027), pick_among: ranked })
+}
+
+test "a group has two or more of the teams, once each" {
+  expect verdict_on_rank(best(1, "A")) == "agreement t: a group needs at least two teams"
+  expect verdict_on_rank(Frozen.of(RankedPick { teams: [], best: 1 }))
+    == "agreement t: a group needs at least two teams"
+  expect verdict_on_rank(best(1, "A/B/A")) == "agreement t: A is listed twice"
+  expect verdict_on_rank(best(1, "A/X")) == "agreement t: X isn't one of the teams"
+}
+
+test "a group has one rank, from 1 to its size" {
+  expect verdict_on_rank(each(best(1, "A/B"), best(2, "A/B"), worst(2, "B/A"))) == "ok"
+
+  rank = each(Int.min_value(), 0, 3)
+  expect verdict_on_rank(each(best(rank, "A/B"), worst(rank, "A/B")))
+    == "agreement t: a group of 2 has no rank {rank}"
+
+  neither = RankedPick { teams: ["A", "B"] }
+  expect verdict_on_rank(Frozen.of(each(neither, RankedPick { ..neither, best: 1, worst: 2 })))
+    == "agreement t: a group needs exactly one of best and worst"
+}
+
+test "a side can't be both named and ranked" {
+  expect verdict_on(Term { ..first_round(2027), pick_of: "A", pick_among: best(1, "A/B") })
+    == "agreement t: a pick can't be both named and ranked"
+}
+
+test "a swap with a ranked side may share names between its sides" {
+  ranked = Term { ..first_round(2027), pick_among: best(1, "A/B") }
+  expect verdict_on(Term { ..ranked, swap_for: each("A", "B") }) == "ok"
 }

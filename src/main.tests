@@ -167,3 +167,21 @@ test "a trade can be made on draft night, or later for the next draft" with scen
     expect run_command("", input: dated_league(agreements)) == CommandResult { stdout }
   })
 }
+
+// A league in which ATL owes DEN a pick or a swap. `fields` has the rest of that agreement.
+fn ranked_league(fields: Str) -> Text {
+  `{"teams": ["ATL", "BOS", "CHI", "DEN", "MIA"], `
+    + `"drafts": [{"year": 2027, "rounds": [["ATL", "BOS", "CHI", "DEN", "MIA"]]}], `
+    + `"agreements": [{"id": "t", "date": "2025-01-01", "from": "ATL", "to": "DEN", `
+    + fields
+    + "}]}"
+}
+
+test "a rank past the end of its group is refused, even if it's never reached" with scenarios {
+  fields = `"terms": [{"year": 2027, "round": 1}], "converts_to": [{"year": 2028, "round": 1, `
+    + `"pick_among": {"teams": ["ATL", "BOS"], "worst": 3}}]`
+  with_tool(() => {
+    expect run_command("", input: ranked_league(fields))
+      == refused("agreement t: a group of 2 has no rank 3")
+  })
+}

@@ -1,6 +1,7 @@
 // Writes a resolution out for people to read.
+import messages
 import unicode
-import ./agreement { Agreement, Term }
+import ./agreement { Agreement, RankedPick, Term }
 import ./obligation { Obligation, Settlement, Status }
 import ./pick { Move, Pick }
 import ./resolution { Resolution }
@@ -83,10 +84,30 @@ table describe_status(status: Status) -> Str {
 }
 
 fn describe_term(agreement: Agreement, term: Term) -> Text {
-  var text = "{term.pick_of else agreement.from}'s {term.year} round {term.round}"
+  var text = match term.promised(agreement.from) {
+    :named(team) => "{team}'s {term.year} round {term.round}"
+    :ranked(ranked) => "{describe_rank(ranked)} in {term.year} round {term.round}"
+  }
+
   if term.swap_for is some(team) { text.add(" in a swap for {team}'s") }
   if term.protected_top > 0 { text.add(", top {term.protected_top} protected") }
   text
+}
+
+fn describe_rank(ranked: RankedPick) -> Text {
+  rank = ranked.best else ranked.worst else panic("an accepted league gives every rank")
+  end = if ranked.best is none { "worst" } else { "best" }
+  place = if rank == 1 { end } else { "{ordinal(rank)} {end}" }
+  "the {place} of {ranked.teams.join("/")}"
+}
+
+fn ordinal(number: Int) -> Text {
+  match messages.english_plural_form(number, is_ordinal: true) {
+    "one" => "{number}st"
+    "two" => "{number}nd"
+    "few" => "{number}rd"
+    else => "{number}th"
+  }
 }
 
 fn describe_outcome(outcome: Outcome) -> Text {
@@ -97,5 +118,6 @@ fn describe_outcome(outcome: Outcome) -> Text {
     :not_better(position, offered) => "unused, as #{position} is worse than #{offered}"
     :not_held(team, pick_of) if team == pick_of => "{team} didn't hold its own pick"
     :not_held(team, pick_of) => "{team} didn't hold {pick_of}'s pick"
+    :not_held_among(team, ranked) => "{team} didn't hold {describe_rank(ranked)}"
   }
 }

@@ -1,7 +1,7 @@
 import ./board { Draft }
 import ./league { League }
 import ./resolution { resolve }
-import ./samples { first_round, trade }
+import ./samples { first_round, trade, worst }
 import ./small_league { SmallLeague }
 
 fn report_on(agreements: List<Agreement>) -> Text {
@@ -94,4 +94,24 @@ test "a report has each debt's status, and a line for each of its terms" (small:
   }
 
   expect lines.is_empty()
+}
+
+test ordinal {
+  2   => "2nd"
+  3   => "3rd"
+  4   => "4th"
+  11  => "11th"
+  12  => "12th"
+  13  => "13th"
+  21  => "21st"
+  22  => "22nd"
+  23  => "23rd"
+  101 => "101st"
+  111 => "111th"
+}
+
+test "a ranked pick that's swapped for a named one" {
+  term = Term { ..first_round(2027), pick_among: worst(1, "B/A"), swap_for: "C" }
+  expect report_on([trade("t", "A", "C", [term])])
+    .ends_with("    the worst of B/A in 2027 round 1 in a swap for C's: took #1 for #3\n")
 }

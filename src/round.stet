@@ -1,5 +1,5 @@
 // One round of one draft, and what a single term of an agreement does to it.
-import ./agreement { Agreement, Team, Term }
+import ./agreement { Agreement, RankedPick, Side, Team, Term }
 import ./ledger { Entry, Slot, meant }
 import ./pick { Move, Pick }
 
@@ -10,11 +10,19 @@ pub type Outcome =
   | protected(position: Int)
   | not_better(position: Int, offered: Int)
   | not_held(team: Team, pick_of: Team)
+  | not_held_among(team: Team, ranked: Frozen<RankedPick>)
+
+fn not_held(team: Team, side: Side) -> Outcome {
+  match side {
+    :named(name) => :not_held(team, name)
+    :ranked(ranked) => :not_held_among(team, ranked)
+  }
+}
 
 pub fn Outcome.is_payment(self) -> Bool {
   match self {
     :conveyed(_) | :swapped(_, _) => true
-    :protected(_) | :not_better(_, _) | :not_held(_, _) => false
+    :protected(_) | :not_better(_, _) | :not_held(_, _) | :not_held_among(_, _) => false
   }
 }
 
@@ -102,7 +110,7 @@ pub spec fn Round.confirms(self, agreement: Agreement, outcome: Outcome) -> Bool
       and any move in @picks[position - 1].chain {
         move.agreement == agreement.id and move.from == agreement.from and move.to == agreement.to
       }
-    :protected(_) | :not_better(_, _) | :not_held(_, _) => true
+    :protected(_) | :not_better(_, _) | :not_held(_, _) | :not_held_among(_, _) => true
   }
 }
 
@@ -147,14 +155,42 @@ fn Round.find_held(self, team: Team, pick_of: Team) -> Int? {
   (original else so_traded).map(index => index + 1)
 }
 
+// Ranks the picks that `team` holds under a group's names, and returns the first name that finds
+// the one at the rank.
+fn Round.name_at_rank(self, team: Team, ranked: RankedPick) -> Team? {
+  found = ranked.teams.map(name => @find_held(team, name))
+  var count = 0
+  for passed in 0..@picks.size {
+    position = if ranked.best is none { @picks.size - passed } else { passed + 1 }
+    if not found.has(position) { continue }
+
+    count += 1
+    if count == (ranked.best else ranked.worst) { return ranked.teams[try found.find(position)] }
+  }
+
+  none
+}
+
+// Returns the name that a side goes by if `team` gives it, or none if its rank means no pick.
+fn Round.name_of(self, team: Team, side: Side) -> Team? {
+  match side {
+    :named(name) => name
+    :ranked(ranked) => @name_at_rank(team, ranked)
+  }
+}
+
+fn Round.find_side(self, team: Team, side: Side) -> Int? {
+  @find_held(team, try @name_of(team, side))
+}
+
 // Says what a term would get from the round as it stands.
 fn Round.decide(self, agreement: Agreement, term: Term) -> Outcome {
-  pick_of = term.pick_of else agreement.from
-  position = @find_held(agreement.from, pick_of) else return :not_held(agreement.from, pick_of)
+  promised = term.promised(agreement.from)
+  position = @find_side(agreement.from, promised) else return not_held(agreement.from, promised)
   if position <= term.protected_top { return :protected(position) }
 
-  swap_for = term.swap_for else return :conveyed(position)
-  offered = @find_held(agreement.to, swap_for) else return :not_held(agreement.to, swap_for)
+  returned = term.returned() else return :conveyed(position)
+  offered = @find_side(agreement.to, returned) else return not_held(agreement.to, returned)
   if position < offered { :swapped(position, offered) } else { :not_better(position, offered) }
 }
 
@@ -176,6 +212,7 @@ spec fn Round.justifies(self, agreement: Agreement, term: Term, outcome: Outcome
       is_needed = (team == from and name == pick_of) or (team == to and term.swap_for == name)
       is_needed and every position in 1..=@picks.size { not @holds(team, name, position) }
     }
+    :not_held_among(team, ranked) => team == from and term.pick_among == ranked
   }
 }
 
@@ -250,9 +287,11 @@ internal fn Round.apply(edit self, agreement: Agreement, term: Term) -> Outcome 
   }
 
   outcome = @decide(agreement, term)
+  if not outcome.is_payment() { return outcome }
+
   Agreement { id, date, from, to, .. } = agreement
   move = Move { agreement: id, date, from, to }
-  pick_of = term.pick_of else from
+  pick_of = @name_of(from, term.promised(from)) else panic("a side that pays has a name")
   match outcome {
     :conveyed(position) => {
       @picks[position - 1].hand_over(move)
@@ -271,7 +310,7 @@ internal fn Round.apply(edit self, agreement: Agreement, term: Term) -> Outcome 
         _ = @spent.swap_remove((from, swap_for))
       }
     }
-    :protected(_) | :not_better(_, _) | :not_held(_, _) => {}
+    :protected(_) | :not_better(_, _) | :not_held(_, _) | :not_held_among(_, _) => {}
   }
 
   outcome

@@ -1,4 +1,4 @@
-import ./samples { first_round, trade }
+import ./samples { among, best, first_round, trade, worst }
 
 fn abcd() -> Round { Round(["A", "B", "C", "D"]) }
 fn Round.owners(self) -> Text { @picks.map(pick => pick.owner[..]).join("") }
@@ -123,4 +123,44 @@ test "a name from a trade gives way to the original, even if that's later" {
   expect round.apply(trade("third", "B", "D"), swap_for("D")) == :swapped(1, 4)
   expect round.apply(trade("bought", "C", "D"), own_pick) == :conveyed(2)
   expect round.apply(trade("on", "D", "E"), pick_of_b) == :conveyed(2)
+}
+
+fn pick_of(team: Team) -> Term { Term { ..own_pick, pick_of: team } }
+
+// Leaves A with its own #1, B's #2 and C's #3.
+fn a_holds_three() -> Round {
+  var round = Round(["A", "B", "C", "D", "E"])
+  expect round.apply(trade("from B", "B", "A"), own_pick) == :conveyed(2)
+  expect round.apply(trade("from C", "C", "A"), own_pick) == :conveyed(3)
+  round
+}
+
+test "a rank counts from the earliest pick or the latest, however the group is listed" {
+  var round = a_holds_three()
+  (rank, group) = (each(1, 2, 3), each("A/B/C", "C/A/B", "D/B/A/C"))
+  (ranked, position) = each((best(rank, group), rank), (worst(rank, group), 4 - rank))
+  expect round.apply(trade("t", "A", "E"), among(ranked)) == :conveyed(position)
+}
+
+test "a rank goes unpaid if the team holds too few of the group's picks" {
+  var round = a_holds_three()
+  ranked = each(best(3, "A/B/D"), worst(3, "A/B/D"), best(1, "D/E"))
+  expect round.apply(trade("t", "A", "E"), among(ranked)) == :not_held_among("A", ranked)
+}
+
+test "a protection goes by the chosen pick, and the next one doesn't pay in its place" {
+  var round = a_holds_three()
+  guarded = Term { ..among(best(2, "A/B/C")), protected_top: 2 }
+  expect round.apply(trade("t", "A", "E"), guarded) == :protected(2)
+  expect round.apply(trade("t", "A", "E"), Term { ..guarded, protected_top: 1 }) == :conveyed(2)
+}
+
+test "a pick that two names find counts once, and moves under the first of them" {
+  var round = after_two_swaps()
+  (group, used, other) = each(("A/C", "A", "C"), ("C/A", "C", "A"))
+  second = best(2, group)
+  expect round.apply(trade("t", "C", "D"), among(second)) == :not_held_among("C", second)
+  expect round.apply(trade("t", "C", "D"), among(best(1, group))) == :conveyed(2)
+  expect round.apply(trade("on", "D", "E"), pick_of(used)) == :conveyed(2)
+  expect round.spent.has(("C", used)) and not round.spent.has(("C", other))
 }

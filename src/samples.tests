@@ -1,6 +1,6 @@
 // Builders that the tests share.
 import time
-import ./agreement { Agreement, Name, Team, Term }
+import ./agreement { Agreement, Name, RankedPick, Team, Term }
 
 pub fn day(text: Str) -> time.Date { time.Date.parse(text) else panic("tests give valid dates") }
 
@@ -16,4 +16,17 @@ pub fn trade(
   date: Text = "2025-02-06",
 ) -> Agreement {
   Agreement { id, date: day(date), from, to, terms }
+}
+
+// `group` is written as the report writes it, as in "A/B/C".
+pub fn best(rank: Int, group: Str) -> Frozen<RankedPick> {
+  Frozen.of(RankedPick { teams: group.split('/').map(team => team), best: rank })
+}
+
+pub fn worst(rank: Int, group: Str) -> Frozen<RankedPick> {
+  Frozen.of(RankedPick { teams: group.split('/').map(team => team), worst: rank })
+}
+
+pub fn among(ranked: Frozen<RankedPick>) -> Term {
+  Term { ..first_round(2027), pick_among: ranked }
 }

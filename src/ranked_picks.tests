@@ -1,0 +1,96 @@
+// Whole reports on leagues that trade the best or worst of several picks.
+import ./agreement { Agreement, Term }
+import ./board { Draft }
+import ./league { League }
+import ./report { report }
+import ./resolution { resolve }
+import ./samples { among, best, day, first_round, trade, worst }
+
+const own_pick = first_round(2027)
+
+// The agreements are a month apart.
+fn report_on(drafts: List<Draft>, take agreements: List<Agreement>) -> Text {
+  for index, edit agreement in agreements { agreement.date = day("2025-0{index + 1}-01") }
+
+  report(resolve(League { teams: ["ATL", "BOS", "CHI", "DEN", "MIA"], drafts, agreements }))
+}
+
+test "a pick that's protected at home or sold by name is left out of the ranking" {
+  drafts: List<Draft> = [
+    Draft {
+      year: 2027,
+      rounds: [["BOS", "ATL", "DEN", "CHI", "MIA"], ["BOS", "ATL", "DEN", "CHI", "MIA"]],
+    },
+  ]
+  text = report_on(drafts, [
+    trade("from-bos", "BOS", "ATL", [first_round(2027, 1)]),
+    trade("from-chi", "CHI", "ATL", [own_pick]),
+    trade("outright", "ATL", "MIA", [own_pick]),
+    Agreement {
+      ..trade("second", "ATL", "BOS", [among(best(2, "ATL/BOS/CHI"))]),
+      converts_to: [Term { year: 2027, round: 2, pick_among: worst(1, "ATL/CHI") }],
+    },
+    trade("top", "ATL", "DEN", [among(best(1, "ATL/BOS/CHI"))]),
+  ])
+
+  expect text == """
+    2027 round 1
+      #1  BOS  own pick
+      #2  MIA  ATL -> MIA (outright)
+      #3  DEN  own pick
+      #4  DEN  CHI -> ATL (from-chi) -> DEN (top)
+      #5  MIA  own pick
+
+    2027 round 2
+      #1  BOS  own pick
+      #2  BOS  ATL -> BOS (second)
+      #3  DEN  own pick
+      #4  CHI  own pick
+      #5  MIA  own pick
+
+    Agreements, most senior first
+      from-bos (2025-01-01), BOS to ATL: expired
+        BOS's 2027 round 1, top 1 protected: stayed home at #1
+      from-chi (2025-02-01), CHI to ATL: delivered
+        CHI's 2027 round 1: conveyed #4
+      outright (2025-03-01), ATL to MIA: delivered
+        ATL's 2027 round 1: conveyed #2
+      second (2025-04-01), ATL to BOS: converted
+        the 2nd best of ATL/BOS/CHI in 2027 round 1: ATL didn't hold the 2nd best of ATL/BOS/CHI
+        replacement 1: delivered
+          the worst of ATL/CHI in 2027 round 2: conveyed #2
+      top (2025-05-01), ATL to DEN: delivered
+        the best of ATL/BOS/CHI in 2027 round 1: conveyed #4
+
+    """
+}
+
+test "after a swap, each team ranks only the one pick that it holds" {
+  drafts: List<Draft> = [Draft { year: 2027, rounds: [["ATL", "CHI", "BOS", "DEN", "MIA"]] }]
+  text = report_on(drafts, [
+    trade("swap", "ATL", "BOS", [Term { ..own_pick, swap_for: "BOS" }]),
+    trade("counted-once", "BOS", "MIA", [among(best(2, "ATL/BOS"))]),
+    trade("worse-half", "ATL", "CHI", [among(worst(1, "ATL/BOS"))]),
+    trade("better-half", "BOS", "DEN", [among(best(1, "ATL/BOS"))]),
+  ])
+
+  expect text == """
+    2027 round 1
+      #1  DEN  ATL -> BOS (swap, swap for #3) -> DEN (better-half)
+      #2  CHI  own pick
+      #3  CHI  BOS -> ATL (swap, swap for #1) -> CHI (worse-half)
+      #4  DEN  own pick
+      #5  MIA  own pick
+
+    Agreements, most senior first
+      swap (2025-01-01), ATL to BOS: delivered
+        ATL's 2027 round 1 in a swap for BOS's: took #1 for #3
+      counted-once (2025-02-01), BOS to MIA: expired
+        the 2nd best of ATL/BOS in 2027 round 1: BOS didn't hold the 2nd best of ATL/BOS
+      worse-half (2025-03-01), ATL to CHI: delivered
+        the worst of ATL/BOS in 2027 round 1: conveyed #3
+      better-half (2025-04-01), BOS to DEN: delivered
+        the best of ATL/BOS in 2027 round 1: conveyed #1
+
+    """
+}
