@@ -18,8 +18,9 @@ pub data Term {
   protected_top: Size = 0,  // The pick stays home if it's among this many at the top of its round.
   swap_for: Team? = none,   // Makes it a swap right: whose pick the receiving team gives back.
 
-  // A ranked pick takes the place of `pick_of`. It's Frozen so that a term without one stays small.
+  // These take the place of `pick_of` and `swap_for`. They're Frozen to keep other terms small.
   pick_among: Frozen<RankedPick>? = none,
+  swap_among: Frozen<RankedPick>? = none,
 }
 
 // One of a group's picks, chosen by its rank. `best` counts from the earliest pick, and `worst`,
@@ -35,7 +36,9 @@ internal fn Term.promised(self, giver: Team) -> Side {
 }
 
 // The side that's given back, if the term is a swap right.
-internal fn Term.returned(self) -> Side? { :named(try @swap_for) }
+internal fn Term.returned(self) -> Side? {
+  if @swap_among is some(ranked) { :ranked(ranked) } else { :named(try @swap_for) }
+}
 
 // `from` owes `to` one pick or one swap.
 pub data Agreement {

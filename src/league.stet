@@ -108,6 +108,7 @@ spec fn League.allows_term(self, agreement: Agreement, term: Term) -> Bool {
   has_order = any draft in @drafts { draft.year == term.year and term.round <= draft.rounds.size }
   @teams.has(pick_of)
     and (if term.pick_among is some(ranked) { term.pick_of is none and @allows_ranked(ranked) })
+    and (if term.swap_among is some(ranked) { term.swap_for is none and @allows_ranked(ranked) })
     and (if term.swap_for is some(team) {
       @teams.has(team) and (term.pick_among is not none or team != pick_of)
     })
@@ -263,6 +264,11 @@ fn Known.check_term(self, agreement: Agreement, term: Term) {
   @check_team(pick_of)
   if term.pick_among is some(ranked) {
     if term.pick_of is not none { fail Problem.named_and_ranked }
+    @check_ranked(ranked)
+  }
+
+  if term.swap_among is some(ranked) {
+    if term.swap_for is not none { fail Problem.named_and_ranked }
     @check_ranked(ranked)
   }
 

@@ -147,8 +147,10 @@ test "a protection counts within its round" {
     == "agreement t: top 3 is more picks than a round can have"
 }
 
+// Tries it on each side of a term.
 fn verdict_on_rank(ranked: Frozen<RankedPick>) -> Text {
-  verdict_on(Term { ..first_round(2027), pick_among: ranked })
+  own = first_round(2027)
+  verdict_on(each(Term { ..own, pick_among: ranked }, Term { ..own, swap_among: ranked }))
 }
 
 test "a group has two or more of the teams, once each" {
@@ -172,11 +174,14 @@ test "a group has one rank, from 1 to its size" {
 }
 
 test "a side can't be both named and ranked" {
-  expect verdict_on(Term { ..first_round(2027), pick_of: "A", pick_among: best(1, "A/B") })
+  promised = Term { ..first_round(2027), pick_of: "A", pick_among: best(1, "A/B") }
+  returned = Term { ..first_round(2027), swap_for: "B", swap_among: best(1, "A/B") }
+  expect verdict_on(each(promised, returned))
     == "agreement t: a pick can't be both named and ranked"
 }
 
 test "a swap with a ranked side may share names between its sides" {
   ranked = Term { ..first_round(2027), pick_among: best(1, "A/B") }
   expect verdict_on(Term { ..ranked, swap_for: each("A", "B") }) == "ok"
+  expect verdict_on(Term { ..ranked, swap_among: best(1, "A/B") }) == "ok"
 }

@@ -185,3 +185,23 @@ test "a rank past the end of its group is refused, even if it's never reached" w
       == refused("agreement t: a group of 2 has no rank 3")
   })
 }
+
+test "a swap right can't both name and rank the pick that's given back" with scenarios {
+  fields = `"terms": [{"year": 2027, "round": 1, "swap_for": "DEN", `
+    + `"swap_among": {"teams": ["DEN", "MIA"], "worst": 1}}]`
+  with_tool(() => {
+    expect run_command("", input: ranked_league(fields))
+      == refused("agreement t: a pick can't be both named and ranked")
+  })
+}
+
+test "both sides of a swap can be ranked in JSON" with scenarios {
+  fields =
+    `"terms": [{"year": 2027, "round": 1, "pick_among": {"teams": ["BOS", "ATL"], "best": 1}, `
+      + `"swap_among": {"teams": ["DEN", "MIA"], "worst": 1}}]`
+  with_tool(() => {
+    expect run_command("", input: ranked_league(fields)).stdout.ends_with(
+      "the best of BOS/ATL in 2027 round 1 in a swap for the worst of DEN/MIA: took #1 for #4\n"
+    )
+  })
+}

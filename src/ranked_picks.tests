@@ -94,3 +94,49 @@ test "after a swap, each team ranks only the one pick that it holds" {
 
     """
 }
+
+test "a swap may rank one side or both, and each team's picks are ranked afresh after it" {
+  drafts: List<Draft> = [Draft { year: 2027, rounds: [["MIA", "BOS", "DEN", "ATL", "CHI"]] }]
+  text = report_on(drafts, [
+    trade("from-bos", "BOS", "ATL", [own_pick]),
+    trade("to-den", "CHI", "DEN", [own_pick]),
+    trade("swap", "ATL", "DEN", [
+      Term {
+        ..first_round(2027, 1),
+        pick_among: best(1, "ATL/BOS"),
+        swap_among: worst(1, "CHI/DEN"),
+      },
+    ]),
+    trade("ranked-again", "ATL", "MIA", [among(best(1, "ATL/BOS"))]),
+    trade("no-better", "ATL", "DEN", [
+      Term { ..own_pick, pick_of: "BOS", swap_among: worst(1, "CHI/DEN") },
+    ]),
+    trade("nothing-back", "ATL", "BOS", [
+      Term { ..own_pick, pick_of: "BOS", swap_among: best(1, "BOS/CHI") },
+    ]),
+  ])
+
+  expect text == """
+    2027 round 1
+      #1  MIA  own pick
+      #2  DEN  BOS -> ATL (from-bos) -> DEN (swap, swap for #5)
+      #3  DEN  own pick
+      #4  MIA  ATL -> MIA (ranked-again)
+      #5  ATL  CHI -> DEN (to-den) -> ATL (swap, swap for #2)
+
+    Agreements, most senior first
+      from-bos (2025-01-01), BOS to ATL: delivered
+        BOS's 2027 round 1: conveyed #2
+      to-den (2025-02-01), CHI to DEN: delivered
+        CHI's 2027 round 1: conveyed #5
+      swap (2025-03-01), ATL to DEN: delivered
+        the best of ATL/BOS in 2027 round 1 in a swap for the worst of CHI/DEN, top 1 protected: took #2 for #5
+      ranked-again (2025-04-01), ATL to MIA: delivered
+        the best of ATL/BOS in 2027 round 1: conveyed #4
+      no-better (2025-05-01), ATL to DEN: expired
+        BOS's 2027 round 1 in a swap for the worst of CHI/DEN: unused, as #5 is worse than #3
+      nothing-back (2025-06-01), ATL to BOS: expired
+        BOS's 2027 round 1 in a swap for the best of BOS/CHI: BOS didn't hold the best of BOS/CHI
+
+    """
+}

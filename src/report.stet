@@ -89,7 +89,12 @@ fn describe_term(agreement: Agreement, term: Term) -> Text {
     :ranked(ranked) => "{describe_rank(ranked)} in {term.year} round {term.round}"
   }
 
-  if term.swap_for is some(team) { text.add(" in a swap for {team}'s") }
+  match term.returned() {
+    :named(team) => text.add(" in a swap for {team}'s")
+    :ranked(ranked) => text.add(" in a swap for {describe_rank(ranked)}")
+    none => {}
+  }
+
   if term.protected_top > 0 { text.add(", top {term.protected_top} protected") }
   text
 }

@@ -212,7 +212,9 @@ spec fn Round.justifies(self, agreement: Agreement, term: Term, outcome: Outcome
       is_needed = (team == from and name == pick_of) or (team == to and term.swap_for == name)
       is_needed and every position in 1..=@picks.size { not @holds(team, name, position) }
     }
-    :not_held_among(team, ranked) => team == from and term.pick_among == ranked
+    :not_held_among(team, ranked) => {
+      (team == from and term.pick_among == ranked) or (team == to and term.swap_among == ranked)
+    }
   }
 }
 
@@ -292,6 +294,7 @@ internal fn Round.apply(edit self, agreement: Agreement, term: Term) -> Outcome 
   Agreement { id, date, from, to, .. } = agreement
   move = Move { agreement: id, date, from, to }
   pick_of = @name_of(from, term.promised(from)) else panic("a side that pays has a name")
+  swap_for = if term.returned() is some(side) { @name_of(to, side) } else { none }
   match outcome {
     :conveyed(position) => {
       @picks[position - 1].hand_over(move)
@@ -304,10 +307,10 @@ internal fn Round.apply(edit self, agreement: Agreement, term: Term) -> Outcome 
       @picks[worse - 1].hand_over(Move { ..move, from: to, to: from, swapped_for: better })
       @stands_for.swap(better - 1, worse - 1)
       _ = @spent.swap_remove((to, pick_of))
-      if term.swap_for is some(swap_for) {
-        @traded_as[better - 1] = [pick_of, swap_for]
-        @traded_as[worse - 1] = [pick_of, swap_for]
-        _ = @spent.swap_remove((from, swap_for))
+      if swap_for is some(name) {
+        @traded_as[better - 1] = [pick_of, name]
+        @traded_as[worse - 1] = [pick_of, name]
+        _ = @spent.swap_remove((from, name))
       }
     }
     :protected(_) | :not_better(_, _) | :not_held(_, _) | :not_held_among(_, _) => {}

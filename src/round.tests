@@ -164,3 +164,17 @@ test "a pick that two names find counts once, and moves under the first of them"
   expect round.apply(trade("on", "D", "E"), pick_of(used)) == :conveyed(2)
   expect round.spent.has(("C", used)) and not round.spent.has(("C", other))
 }
+
+test "both sides of a swap can come to the same name, and still be two picks" {
+  var round = after_two_swaps()
+  term = Term { ..among(best(1, "A/E")), swap_among: best(1, "A/E") }
+  expect round.apply(trade("t", "B", "C"), term) == :swapped(1, 2)
+  expect round.owners() == "CBADE"
+}
+
+test "a protection is tried before the side that's given back" {
+  var round = abcd()
+  term = Term { ..own_pick, swap_among: best(1, "B/C") }
+  expect round.apply(trade("t", "A", "D"), Term { ..term, protected_top: 1 }) == :protected(1)
+  expect round.apply(trade("t", "A", "D"), term) == :not_held_among("D", best(1, "B/C"))
+}
