@@ -140,3 +140,58 @@ test "a swap may rank one side or both, and each team's picks are ranked afresh 
 
     """
 }
+
+test "a ranked debt rolls over, and never falls to the next pick" {
+  drafts: List<Draft> = [
+    Draft { year: 2027, rounds: [["BOS", "DEN", "CHI", "ATL", "MIA"]] },
+    Draft { year: 2028, rounds: [["MIA", "DEN", "ATL", "CHI", "BOS"]] },
+  ]
+  text = report_on(drafts, [
+    trade("from-bos", "BOS", "ATL", [own_pick]),
+    trade("from-bos-28", "BOS", "ATL", [first_round(2028)]),
+    trade("guarded", "ATL", "DEN", [
+      Term { ..first_round(2027, 2), pick_among: best(1, "ATL/BOS") },
+      Term { ..first_round(2028, 2), pick_among: best(1, "ATL/BOS") },
+      Term { ..first_round(2029, 2), pick_among: best(1, "ATL/BOS") },
+    ]),
+    trade("waiting", "ATL", "MIA", [
+      Term { ..first_round(2028), pick_among: worst(2, "BOS/ATL") },
+      Term {
+        ..first_round(2029),
+        pick_among: worst(3, "ATL/BOS/CHI"),
+        swap_among: best(1, "MIA/DEN"),
+      },
+      Term { ..first_round(2030), swap_among: worst(2, "MIA/DEN") },
+    ]),
+  ])
+
+  expect text == """
+    2027 round 1
+      #1  ATL  BOS -> ATL (from-bos)
+      #2  DEN  own pick
+      #3  CHI  own pick
+      #4  ATL  own pick
+      #5  MIA  own pick
+
+    2028 round 1
+      #1  MIA  own pick
+      #2  DEN  own pick
+      #3  DEN  ATL -> DEN (guarded)
+      #4  CHI  own pick
+      #5  ATL  BOS -> ATL (from-bos-28)
+
+    Agreements, most senior first
+      from-bos (2025-01-01), BOS to ATL: delivered
+        BOS's 2027 round 1: conveyed #1
+      from-bos-28 (2025-02-01), BOS to ATL: delivered
+        BOS's 2028 round 1: conveyed #5
+      guarded (2025-03-01), ATL to DEN: delivered
+        the best of ATL/BOS in 2027 round 1, top 2 protected: stayed home at #1
+        the best of ATL/BOS in 2028 round 1, top 2 protected: conveyed #3
+      waiting (2025-04-01), ATL to MIA: carried forward
+        the 2nd worst of BOS/ATL in 2028 round 1: ATL didn't hold the 2nd worst of BOS/ATL
+        the 3rd worst of ATL/BOS/CHI in 2029 round 1 in a swap for the best of MIA/DEN: due next
+        ATL's 2030 round 1 in a swap for the 2nd worst of MIA/DEN: due if still unpaid
+
+    """
+}

@@ -2,6 +2,7 @@
 import ./agreement { Agreement, RankedPick, Side, Team, Term }
 import ./ledger { Entry, Slot, meant }
 import ./pick { Move, Pick }
+import ./rank_history { RankHistory }
 
 // What came of a term. A position is a pick's place in its round, counted from 1.
 pub type Outcome =
@@ -50,6 +51,7 @@ pub type Round {
   stands_for: List<Team>,
   traded_as: List<List<Team>>,
   spent: Set<(Team, Team)>,
+  ranks: RankHistory,
 }
   claim @stands_for.size == @picks.size and @traded_as.size == @picks.size
   claim @stands_for.all_distinct(team => team)
@@ -63,6 +65,7 @@ internal fn Round.new(order: [Team]) -> Round {
     stands_for: order,
     traded_as: List.filled(order.size, List<Team>()),
     spent: Set(),
+    ranks: RankHistory(),
   }
 }
 
@@ -155,14 +158,15 @@ fn Round.find_held(self, team: Team, pick_of: Team) -> Int? {
   (original else so_traded).map(index => index + 1)
 }
 
-// Ranks the picks that `team` holds under a group's names, and returns the first name that finds
-// the one at the rank.
+// Ranks the picks that `team` holds under a group's names, along with those that it has conveyed
+// under the group. Returns the first name that finds the one at the rank.
 fn Round.name_at_rank(self, team: Team, ranked: RankedPick) -> Team? {
   found = ranked.teams.map(name => @find_held(team, name))
+  conveyed = @ranks.conveyed_under(team, ranked.teams)
   var count = 0
   for passed in 0..@picks.size {
     position = if ranked.best is none { @picks.size - passed } else { passed + 1 }
-    if not found.has(position) { continue }
+    if not found.has(position) and not conveyed.has(position) { continue }
 
     count += 1
     if count == (ranked.best else ranked.worst) { return ranked.teams[try found.find(position)] }
@@ -301,6 +305,7 @@ internal fn Round.apply(edit self, agreement: Agreement, term: Term) -> Outcome 
       @traded_as[position - 1] = [pick_of]
       @spent.add((from, pick_of))
       _ = @spent.swap_remove((to, pick_of))
+      if term.pick_among is some(ranked) { @ranks.record_conveyed(from, ranked, position) }
     }
     :swapped(better, worse) => {
       @picks[better - 1].hand_over(Move { ..move, swapped_for: worse })

@@ -178,3 +178,41 @@ test "a protection is tried before the side that's given back" {
   expect round.apply(trade("t", "A", "D"), Term { ..term, protected_top: 1 }) == :protected(1)
   expect round.apply(trade("t", "A", "D"), term) == :not_held_among("D", best(1, "B/C"))
 }
+
+test "the best, second best and worst go to three teams, in any order of seniority" {
+  var round = a_holds_three()
+  ranks = [best(1, "A/B/C"), best(2, "C/B/A"), worst(1, "B/A/C")]
+  for at in each([0, 1, 2], [0, 2, 1], [1, 0, 2], [1, 2, 0], [2, 0, 1], [2, 1, 0]) {
+    expect round.apply(trade("t", "A", ["B", "C", "E"][at]), among(ranks[at])) == :conveyed(at + 1)
+  }
+
+  expect round.owners() == "BCEDE"
+}
+
+test "a conveyed pick keeps its place only in the same group, and for the same team" {
+  var round = a_holds_three()
+  expect round.apply(trade("t", "A", "E"), among(best(1, "A/B/C"))) == :conveyed(1)
+  expect round.apply(trade("t", "A", "D"), among(best(1, "A/B/C/D"))) == :conveyed(2)
+  expect round.apply(trade("t", "D", "E"), among(best(2, "A/B/C")))
+    == :not_held_among("D", best(2, "A/B/C"))
+}
+
+test "a conveyed pick that comes back counts once, and can be given again" {
+  var round = a_holds_three()
+  expect round.apply(trade("out", "A", "E"), among(worst(3, "A/B/C"))) == :conveyed(1)
+  expect round.apply(trade("back", "E", "A"), pick_of("A")) == :conveyed(1)
+  rank = each(1, 2, 3)
+  expect round.apply(trade("t", "A", "D"), among(best(rank, "A/B/C"))) == :conveyed(rank)
+}
+
+// This pins today's answer to the open question in NOTES.md.
+test "a name whose pick is gone under the group can find another" {
+  var round = after_two_swaps()
+  expect round.apply(trade("third", "A", "D"), swap_for("D")) == :swapped(3, 4)
+  expect round.apply(trade("sold", "D", "C"), pick_of("A")) == :conveyed(3)
+
+  second = best(2, "C/A")
+  expect round.apply(trade("t", "C", "E"), among(second)) == :not_held_among("C", second)
+  expect round.apply(trade("t", "C", "E"), among(best(1, "C/A"))) == :conveyed(2)
+  expect round.apply(trade("t", "C", "E"), among(second)) == :conveyed(3)
+}

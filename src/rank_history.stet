@@ -1,0 +1,16 @@
+// What one round's payments under groups and ranks mean for the terms that come after them.
+import ./agreement { RankedPick, Team }
+
+// A group's teams are sorted in every key, since their order doesn't make it another group.
+// `conveyed` has the positions of the picks that a team has conveyed outright under a group.
+pub type RankHistory { conveyed: Map<(Team, List<Team>), Set<Int>> }
+
+internal fn RankHistory.new() -> RankHistory { RankHistory { conveyed: Map() } }
+
+internal fn RankHistory.conveyed_under(self, team: Team, group: [Team]) -> Set<Int> {
+  @conveyed.get((team, group.sorted())) else Set()
+}
+
+internal fn RankHistory.record_conveyed(edit self, team: Team, ranked: RankedPick, position: Int) {
+  @conveyed.get_or_insert((team, ranked.teams.sorted()), Set()).add(position)
+}
