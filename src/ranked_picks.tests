@@ -195,3 +195,75 @@ test "a ranked debt rolls over, and never falls to the next pick" {
 
     """
 }
+
+test "three picks go to three teams, and one is passed on in the same words" {
+  drafts: List<Draft> = [Draft { year: 2027, rounds: [["CHI", "DEN", "ATL", "MIA", "BOS"]] }]
+  text = report_on(drafts, [
+    trade("from-bos", "BOS", "ATL", [own_pick]),
+    trade("from-chi", "CHI", "ATL", [own_pick]),
+    trade("top", "ATL", "BOS", [among(best(1, "ATL/BOS/CHI"))]),
+    trade("middle", "ATL", "DEN", [among(best(2, "CHI/BOS/ATL"))]),
+    trade("same-pick", "ATL", "CHI", [among(worst(2, "ATL/BOS/CHI"))]),
+    trade("bottom", "ATL", "CHI", [among(best(3, "ATL/BOS/CHI"))]),
+    trade("passed-on", "DEN", "MIA", [among(best(2, "ATL/BOS/CHI"))]),
+  ])
+
+  expect text == """
+    2027 round 1
+      #1  BOS  CHI -> ATL (from-chi) -> BOS (top)
+      #2  DEN  own pick
+      #3  MIA  ATL -> DEN (middle) -> MIA (passed-on)
+      #4  MIA  own pick
+      #5  CHI  BOS -> ATL (from-bos) -> CHI (bottom)
+
+    Agreements, most senior first
+      from-bos (2025-01-01), BOS to ATL: delivered
+        BOS's 2027 round 1: conveyed #5
+      from-chi (2025-02-01), CHI to ATL: delivered
+        CHI's 2027 round 1: conveyed #1
+      top (2025-03-01), ATL to BOS: delivered
+        the best of ATL/BOS/CHI in 2027 round 1: conveyed #1
+      middle (2025-04-01), ATL to DEN: delivered
+        the 2nd best of CHI/BOS/ATL in 2027 round 1: conveyed #3
+      same-pick (2025-05-01), ATL to CHI: expired
+        the 2nd worst of ATL/BOS/CHI in 2027 round 1: ATL didn't hold the 2nd worst of ATL/BOS/CHI
+      bottom (2025-06-01), ATL to CHI: delivered
+        the 3rd best of ATL/BOS/CHI in 2027 round 1: conveyed #5
+      passed-on (2025-07-01), DEN to MIA: delivered
+        the 2nd best of ATL/BOS/CHI in 2027 round 1: conveyed #3
+
+    """
+}
+
+test "a rank that's promised twice pays once, even if the ranking has changed since" {
+  drafts: List<Draft> = [Draft { year: 2027, rounds: [["ATL", "BOS", "CHI", "DEN", "MIA"]] }]
+  text = report_on(drafts, [
+    trade("from-bos", "BOS", "ATL", [own_pick]),
+    trade("from-chi", "CHI", "ATL", [own_pick]),
+    trade("once", "ATL", "DEN", [among(best(2, "ATL/BOS/CHI"))]),
+    trade("outright", "ATL", "BOS", [own_pick]),
+    trade("twice", "ATL", "MIA", [among(best(2, "BOS/ATL/CHI"))]),
+  ])
+
+  expect text == """
+    2027 round 1
+      #1  BOS  ATL -> BOS (outright)
+      #2  DEN  BOS -> ATL (from-bos) -> DEN (once)
+      #3  ATL  CHI -> ATL (from-chi)
+      #4  DEN  own pick
+      #5  MIA  own pick
+
+    Agreements, most senior first
+      from-bos (2025-01-01), BOS to ATL: delivered
+        BOS's 2027 round 1: conveyed #2
+      from-chi (2025-02-01), CHI to ATL: delivered
+        CHI's 2027 round 1: conveyed #3
+      once (2025-03-01), ATL to DEN: delivered
+        the 2nd best of ATL/BOS/CHI in 2027 round 1: conveyed #2
+      outright (2025-04-01), ATL to BOS: delivered
+        ATL's 2027 round 1: conveyed #1
+      twice (2025-05-01), ATL to MIA: expired
+        the 2nd best of BOS/ATL/CHI in 2027 round 1: ATL didn't hold the 2nd best of BOS/ATL/CHI
+
+    """
+}

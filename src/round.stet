@@ -179,7 +179,7 @@ fn Round.name_at_rank(self, team: Team, ranked: RankedPick) -> Team? {
 fn Round.name_of(self, team: Team, side: Side) -> Team? {
   match side {
     :named(name) => name
-    :ranked(ranked) => @name_at_rank(team, ranked)
+    :ranked(ranked) => @ranks.fixed_name(team, ranked) else @name_at_rank(team, ranked)
   }
 }
 
@@ -305,17 +305,23 @@ internal fn Round.apply(edit self, agreement: Agreement, term: Term) -> Outcome 
       @traded_as[position - 1] = [pick_of]
       @spent.add((from, pick_of))
       _ = @spent.swap_remove((to, pick_of))
-      if term.pick_among is some(ranked) { @ranks.record_conveyed(from, ranked, position) }
+      if term.pick_among is some(ranked) {
+        @ranks.record_conveyed(from, ranked, position)
+        @ranks.fix_name(from, ranked, pick_of)
+        @ranks.fix_name(to, ranked, pick_of)
+      }
     }
     :swapped(better, worse) => {
       @picks[better - 1].hand_over(Move { ..move, swapped_for: worse })
       @picks[worse - 1].hand_over(Move { ..move, from: to, to: from, swapped_for: better })
       @stands_for.swap(better - 1, worse - 1)
       _ = @spent.swap_remove((to, pick_of))
+      if term.pick_among is some(ranked) { @ranks.fix_name(to, ranked, pick_of) }
       if swap_for is some(name) {
         @traded_as[better - 1] = [pick_of, name]
         @traded_as[worse - 1] = [pick_of, name]
         _ = @spent.swap_remove((from, name))
+        if term.swap_among is some(ranked) { @ranks.fix_name(from, ranked, name) }
       }
     }
     :protected(_) | :not_better(_, _) | :not_held(_, _) | :not_held_among(_, _) => {}

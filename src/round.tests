@@ -216,3 +216,37 @@ test "a name whose pick is gone under the group can find another" {
   expect round.apply(trade("t", "C", "E"), among(best(1, "C/A"))) == :conveyed(2)
   expect round.apply(trade("t", "C", "E"), among(second)) == :conveyed(3)
 }
+
+test "each team in a swap can pass on what it got, in the words that it got it under" {
+  var round = a_holds_three()
+  (given, returned) = (best(2, "A/B/C"), worst(2, "D/E"))
+  expect round.apply(trade("from E", "E", "D"), own_pick) == :conveyed(5)
+  expect round.apply(trade("t", "A", "D"), Term { ..among(given), swap_among: returned })
+    == :swapped(2, 4)
+  expect round.apply(trade("on", "D", "E"), among(best(2, "C/B/A"))) == :conveyed(2)
+  expect round.apply(trade("on", "A", "E"), among(worst(2, "E/D"))) == :conveyed(4)
+}
+
+test "only the same group and rank mean the name that was used" {
+  var round = a_holds_three()
+  expect round.apply(trade("t", "A", "E"), among(best(2, "A/B/C"))) == :conveyed(2)
+  other = each(worst(2, "A/B/C"), best(3, "A/B/C"), best(2, "A/B"))
+  expect round.apply(trade("on", "E", "D"), among(other)) == :not_held_among("E", other)
+}
+
+test "the latest payment under a group and rank says which name they mean" {
+  var round = a_holds_three()
+  term = among(worst(1, "C/D"))
+  expect round.apply(trade("first", "D", "E"), term) == :conveyed(4)
+  expect round.apply(trade("latest", "A", "E"), term) == :conveyed(3)
+  expect round.apply(trade("on", "E", "B"), term) == :conveyed(3)
+  expect round.apply(trade("again", "E", "B"), term) == :not_held_among("E", worst(1, "C/D"))
+}
+
+test "giving up a pick in a swap leaves a name that was fixed before" {
+  var round = a_holds_three()
+  term = among(best(1, "B/D"))
+  expect round.apply(trade("paid", "A", "D"), term) == :conveyed(2)
+  expect round.apply(trade("swap", "D", "E"), Term { ..term, swap_for: "E" }) == :swapped(2, 5)
+  expect round.apply(trade("on", "D", "A"), term) == :conveyed(5)
+}
