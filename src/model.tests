@@ -1,7 +1,7 @@
 // Compares the library with a plain model on generated leagues. The library follows one agreement
 // through all the years. The model lives through one draft at a time, as a league office does, with
 // a queue of open debts.
-import ./agreement { Agreement, Team, Term }
+import ./agreement { Agreement, RankedPick, Team, Term }
 import ./board { Draft }
 import ./league { League }
 import ./resolution { Resolution, resolve }
@@ -27,7 +27,16 @@ data Debt {
 }
 
 // One pick's side of a payment, under the name that the term gave it.
-data Transfer { year: Int, round: Int, name: Team, from: Team, to: Team, is_swap: Bool }
+data Transfer {
+  year: Int,
+  round: Int,
+  name: Team,
+  from: Team,
+  to: Team,
+  is_swap: Bool,
+  ranked: Frozen<RankedPick>?,
+  slot: Int,
+}
 
 type Model { slots: List<Slot> = [], debts: List<Debt> = [], transfers: List<Transfer> = [] }
 
@@ -99,7 +108,52 @@ fn Model.held(self, term: Term, team: Team, name: Team) -> Int? {
   if latest?.from == team { none } else { found else by_last_term.min() }
 }
 
-fn Model.pay(edit self, agreement: Agreement, term: Term) -> Bool {
+fn Model.ranked_name(self, term: Term, team: Team, ranked: RankedPick) -> Team? {
+  under_group = @transfers.filter(each => {
+    (each.year, each.round) == (term.year, term.round)
+      and each.ranked is some(other)
+      and Set.of(other.teams) == Set.of(ranked.teams)
+  })
+
+  fixed = under_group.last_where(each => {
+    each.ranked is some(other)
+      and (other.best, other.worst) == (ranked.best, ranked.worst)
+      and (each.to == team or (each.from == team and not each.is_swap))
+  })
+
+  if fixed is some(transfer) { return transfer.name }
+
+  var names = Map<Int, Team?>()
+  for name in ranked.teams {
+    if @held(term, team, name) is some(slot) and not names.has(slot) { names[slot] = name }
+  }
+
+  for each in under_group {
+    if each.from == team and not each.is_swap and not names.has(each.slot) {
+      names[each.slot] = none
+    }
+  }
+
+  var order = names.keys().sorted()
+  if ranked.worst is not none { order.reverse() }
+  rank = try (ranked.best else ranked.worst)
+  names[try order.get(rank - 1)]
+}
+
+// Rewrites a term with names for its ranks, as the league office used to do by hand.
+fn Model.pay(edit self, agreement: Agreement, take term: Term) -> Bool {
+  if term.pick_among is some(ranked) {
+    term.pick_of = some(@ranked_name(term, agreement.from, ranked) else return false)
+  }
+
+  if term.swap_among is some(ranked) {
+    term.swap_for = some(@ranked_name(term, agreement.to, ranked) else return false)
+  }
+
+  @pay_by_name(agreement, term)
+}
+
+fn Model.pay_by_name(edit self, agreement: Agreement, term: Term) -> Bool {
   Agreement { from, to, .. } = agreement
   Term { year, round, .. } = term
   pick_of = term.pick_of else from
@@ -114,7 +168,16 @@ fn Model.pay(edit self, agreement: Agreement, term: Term) -> Bool {
     @slots[offered].owner = from
     @slots[offered].via.push(agreement.id)
     @slots[offered].last_term_names = names
-    @transfers.push(Transfer { year, round, name, from: to, to: from, is_swap: true })
+    @transfers.push(Transfer {
+      year,
+      round,
+      name,
+      from: to,
+      to: from,
+      is_swap: true,
+      ranked: term.swap_among,
+      slot: offered,
+    })
   }
 
   @slots[wanted].owner = to
@@ -127,6 +190,8 @@ fn Model.pay(edit self, agreement: Agreement, term: Term) -> Bool {
     from,
     to,
     is_swap: term.swap_for is not none,
+    ranked: term.pick_among,
+    slot: wanted,
   })
 
   true
@@ -157,12 +222,13 @@ fn summary(result: Resolution) -> List<Text> {
 }
 
 test "the library agrees with the model" (small: SmallLeague) {
-  league = each(small.league(), small.in_one_round())
+  plain = each(small.league(), small.in_one_round())
+  league = each(plain, small.with_ranks(plain))
   expect summary(resolve(league)) == Model(league).summary()
 }
 
 test "later agreements never change what earlier ones get" (small: SmallLeague) {
-  league = small.league()
+  league = each(small.league(), small.with_ranks(small.league()))
   settlements = resolve(league).settlements
   for count in 0..settlements.size {
     agreements = settlements[..count].map(settlement => settlement.agreement)
@@ -171,7 +237,7 @@ test "later agreements never change what earlier ones get" (small: SmallLeague) 
 }
 
 test "holding another draft never changes an earlier one" (small: SmallLeague) {
-  league = small.league()
+  league = each(small.league(), small.with_ranks(small.league()))
   rounds = resolve(league).board.rounds
   for id, round in resolve(League { ..league, drafts: league.drafts[..1] }).board.rounds {
     expect round.picks == rounds[id].picks
@@ -179,7 +245,7 @@ test "holding another draft never changes an earlier one" (small: SmallLeague) {
 }
 
 test "holding another draft changes only the debts that were carried forward" (small: SmallLeague) {
-  league = small.league()
+  league = each(small.league(), small.with_ranks(small.league()))
   settlements = resolve(league).settlements
   for index, earlier in resolve(League { ..league, drafts: league.drafts[..1] }).settlements {
     debts = [settlements[index].original] + settlements[index].replacements
@@ -194,7 +260,7 @@ test "holding another draft changes only the debts that were carried forward" (s
 }
 
 test "the order in which drafts are listed changes no result" (small: SmallLeague) {
-  league = small.league()
+  league = each(small.league(), small.with_ranks(small.league()))
   forward = resolve(league)
   backward = resolve(League { ..league, drafts: league.drafts.reversed() })
   expect backward.settlements == forward.settlements
@@ -212,4 +278,25 @@ test "busy leagues reach every status and long chains, and agree with the model"
   }
 
   expect statuses.size == 4 and longest_chain >= 5
+}
+
+test "busy rounds pay at several ranks, outright and in swaps, and agree with the model" {
+  var kinds = Set<(Int?, Int?, Bool)>()
+  for seed in 0..1000 {
+    small = SmallLeague { seed: u32(seed), agreements: 24 }
+    league = small.with_ranks(small.in_one_round())
+    model = Model(league)
+    expect summary(resolve(league)) == model.summary()
+    for transfer in model.transfers {
+      if transfer.ranked is some(ranked) {
+        kinds.add((ranked.best, ranked.worst, transfer.is_swap))
+      }
+    }
+  }
+
+  for rank in 1..=3 {
+    for is_swap in [false, true] {
+      expect kinds.has((rank, none, is_swap)) and kinds.has((none, rank, is_swap))
+    }
+  }
 }

@@ -1,6 +1,6 @@
 // Generates valid leagues that are small enough for agreements to compete for the same picks.
 import random
-import ./agreement { Agreement, Team, Term }
+import ./agreement { Agreement, RankedPick, Team, Term }
 import ./board { Draft, Forfeit }
 import ./league { League }
 import ./samples { trade }
@@ -27,6 +27,39 @@ pub fn SmallLeague.in_one_round(self) -> League {
   }
 
   league
+}
+
+// Ranks about half of the sides in one of those leagues. There are only two groups, listed in any
+// order, so that terms often repeat each other's words.
+pub fn SmallLeague.with_ranks(self, take league: League) -> League {
+  var rng = random.new(Int(@seed) + 1)
+  groups = [0, 1].map(_ => copy shuffled_teams(edit rng)[..2 + rng.below(3)])
+  for edit agreement in league.agreements {
+    for edit term in agreement.terms { rank_sides(edit rng, groups, edit term) }
+    for edit term in agreement.converts_to { rank_sides(edit rng, groups, edit term) }
+  }
+
+  league
+}
+
+fn rank_sides(edit rng: random.Rng, groups: [List<Team>], edit term: Term) {
+  if rng.below(2) == 0 {
+    term = Term { ..term, pick_of: none, pick_among: some_rank(edit rng, groups) }
+  }
+
+  if term.swap_for is not none and rng.below(2) == 0 {
+    term = Term { ..term, swap_for: none, swap_among: some_rank(edit rng, groups) }
+  }
+}
+
+fn some_rank(edit rng: random.Rng, groups: [List<Team>]) -> Frozen<RankedPick> {
+  var ranked = RankedPick { teams: groups[rng.below(groups.size)] }
+  rng.shuffle(edit ranked.teams)
+
+  // A team seldom holds enough picks for a high rank.
+  rank = if rng.below(2) == 0 { 1 } else { 1 + rng.below(ranked.teams.size) }
+  if rng.below(2) == 0 { ranked.best = rank } else { ranked.worst = rank }
+  Frozen.of(ranked)
 }
 
 fn shuffled_teams(edit rng: random.Rng) -> List<Team> {
