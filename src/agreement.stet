@@ -30,6 +30,8 @@ pub data RankedPick { teams: List<Team>, best: Int? = none, worst: Int? = none }
 // How a term says which pick a team gives.
 internal type Side = named(Team) | ranked(Frozen<RankedPick>)
 
+pub spec fn Term.is_swap(self) -> Bool { @swap_for is not none or @swap_among is not none }
+
 // The side that `giver` gives.
 internal fn Term.promised(self, giver: Team) -> Side {
   if @pick_among is some(ranked) { :ranked(ranked) } else { :named(@pick_of else giver) }

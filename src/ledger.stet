@@ -1,8 +1,9 @@
 // The record of every term that was tried, and what the board has to look like as a result. Only
 // proofs use it. It states the rules apart from the code that follows them, so keep the two apart.
-import ./agreement { Agreement, Team, Term }
+import ./agreement { Agreement, RankedPick, Team, Term }
 import ./board { Draft, RoundId }
 import ./pick { Move }
+import ./rank_history { RankedMove }
 import ./round { Outcome, Round }
 
 pub data Entry { agreement: Agreement, term: Term, outcome: Outcome }
@@ -10,6 +11,14 @@ pub data Entry { agreement: Agreement, term: Term, outcome: Outcome }
 // A pick at some point in the ledger. `stands_for` is the team whose pick agreements mean by it,
 // and `traded_as` has the names in the term that last moved it.
 pub data Slot { origin: Team, owner: Team, stands_for: Team, traded_as: List<Team> }
+
+// How a round stands at some point in the ledger. `spent` has `(team, name)` if the team has
+// conveyed that pick, and hasn't been paid it since.
+pub spec data Holdings {
+  slots: List<Slot>,
+  spent: List<(Team, Team)>,
+  ranked_moves: List<RankedMove>,
+}
 
 // The entries are in the order in which they were tried.
 pub spec data Ledger { drafts: List<Draft>, entries: List<Entry> }
@@ -46,100 +55,209 @@ pub spec fn Ledger.chain(self, id: RoundId, position: Int) -> [Move] {
 pub spec fn Ledger.explains(self, id: RoundId, round: Round) -> Bool {
   order_of(@drafts, id) is some(order)
     and round.follows(order)
-    and round.slots() == @slots(id)
-    and every team: Team {
-      every name: Team { round.has_spent(team, name) == @has_spent(id, team, name) }
-    }
+    and round.holdings == @holdings(id)
     and every i, pick in round.picks { pick.chain == @chain(id, i + 1) }
 }
 
-// Who holds each pick of a round after all the entries.
-pub spec fn Ledger.slots(self, id: RoundId) -> [Slot] {
+// How a round stands after all the entries.
+pub spec fn Ledger.holdings(self, id: RoundId) -> Holdings {
   decreases @entries.size
 
-  entry = @entries.last() else {
-    order = order_of(@drafts, id) else return []
-    return order.map(team => Slot { origin: team, owner: team, stands_for: team, traded_as: [] })
-  }
-
-  slots = @before(@entries.size - 1).slots(id)
-  if RoundId.of(entry.term) == id { entry.leaves(slots) } else { slots }
+  entry = @entries.last() else return untraded(order_of(@drafts, id) else [])
+  holdings = @before(@entries.size - 1).holdings(id)
+  if RoundId.of(entry.term) == id { entry.leaves(holdings) } else { holdings }
 }
 
-// Who holds each pick of an entry's round, given who held it just before.
-pub spec fn Entry.leaves(self, slots: [Slot]) -> [Slot] {
-  Agreement { from, to, .. } = @agreement
-  pick_of = @term.pick_of else from
-  traded_as: List<Team> = if @term.swap_for is some(name) { [pick_of, name] } else { [pick_of] }
+pub spec fn untraded(order: [Team]) -> Holdings {
+  Holdings {
+    slots: order.map(team => Slot { origin: team, owner: team, stands_for: team, traded_as: [] }),
+    spent: [],
+    ranked_moves: [],
+  }
+}
+
+// How an entry's round stands after it, given how it stood just before.
+pub spec fn Entry.leaves(self, before: Holdings) -> Holdings {
+  pick_of = before.promised_name(@agreement.from, @term) else return before
   match @outcome {
-    :conveyed(position) if 1 <= position <= slots.size => {
-      slots.with_item_at(position - 1, Slot { ..slots[position - 1], owner: to, traded_as })
+    :conveyed(position) => before.after_conveying(@agreement, @term, position, pick_of)
+    :swapped(better, worse) => {
+      swap_for = before.returned_name(@agreement.to, @term) else return before
+      before.after_swapping(@agreement, @term, better, worse, pick_of, swap_for)
     }
-    :swapped(better, worse) if 1 <= better < worse <= slots.size => {
-      (given, returned) = (slots[better - 1], slots[worse - 1])
-      slots
-        .with_item_at(better - 1, Slot {
-          ..given,
-          owner: to,
-          stands_for: returned.stands_for,
-          traded_as,
-        })
-        .with_item_at(worse - 1, Slot {
-          ..returned,
-          owner: from,
-          stands_for: given.stands_for,
-          traded_as,
-        })
-    }
-    else => slots
+    else => before
   }
 }
 
-// Says that `team` has conveyed `name`'s pick in a round, and hasn't been paid that pick since.
-pub spec fn Ledger.has_spent(self, id: RoundId, team: Team, name: Team) -> Bool {
-  decreases @entries.size
+pub spec fn Holdings.after_conveying(
+  self,
+  agreement: Agreement,
+  term: Term,
+  position: Int,
+  pick_of: Team,
+) -> Holdings {
+  if position < 1 or position > @slots.size { return self }
 
-  entry = @entries.last() else return false
-  had_spent = @before(@entries.size - 1).has_spent(id, team, name)
-  if RoundId.of(entry.term) == id { entry.leaves_spent(team, name, had_spent) } else { had_spent }
+  Agreement { from, to, .. } = agreement
+  given = Slot { ..@slots[position - 1], owner: to, traded_as: [pick_of] }
+  Holdings {
+    slots: @slots.with_item_at(position - 1, given),
+    spent: (@spent + [(from, pick_of)]).filter(each => each != (to, pick_of)),
+    ranked_moves: @ranked_moves
+      + moves_under(term.pick_among, pick_of, from, to, Size.of(position)),
+  }
 }
 
-// Says the same just after an entry, given whether it was so just before.
-pub spec fn Entry.leaves_spent(self, team: Team, name: Team, had_spent: Bool) -> Bool {
-  Agreement { from, to, .. } = @agreement
-  is_promised = name == (@term.pick_of else from)
-  gives = team == from and is_promised
-  gets = team == to and is_promised
-  gets_back = team == from and @term.swap_for == name
-  match @outcome {
-    :conveyed(_) => (had_spent or gives) and not gets
-    :swapped(_, _) => had_spent and not gets and not gets_back
-    else => had_spent
+pub spec fn Holdings.after_swapping(
+  self,
+  agreement: Agreement,
+  term: Term,
+  better: Int,
+  worse: Int,
+  pick_of: Team,
+  swap_for: Team,
+) -> Holdings {
+  if not (1 <= better < worse <= @slots.size) { return self }
+
+  Agreement { from, to, .. } = agreement
+  (given, returned) = (@slots[better - 1], @slots[worse - 1])
+  traded_as: List<Team> = [pick_of, swap_for]
+  Holdings {
+    slots: @slots
+      .with_item_at(better - 1, Slot {
+        ..given,
+        owner: to,
+        stands_for: returned.stands_for,
+        traded_as,
+      })
+      .with_item_at(worse - 1, Slot {
+        ..returned,
+        owner: from,
+        stands_for: given.stands_for,
+        traded_as,
+      }),
+    spent: @spent.filter(each => each != (to, pick_of) and each != (from, swap_for)),
+    ranked_moves: @ranked_moves
+      + moves_under(term.pick_among, pick_of, from, to, none)
+      + moves_under(term.swap_among, swap_for, to, from, none),
   }
+}
+
+// The record of one side of a payment, if that side is ranked.
+spec fn moves_under(
+  among: Frozen<RankedPick>?,
+  name: Team,
+  from: Team,
+  to: Team,
+  conveyed: Size?,
+) -> [RankedMove] {
+  if among is some(ranked) { [RankedMove { ranked, name, from, to, conveyed }] } else { [] }
 }
 
 // The position of the pick that `team` means by `pick_of`'s: the one that it holds in that one's
 // place. Failing that, and unless it has spent that name, it's the original, or else the earliest
 // that was last traded under that name.
-pub spec fn meant(slots: [Slot], team: Team, pick_of: Team, has_spent: Bool) -> Int? {
-  in_its_place = slots.find_where(slot => slot.owner == team and slot.stands_for == pick_of)
-  original = slots.find_where(slot => slot.owner == team and slot.origin == pick_of)
-  so_traded = slots.find_where(slot => slot.owner == team and slot.traded_as.has(pick_of))
+pub spec fn Holdings.meant(self, team: Team, pick_of: Team) -> Int? {
+  in_its_place = @slots.find_where(slot => slot.owner == team and slot.stands_for == pick_of)
+  original = @slots.find_where(slot => slot.owner == team and slot.origin == pick_of)
+  so_traded = @slots.find_where(slot => slot.owner == team and slot.traded_as.has(pick_of))
+  has_spent = @spent.has((team, pick_of))
   index = try (if has_spent { in_its_place } else { in_its_place else original else so_traded })
   index + 1
 }
 
-// Says that an entry has the one outcome that its term calls for, given who holds each pick.
-pub spec fn Entry.is_right(self, slots: [Slot], has_spent: fn(Team, Team) -> Bool) -> Bool {
-  Agreement { from, to, .. } = @agreement
-  pick_of = @term.pick_of else from
-  position = meant(slots, from, pick_of, has_spent(from, pick_of))
-    else return @outcome == :not_held(from, pick_of)
-  if position <= @term.protected_top { return @outcome is :protected(at) and at == position }
+pub spec fn is_same_group(a: RankedPick, b: RankedPick) -> Bool { is_permutation(a.teams, b.teams) }
 
-  swap_for = @term.swap_for else return @outcome is :conveyed(at) and at == position
-  offered = meant(slots, to, swap_for, has_spent(to, swap_for))
-    else return @outcome == :not_held(to, swap_for)
+pub spec fn is_same_words(a: RankedPick, b: RankedPick) -> Bool {
+  is_same_group(a, b) and a.best == b.best and a.worst == b.worst
+}
+
+// Says that `team` has conveyed the pick at `position` outright under a group, at any rank.
+pub spec fn has_conveyed(
+  moves: [RankedMove],
+  team: Team,
+  ranked: RankedPick,
+  position: Int,
+) -> Bool {
+  any move in moves {
+    move.from == team and move.conveyed == position and is_same_group(move.ranked, ranked)
+  }
+}
+
+// The name that was used when `team` last got a pick in these words, or conveyed one outright.
+pub spec fn fixed_name(moves: [RankedMove], team: Team, ranked: RankedPick) -> Team? {
+  move = try moves.last()
+  is_party = move.to == team or (move.from == team and move.conveyed is not none)
+  if is_party and is_same_words(move.ranked, ranked) {
+    move.name
+  } else {
+    fixed_name(moves[..moves.size - 1], team, ranked)
+  }
+}
+
+// Says that the pick at `position` takes a place in `team`'s ranking of a group.
+pub spec fn Holdings.takes_place(self, team: Team, ranked: RankedPick, position: Int) -> Bool {
+  any name in ranked.teams { @meant(team, name) == position }
+    or has_conveyed(@ranked_moves, team, ranked, position)
+}
+
+// How many picks from position `start` up to but not including `end` take a place in that ranking.
+pub spec fn Holdings.places(self, team: Team, ranked: RankedPick, start: Int, end: Int) -> Int {
+  range_list(start, end).count(position => @takes_place(team, ranked, position))
+}
+
+// Says that the right number of places come before `position`, or after it for a worst.
+pub spec fn Holdings.has_rank(self, team: Team, ranked: RankedPick, position: Int) -> Bool {
+  if ranked.best is some(rank) {
+    rank == 1 + @places(team, ranked, 1, position)
+  } else {
+    ranked.worst is some(rank) and rank == 1 + @places(team, ranked, position + 1, @slots.size + 1)
+  }
+}
+
+// The first of a group's names that finds the pick with the rank.
+pub spec fn Holdings.name_at_rank(self, team: Team, ranked: RankedPick) -> Team? {
+  ranked.teams.first_where(name => {
+    @meant(team, name) is some(position) and @has_rank(team, ranked, position)
+  })
+}
+
+pub spec fn Holdings.ranked_name(self, team: Team, ranked: RankedPick) -> Team? {
+  opaque
+  fixed_name(@ranked_moves, team, ranked) else @name_at_rank(team, ranked)
+}
+
+// The name of the pick that a term promises, or none if its rank means no pick.
+pub spec fn Holdings.promised_name(self, from: Team, term: Term) -> Team? {
+  if term.pick_among is some(ranked) { @ranked_name(from, ranked) } else { term.pick_of else from }
+}
+
+// The same for the pick that's given back, which is also none if the term isn't a swap right.
+pub spec fn Holdings.returned_name(self, to: Team, term: Term) -> Team? {
+  if term.swap_among is some(ranked) { @ranked_name(to, ranked) } else { term.swap_for }
+}
+
+// Says that an outcome blames `team` for lacking a side's pick, in the words of the term.
+spec fn blames(outcome: Outcome, team: Team, name: Team?, among: Frozen<RankedPick>?) -> Bool {
+  if among is some(ranked) {
+    outcome == :not_held_among(team, ranked)
+  } else {
+    name is some(pick_of) and outcome == :not_held(team, pick_of)
+  }
+}
+
+// Says that an entry has the one outcome that its term calls for, given how its round stands.
+pub spec fn Entry.is_right(self, holdings: Holdings) -> Bool {
+  Agreement { from, to, .. } = @agreement
+  pick_of = holdings.promised_name(from, @term)
+  position = (if pick_of is some(name) { holdings.meant(from, name) } else { none })
+    else return blames(@outcome, from, pick_of, @term.pick_among)
+  if position <= @term.protected_top { return @outcome is :protected(at) and at == position }
+  if not @term.is_swap() { return @outcome is :conveyed(at) and at == position }
+
+  swap_for = holdings.returned_name(to, @term)
+  offered = (if swap_for is some(name) { holdings.meant(to, name) } else { none })
+    else return blames(@outcome, to, swap_for, @term.swap_among)
   if position < offered {
     @outcome is :swapped(at, other) and at == position and other == offered
   } else {
@@ -149,8 +267,7 @@ pub spec fn Entry.is_right(self, slots: [Slot], has_spent: fn(Team, Team) -> Boo
 
 // Says that an entry is right if it comes next.
 pub spec fn Ledger.calls_for(self, entry: Entry) -> Bool {
-  id = RoundId.of(entry.term)
-  entry.is_right(@slots(id), (team, name) => @has_spent(id, team, name))
+  entry.is_right(@holdings(RoundId.of(entry.term)))
 }
 
 // Says that every term was decided rightly, on just what the entries before it had left.
@@ -165,15 +282,19 @@ pub proof fn stays_right(ledger: Ledger, entry: Entry) {
 
 // A new entry changes only its own round.
 pub proof fn only_its_round_changes(ledger: Ledger, entry: Entry, id: RoundId) {
-  spec after = ledger.plus([entry])
-  spec is_own = RoundId.of(entry.term) == id
+  spec before = ledger.holdings(id)
 
-  claim after.slots(id) == if is_own { entry.leaves(ledger.slots(id)) } else { ledger.slots(id) }
-  claim every team: Team {
-    every name: Team {
-      had_spent = ledger.has_spent(id, team, name)
-      after.has_spent(id, team, name)
-        == if is_own { entry.leaves_spent(team, name, had_spent) } else { had_spent }
-    }
+  claim ledger.plus([entry]).holdings(id)
+    == if RoundId.of(entry.term) == id { entry.leaves(before) } else { before }
+}
+
+// No two picks that take places in a ranking have the same rank.
+pub proof fn one_pick_per_rank(holdings: Holdings, team: Team, ranked: RankedPick, a: Int, b: Int) {
+  require 1 <= a <= holdings.slots.size, 1 <= b <= holdings.slots.size
+  claim if holdings.takes_place(team, ranked, a)
+      and holdings.has_rank(team, ranked, a)
+      and holdings.takes_place(team, ranked, b)
+      and holdings.has_rank(team, ranked, b) {
+    a == b
   }
 }

@@ -5,6 +5,7 @@ import ./agreement { Agreement, RankedPick, Team, Term }
 import ./board { Draft }
 import ./league { League }
 import ./resolution { Resolution, resolve }
+import ./round { is_same_round }
 import ./small_league { SmallLeague }
 
 data Slot {
@@ -264,7 +265,8 @@ test "the order in which drafts are listed changes no result" (small: SmallLeagu
   forward = resolve(league)
   backward = resolve(League { ..league, drafts: league.drafts.reversed() })
   expect backward.settlements == forward.settlements
-  expect backward.board.rounds == forward.board.rounds
+  expect backward.board.rounds.size == forward.board.rounds.size
+  for id, round in forward.board.rounds { expect is_same_round(backward.board.rounds[id], round) }
 }
 
 test "busy leagues reach every status and long chains, and agree with the model" {

@@ -27,9 +27,9 @@ spec fn permits(agreement: Agreement, id: RoundId, position: Int, move: Move) ->
     (term.year, term.round) == (id.year, id.number)
       and term.protected_top < position
       and match move.swapped_for {
-        none => term.swap_for is none and is_given
-        some(other) => term.swap_for is not none
-          and ((is_given and position < other) or (is_returned and other < position))
+        none => not term.is_swap() and is_given
+        some(other) =>
+          term.is_swap() and ((is_given and position < other) or (is_returned and other < position))
       }
   }
 }

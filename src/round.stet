@@ -1,8 +1,8 @@
 // One round of one draft, and what a single term of an agreement does to it.
 import ./agreement { Agreement, RankedPick, Side, Team, Term }
-import ./ledger { Entry, Slot, meant }
+import ./ledger { Entry, Holdings, Slot, is_same_words, one_pick_per_rank, untraded }
 import ./pick { Move, Pick }
-import ./rank_history { RankHistory }
+import ./rank_history { RankHistory, RankedMove }
 
 // What came of a term. A position is a pick's place in its round, counted from 1.
 pub type Outcome =
@@ -52,9 +52,22 @@ pub type Round {
   traded_as: List<List<Team>>,
   spent: Set<(Team, Team)>,
   ranks: RankHistory,
+  internal readonly holdings: ProofOnly<Holdings>,
 }
   claim @stands_for.size == @picks.size and @traded_as.size == @picks.size
   claim @stands_for.all_distinct(team => team)
+
+  // `holdings` says the same as the other fields, in the ledger's terms.
+  claim @holdings.slots.size == @picks.size and every i, pick in @picks {
+    @holdings.slots[i] == Slot {
+      origin: pick.origin,
+      owner: pick.owner,
+      stands_for: @stands_for[i],
+      traded_as: @traded_as[i],
+    }
+  }
+  claim every pair: (Team, Team) { @holdings.spent.has(pair) == @spent.has(pair) }
+  claim @holdings.ranked_moves == @ranks.moves
 
 internal fn Round.new(order: [Team]) -> Round {
   proved require order.all_distinct(team => team)
@@ -66,6 +79,7 @@ internal fn Round.new(order: [Team]) -> Round {
     traded_as: List.filled(order.size, List<Team>()),
     spent: Set(),
     ranks: RankHistory(),
+    holdings: proof_only(untraded(order)),
   }
 }
 
@@ -73,29 +87,9 @@ pub spec fn Round.follows(self, order: [Team]) -> Bool {
   @picks.size == order.size and every i, pick in @picks { pick.origin == order[i] }
 }
 
-internal spec fn Round.slots(self) -> [Slot] {
-  claim result.size == @picks.size
-  claim every i, pick in @picks {
-    result[i].origin == pick.origin and result[i].owner == pick.owner
-  }
-
-  range_list(0, @picks.size).map(i => {
-    Slot {
-      origin: @picks[i].origin,
-      owner: @picks[i].owner,
-      stands_for: @stands_for[i],
-      traded_as: @traded_as[i],
-    }
-  })
-}
-
-pub spec fn Round.has_spent(self, team: Team, name: Team) -> Bool { @spent.has((team, name)) }
-
 pub spec fn Round.is_untraded(self, order: [Team]) -> Bool {
   @follows(order)
-    and @stands_for == order
-    and every names in @traded_as { names.is_empty() }
-    and @spent.is_empty()
+    and @holdings == untraded(order)
     and every pick in @picks { pick.chain.is_empty() }
 }
 
@@ -117,9 +111,9 @@ pub spec fn Round.confirms(self, agreement: Agreement, outcome: Outcome) -> Bool
   }
 }
 
-// Says that `team` owns the pick at `position`, and that it answers to the name of `pick_of`'s
-// pick.
-spec fn Round.holds(self, team: Team, pick_of: Team, position: Int) -> Bool {
+// Says that `team` owns the pick at `position`, and that it answers to `name`.
+spec fn Round.holds(self, team: Team, name: Team?, position: Int) -> Bool {
+  pick_of = name else return false
   1 <= position <= @picks.size
     and @picks[position - 1].owner == team
     and (@stands_for[position - 1] == pick_of
@@ -131,7 +125,7 @@ spec fn Round.holds(self, team: Team, pick_of: Team, position: Int) -> Bool {
 // one which stands for it after the swaps so far. Failing that, and unless the team has spent that
 // name, it's the original, or else the earliest that was last traded under that name.
 fn Round.find_held(self, team: Team, pick_of: Team) -> Int? {
-  claim result == meant(@slots(), team, pick_of, @has_spent(team, pick_of))
+  claim result == @holdings.meant(team, pick_of)
   claim match result {
     some(position) => @holds(team, pick_of, position)
     none => every position in 1..=@picks.size { not @holds(team, pick_of, position) }
@@ -140,9 +134,10 @@ fn Round.find_held(self, team: Team, pick_of: Team) -> Int? {
   var original: Int? = none, so_traded: Int? = none
   for index, pick in @picks {
     invariant original
-      == @slots()[..index].find_where(slot => slot.owner == team and slot.origin == pick_of)
-    invariant so_traded
-      == @slots()[..index].find_where(slot => slot.owner == team and slot.traded_as.has(pick_of))
+      == @holdings.slots[..index].find_where(slot => slot.owner == team and slot.origin == pick_of)
+    invariant so_traded == @holdings.slots[..index].find_where(
+      slot => slot.owner == team and slot.traded_as.has(pick_of)
+    )
 
     if pick.owner != team { continue }
     if @stands_for[index] == pick_of { return index + 1 }
@@ -150,7 +145,8 @@ fn Round.find_held(self, team: Team, pick_of: Team) -> Int? {
     if so_traded is none and @traded_as[index].has(pick_of) { so_traded = index }
   }
 
-  prove @slots().find_where(slot => slot.owner == team and slot.stands_for == pick_of) is none
+  prove @holdings.slots.find_where(slot => slot.owner == team and slot.stands_for == pick_of)
+    is none
 
   // Any other would be a second pick under one name, so a repeated promise would take both.
   if @spent.has((team, pick_of)) { return none }
@@ -161,15 +157,40 @@ fn Round.find_held(self, team: Team, pick_of: Team) -> Int? {
 // Ranks the picks that `team` holds under a group's names, along with those that it has conveyed
 // under the group. Returns the first name that finds the one at the rank.
 fn Round.name_at_rank(self, team: Team, ranked: RankedPick) -> Team? {
+  claim result == @holdings.name_at_rank(team, ranked)
+
   found = ranked.teams.map(name => @find_held(team, name))
-  conveyed = @ranks.conveyed_under(team, ranked.teams)
+  conveyed = @ranks.conveyed_under(team, ranked)
   var count = 0
   for passed in 0..@picks.size {
+    invariant count
+      == if ranked.best is none {
+        @holdings.places(team, ranked, @picks.size - passed + 1, @picks.size + 1)
+      } else {
+        @holdings.places(team, ranked, 1, passed + 1)
+      }
+
+    invariant every other in 1..=@picks.size {
+      is_passed = if ranked.best is none { other > @picks.size - passed } else { other <= passed }
+      if is_passed and found.has(other) { not @holdings.has_rank(team, ranked, other) }
+    }
+
     position = if ranked.best is none { @picks.size - passed } else { passed + 1 }
+    prove (found.has(position) or conveyed.has(position))
+      == @holdings.takes_place(team, ranked, position)
     if not found.has(position) and not conveyed.has(position) { continue }
 
     count += 1
-    if count == (ranked.best else ranked.worst) { return ranked.teams[try found.find(position)] }
+    prove (count == (ranked.best else ranked.worst)) == @holdings.has_rank(team, ranked, position)
+    if count == (ranked.best else ranked.worst) {
+      prove every other in 1..=@picks.size {
+        if found.has(other) and @holdings.has_rank(team, ranked, other) { other == position }
+      } by {
+        one_pick_per_rank(@holdings, team, ranked, position, other)
+      }
+
+      return ranked.teams[try found.find(position)]
+    }
   }
 
   none
@@ -177,18 +198,28 @@ fn Round.name_at_rank(self, team: Team, ranked: RankedPick) -> Team? {
 
 // Returns the name that a side goes by if `team` gives it, or none if its rank means no pick.
 fn Round.name_of(self, team: Team, side: Side) -> Team? {
+  claim result == match side {
+    :named(name) => some(name)
+    :ranked(ranked) => @holdings.ranked_name(team, ranked)
+  }
+
   match side {
     :named(name) => name
-    :ranked(ranked) => @ranks.fixed_name(team, ranked) else @name_at_rank(team, ranked)
+    :ranked(ranked) => @ranks.name_for(team, ranked) else @name_at_rank(team, ranked)
   }
 }
 
 fn Round.find_side(self, team: Team, side: Side) -> Int? {
+  claim result == if @name_of(team, side) is some(name) { @find_held(team, name) } else { none }
+
   @find_held(team, try @name_of(team, side))
 }
 
 // Says what a term would get from the round as it stands.
 fn Round.decide(self, agreement: Agreement, term: Term) -> Outcome {
+  claim Entry { agreement, term, outcome: result }.is_right(@holdings)
+  claim @justifies(agreement, term, result)
+
   promised = term.promised(agreement.from)
   position = @find_side(agreement.from, promised) else return not_held(agreement.from, promised)
   if position <= term.protected_top { return :protected(position) }
@@ -202,46 +233,44 @@ fn Round.decide(self, agreement: Agreement, term: Term) -> Outcome {
 // true.
 spec fn Round.justifies(self, agreement: Agreement, term: Term, outcome: Outcome) -> Bool {
   Agreement { from, to, .. } = agreement
-  pick_of = term.pick_of else from
+  (pick_of, swap_for) = (@holdings.promised_name(from, term), @holdings.returned_name(to, term))
   match outcome {
     :conveyed(position) => @holds(from, pick_of, position)
     :protected(position) => @holds(from, pick_of, position) and position <= term.protected_top
     :swapped(position, offered) | :not_better(position, offered) => {
-      is_offered = term.swap_for is some(swap_for) and @holds(to, swap_for, offered)
+      is_offered = @holds(to, swap_for, offered)
       @holds(from, pick_of, position)
         and is_offered
         and outcome.is_payment() == (position < offered)
     }
     :not_held(team, name) => {
-      is_needed = (team == from and name == pick_of) or (team == to and term.swap_for == name)
+      is_needed = (team == from and name == pick_of) or (team == to and name == swap_for)
       is_needed and every position in 1..=@picks.size { not @holds(team, name, position) }
     }
     :not_held_among(team, ranked) => {
-      (team == from and term.pick_among == ranked) or (team == to and term.swap_among == ranked)
+      is_needed =
+        (team == from and term.pick_among == ranked) or (team == to and term.swap_among == ranked)
+      name = @holdings.ranked_name(team, ranked)
+      is_needed and every position in 1..=@picks.size { not @holds(team, name, position) }
     }
   }
 }
 
 // Says that `team` has a pick to give under each name that a term uses.
-spec fn Round.has_each_name(self, team: Team, agreement: Agreement, term: Term) -> Bool {
-  @find_held(team, term.pick_of else agreement.from) is not none
-    and if term.swap_for is some(name) { @find_held(team, name) is not none }
+spec fn Round.has_each_name(self, team: Team, pick_of: Team?, swap_for: Team?) -> Bool {
+  pick_of is some(promised)
+    and @find_held(team, promised) is not none
+    and if swap_for is some(name) { @find_held(team, name) is not none }
 }
 
 // Pays a term if it can be paid, and says what happened.
 internal fn Round.apply(edit self, agreement: Agreement, term: Term) -> Outcome {
   spec before = old @picks
-  spec slots = (old self).slots()
+  spec promised = (old @holdings).promised_name(agreement.from, term)
+  spec returned = (old @holdings).returned_name(agreement.to, term)
   spec entry = Entry { agreement, term, outcome: result }
 
-  claim entry.is_right(slots, (team, name) => (old self).has_spent(team, name))
-  claim @slots() == entry.leaves(slots)
-  claim every team: Team {
-    every name: Team {
-      @has_spent(team, name) == entry.leaves_spent(team, name, (old self).has_spent(team, name))
-    }
-  }
-
+  claim entry.is_right(old @holdings) and @holdings == entry.leaves(old @holdings)
   claim (old self).justifies(agreement, term, result)
   claim @continues(old self) and @confirms(agreement, result)
   claim every i, pick in @picks {
@@ -258,7 +287,7 @@ internal fn Round.apply(edit self, agreement: Agreement, term: Term) -> Outcome 
 
   // A pick that's conveyed goes from the giver to the receiver, and no other pick moves.
   claim if result is :conveyed(position) {
-    term.swap_for is none
+    not term.is_swap()
       and 1 <= position <= @picks.size
       and before[position - 1].owner == agreement.from
       and @picks[position - 1].owner == agreement.to
@@ -267,20 +296,20 @@ internal fn Round.apply(edit self, agreement: Agreement, term: Term) -> Outcome 
 
   // Once a pick is conveyed, a second promise of it finds nothing to take.
   claim if result is :conveyed(_) and agreement.from != agreement.to {
-    @find_held(agreement.from, term.pick_of else agreement.from) is none
+    promised is some(name) and @find_held(agreement.from, name) is none
   }
 
   // A team that's paid a pick, or gets one back in a swap, has a pick to give under each name that
   // the term used.
   claim if result.is_payment() {
-    @has_each_name(agreement.to, agreement, term)
-      and if result is :swapped(_, _) { @has_each_name(agreement.from, agreement, term) }
+    @has_each_name(agreement.to, promised, returned)
+      and if result is :swapped(_, _) { @has_each_name(agreement.from, promised, returned) }
   }
 
   // A swap gives the receiver the earlier pick and the giver the later one, and no other pick
   // moves.
   claim if result is :swapped(better, worse) {
-    term.swap_for is not none
+    term.is_swap()
       and 1 <= better < worse <= @picks.size
       and (before[better - 1].owner, @picks[better - 1].owner) == (agreement.from, agreement.to)
       and (before[worse - 1].owner, @picks[worse - 1].owner) == (agreement.to, agreement.from)
@@ -295,37 +324,66 @@ internal fn Round.apply(edit self, agreement: Agreement, term: Term) -> Outcome 
   outcome = @decide(agreement, term)
   if not outcome.is_payment() { return outcome }
 
-  Agreement { id, date, from, to, .. } = agreement
-  move = Move { agreement: id, date, from, to }
+  Agreement { from, to, .. } = agreement
   pick_of = @name_of(from, term.promised(from)) else panic("a side that pays has a name")
-  swap_for = if term.returned() is some(side) { @name_of(to, side) } else { none }
-  match outcome {
-    :conveyed(position) => {
-      @picks[position - 1].hand_over(move)
-      @traded_as[position - 1] = [pick_of]
-      @spent.add((from, pick_of))
-      _ = @spent.swap_remove((to, pick_of))
-      if term.pick_among is some(ranked) {
-        @ranks.record_conveyed(from, ranked, position)
-        @ranks.fix_name(from, ranked, pick_of)
-        @ranks.fix_name(to, ranked, pick_of)
-      }
-    }
-    :swapped(better, worse) => {
-      @picks[better - 1].hand_over(Move { ..move, swapped_for: worse })
-      @picks[worse - 1].hand_over(Move { ..move, from: to, to: from, swapped_for: better })
-      @stands_for.swap(better - 1, worse - 1)
-      _ = @spent.swap_remove((to, pick_of))
-      if term.pick_among is some(ranked) { @ranks.fix_name(to, ranked, pick_of) }
-      if swap_for is some(name) {
-        @traded_as[better - 1] = [pick_of, name]
-        @traded_as[worse - 1] = [pick_of, name]
-        _ = @spent.swap_remove((from, name))
-        if term.swap_among is some(ranked) { @ranks.fix_name(from, ranked, name) }
-      }
-    }
-    :protected(_) | :not_better(_, _) | :not_held(_, _) | :not_held_among(_, _) => {}
+  if outcome is :conveyed(position) {
+    @convey(agreement, term, position, pick_of)
+  } else if outcome is :swapped(better, worse) and term.returned() is some(side) {
+    swap_for = @name_of(to, side) else panic("a side that pays has a name")
+    @swap(agreement, term, better, worse, pick_of, swap_for)
   }
 
   outcome
+}
+
+fn Round.convey(edit self, agreement: Agreement, term: Term, position: Int, pick_of: Team) {
+  proved require 1 <= position <= @picks.size and @picks[position - 1].owner == agreement.from
+  claim @holdings == (old @holdings).after_conveying(agreement, term, position, pick_of)
+
+  Agreement { id, date, from, to, .. } = agreement
+  @picks[position - 1].hand_over(Move { agreement: id, date, from, to })
+  @traded_as[position - 1] = [pick_of]
+  @spent.add((from, pick_of))
+  _ = @spent.swap_remove((to, pick_of))
+  if term.pick_among is some(ranked) {
+    @ranks.record(RankedMove { ranked, name: pick_of, from, to, conveyed: position })
+  }
+
+  @holdings = proof_only(@holdings.after_conveying(agreement, term, position, pick_of))
+}
+
+fn Round.swap(
+  edit self,
+  agreement: Agreement,
+  term: Term,
+  better: Int,
+  worse: Int,
+  pick_of: Team,
+  swap_for: Team,
+) {
+  proved require 1 <= better < worse <= @picks.size
+  proved require @picks[better - 1].owner == agreement.from
+    and @picks[worse - 1].owner == agreement.to
+  claim @holdings
+    == (old @holdings).after_swapping(agreement, term, better, worse, pick_of, swap_for)
+
+  Agreement { id, date, from, to, .. } = agreement
+  move = Move { agreement: id, date, from, to }
+  @picks[better - 1].hand_over(Move { ..move, swapped_for: worse })
+  @picks[worse - 1].hand_over(Move { ..move, from: to, to: from, swapped_for: better })
+  @stands_for.swap(better - 1, worse - 1)
+  @traded_as[better - 1] = [pick_of, swap_for]
+  @traded_as[worse - 1] = [pick_of, swap_for]
+  _ = @spent.swap_remove((to, pick_of))
+  _ = @spent.swap_remove((from, swap_for))
+  if term.pick_among is some(ranked) {
+    @ranks.record(RankedMove { ranked, name: pick_of, from, to })
+  }
+
+  if term.swap_among is some(ranked) {
+    @ranks.record(RankedMove { ranked, name: swap_for, from: to, to: from })
+  }
+
+  @holdings =
+    proof_only(@holdings.after_swapping(agreement, term, better, worse, pick_of, swap_for))
 }

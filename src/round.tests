@@ -1,7 +1,17 @@
+import ./rank_history { is_same_history }
 import ./samples { among, best, first_round, trade, worst }
 
 fn abcd() -> Round { Round(["A", "B", "C", "D"]) }
 fn Round.owners(self) -> Text { @picks.map(pick => pick.owner[..]).join("") }
+
+// A round has no `==`, since one of its fields is only for proofs. This compares all the others.
+pub fn is_same_round(a: Round, b: Round) -> Bool {
+  a.picks == b.picks
+    and a.stands_for == b.stands_for
+    and a.traded_as == b.traded_as
+    and a.spent == b.spent
+    and is_same_history(a.ranks, b.ranks)
+}
 
 const own_pick = first_round(2027)
 
