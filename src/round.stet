@@ -159,6 +159,19 @@ fn Round.find_held(self, team: Team, pick_of: Team) -> Int? {
 fn Round.name_at_rank(self, team: Team, ranked: RankedPick) -> Team? {
   claim result == @holdings.name_at_rank(team, ranked)
 
+  // "The best" never passes over an earlier pick that the team holds under the group's names or has
+  // conveyed under the group, and "the worst" never passes over a later one.
+  claim if result is some(name) {
+    ranked.teams.has(name)
+      and @find_held(team, name) is some(chosen)
+      and every other in 1..=@picks.size {
+        if @holdings.takes_place(team, ranked, other) {
+          (if ranked.best == 1 { chosen <= other })
+            and (if ranked.best is none and ranked.worst == 1 { chosen >= other })
+        }
+      }
+  }
+
   found = ranked.teams.map(name => @find_held(team, name))
   conveyed = @ranks.conveyed_under(team, ranked)
   var count = 0
@@ -173,6 +186,13 @@ fn Round.name_at_rank(self, team: Team, ranked: RankedPick) -> Team? {
     invariant every other in 1..=@picks.size {
       is_passed = if ranked.best is none { other > @picks.size - passed } else { other <= passed }
       if is_passed and found.has(other) { not @holdings.has_rank(team, ranked, other) }
+    }
+
+    invariant if count == 0 {
+      every other in 1..=@picks.size {
+        is_passed = if ranked.best is none { other > @picks.size - passed } else { other <= passed }
+        if is_passed { not @holdings.takes_place(team, ranked, other) }
+      }
     }
 
     position = if ranked.best is none { @picks.size - passed } else { passed + 1 }
@@ -263,6 +283,14 @@ spec fn Round.has_each_name(self, team: Team, pick_of: Team?, swap_for: Team?) -
     and if swap_for is some(name) { @find_held(team, name) is not none }
 }
 
+// Says that `team` has a pick to give under a group and rank, however the group is listed, or with
+// `has_pick` false, that it has none.
+spec fn Round.has_under(self, team: Team, ranked: RankedPick, has_pick: Bool) -> Bool {
+  every again: Frozen<RankedPick> {
+    if is_same_words(ranked, again) { (@find_side(team, :ranked(again)) is not none) == has_pick }
+  }
+}
+
 // Pays a term if it can be paid, and says what happened.
 internal fn Round.apply(edit self, agreement: Agreement, term: Term) -> Outcome {
   spec before = old @picks
@@ -304,6 +332,22 @@ internal fn Round.apply(edit self, agreement: Agreement, term: Term) -> Outcome 
   claim if result.is_payment() {
     @has_each_name(agreement.to, promised, returned)
       and if result is :swapped(_, _) { @has_each_name(agreement.from, promised, returned) }
+  }
+
+  // Once a pick is conveyed under a group and rank, a second promise of them finds nothing to take.
+  claim if result is :conveyed(_)
+      and agreement.from != agreement.to
+      and term.pick_among is some(ranked) {
+    @has_under(agreement.from, ranked, has_pick: false)
+  }
+
+  // A team that's paid under a group and rank, on either side, has a pick to give under them.
+  claim if result.is_payment() and term.pick_among is some(ranked) {
+    @has_under(agreement.to, ranked, has_pick: true)
+  }
+
+  claim if result.is_payment() and term.swap_among is some(ranked) {
+    @has_under(agreement.from, ranked, has_pick: true)
   }
 
   // A swap gives the receiver the earlier pick and the giver the later one, and no other pick
