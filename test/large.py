@@ -41,23 +41,44 @@ league = {
     ],
     "agreements": [agreement(number) for number in range(AGREEMENTS)],
 }
-with open("league.json", "w") as file:
-    json.dump(league, file)
 
-report = subprocess.check_output([os.environ["PROGRAM"], "league.json"], text=True, timeout=60)
-picks, agreements = report.split("Agreements, most senior first\n")
+def check_report():
+    with open("league.json", "w") as file:
+        json.dump(league, file)
 
-assert len(re.findall(r"^ +#\d+ ", picks, re.M)) == len(YEARS) * ROUNDS * len(TEAMS)
-listed = re.findall(r"^  (a\d+) ", agreements, re.M)
-assert len(listed) == len(set(listed)) == AGREEMENTS
+    report = subprocess.check_output([os.environ["PROGRAM"], "league.json"], text=True, timeout=60)
+    picks, agreements = report.split("Agreements, most senior first\n")
 
-# An agreement is in the chains once for each pick that it conveyed, and twice for each swap.
-moves = collections.Counter()
-for line in agreements.splitlines():
-    if line.startswith("  a"):
-        current = line.split()[0]
-    elif ": conveyed #" in line:
-        moves[current] += 1
-    elif ": took #" in line:
-        moves[current] += 2
-assert moves and moves == collections.Counter(re.findall(r"\((a\d+)", picks))
+    assert len(re.findall(r"^ +#\d+ ", picks, re.M)) == len(YEARS) * ROUNDS * len(TEAMS)
+    listed = re.findall(r"^  (a\d+) ", agreements, re.M)
+    assert len(listed) == len(set(listed)) == AGREEMENTS
+
+    # An agreement is in the chains once for each pick that it conveyed, and twice for each swap.
+    moves = collections.Counter()
+    for line in agreements.splitlines():
+        if line.startswith("  a"):
+            current = line.split()[0]
+        elif ": conveyed #" in line:
+            moves[current] += 1
+        elif ": took #" in line:
+            moves[current] += 2
+    assert moves and moves == collections.Counter(re.findall(r"\((a\d+)", picks))
+    return agreements
+
+
+def some_rank(team):
+    group = list(dict.fromkeys([team] + rng.sample(TEAMS, rng.choice([2, 4, len(TEAMS)]))))
+    return {"teams": group, rng.choice(["best", "worst"]): rng.randint(1, 2)}
+
+
+check_report()
+
+# Then the same league with every agreement's first term ranked, in groups of up to all the teams.
+for each in league["agreements"]:
+    term = each["terms"][0]
+    term["pick_among"] = some_rank(term.pop("pick_of", each["from"]))
+    if "swap_for" in term:
+        term["swap_among"] = some_rank(term.pop("swap_for"))
+agreements = check_report()
+assert re.search(r"^    the 2nd best of .*: conveyed #", agreements, re.M)
+assert re.search(r"^    the worst of .* in a swap for the best of .*: took #", agreements, re.M)

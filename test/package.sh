@@ -46,3 +46,36 @@ diff - out <<'END'
 delivered
 agreement t: it's dated after the 2027 draft
 END
+
+# This one ranks both sides of a swap, and is told of a rank that its group doesn't have.
+cat > src/main.stet <<'END'
+import time
+import league/draft_picks { Agreement, Draft, League, RankedPick, Team, Term, resolve }
+
+fn main() {
+  teams: List<Team> = ["ATL", "BOS"]
+  for rank in [1, 0] {
+    term = Term {
+      year: 2027,
+      round: 1,
+      pick_among: Frozen.of(RankedPick { teams, best: rank }),
+      swap_among: Frozen.of(RankedPick { teams, worst: 1 }),
+    }
+
+    date = time.Date { year: 2025, month: 7, day: 1 }
+    trade = Agreement { id: "t", date, from: "ATL", to: "BOS", terms: [term] }
+    league = League { teams, drafts: [Draft { year: 2027, rounds: [teams] }], agreements: [trade] }
+    resolved = resolve(league) catch invalid {
+      Console.print("{invalid}")
+      continue
+    }
+
+    Console.print(resolved.settlements[0].original.status.name)
+  }
+}
+END
+stet run src/main.stet > out
+diff - out <<'END'
+delivered
+agreement t: a group of 2 has no rank 0
+END
