@@ -74,10 +74,22 @@ converts. Its `terms` are tried in order until one pays:
 | `protected_top` | The pick stays home if it's among this many at the top **of its round**. |
 | `pick_of` | Whose pick is promised, if `from` is passing on one that it got by trade. |
 | `swap_for` | Makes the term a swap right, and names the team whose pick `to` gives back, usually `to` itself. The swap happens only if it gets `to` an earlier pick. |
+| `pick_among`, `swap_among` | A group and a rank, in place of `pick_of` or `swap_for`. |
 
 After a swap, "ATL's pick" means the one that came back for it, and a protection goes by where that
 one lands. A team can also pass a pick on under any name in the term that brought it.
 [NOTES.md](NOTES.md) has the finer points.
+
+`"pick_among": {"teams": ["ATL", "BOS", "CHI"], "best": 2}` promises the second best of those teams'
+picks. `best` counts from the earliest pick, and `worst`, given instead, from the latest. **Only the
+picks that the giving team holds at the term's turn are ranked,** along with any that it has already
+conveyed outright under the same group. So the best, second best and worst can go to three teams. If
+there are too few picks, or the one at the rank is gone, the term goes unpaid. Otherwise it goes on
+as if it had named that pick, and a protection goes by that pick. A team that gets a pick under a
+group and rank can pass it on in the same words. The report reads:
+
+    the best of ATL/BOS in 2027 round 1 in a swap for the worst of CHI/DEN, top 1 protected: took #2 for #5
+    the worst of ATL/BOS in 2028 round 1: ATL didn't hold the worst of ATL/BOS
 
 Every obligation ends up in one of four states:
 
@@ -95,7 +107,8 @@ the earlier drafts, since a term that's already due is refused if its round isn'
 
 Add it to your Stet project with `stet add THIS_FOLDER league/draft_picks`, and call `resolve`. It
 does no input or output, and fails with an `Invalid` that names any mistake in the league.
-[draft_picks.stet](draft_picks.stet) lists the types that it takes and returns.
+[draft_picks.stet](draft_picks.stet) lists the types that it takes and returns. A term's group
+and rank are written `pick_among: Frozen.of(RankedPick { teams: ["ATL", "BOS"], best: 1 })`.
 
 ```stet
 import time
@@ -141,6 +154,13 @@ when that breaks a rule of `League.is_valid`, in src/league.stet. These are prov
   swap, it has a pick to give under each name that the term used.
 - **A pick that's promised twice pays once.** Right after a team conveys a pick, it has no other
   pick to give under that name, even if it holds both picks of a swap.
+- **Ranks.** A ranked side moves the pick that its rank means, or nothing, and the rules above hold
+  of the name that it meant. Picks that the team has conveyed under the group keep their places, and
+  a protected pick isn't passed over. Once a team has got a pick under a group and rank, or conveyed
+  one outright, they mean the name that the latest such payment used.
+- **A rank pays once, and can be passed on.** Right after a team conveys a pick under a group and
+  rank, it has no pick to give under them, however the group is listed. Right after it gets one
+  under them, outright or in a swap, it has.
 - **Chains match payments.** A pick's chain has exactly the reported payments of that pick and the
   other halves of their swaps, in order. So nothing moves unreported, and no payment is undone.
 - **No pick is taken without a promise.** Every move is between the teams of the agreement that it
@@ -160,12 +180,15 @@ These are only tested:
 - That a later draft changes no earlier one, and no debt but those that were carried forward, and
   that drafts may be listed in any order. Generated leagues check these, and compare the library
   with a separate model that holds one draft at a time.
-- That a pick which is promised twice still pays once when other trades come between the promises.
+- That a pick which is promised twice still pays once when other trades come between the promises,
+  and that a group and rank don't pay again before their team gets another pick.
 - Which mistake a refusal names.
 - The command: reading the JSON, the text and order of the report, and the exit codes.
-- That another project can add the library, run the example above, and give forfeits and dates.
+- That another project can add the library, run the example above, and give forfeits, dates and
+  ranks.
 - Speed. The largest test has 100 seven-round drafts of 32 teams and 100,000 agreements, and
-  takes about a second and 270 MB.
+  takes under a second and 290 MB. With a ranked term in every agreement, it takes about two seconds
+  and 400 MB. A ranked side costs its group's size times its round's.
 
 These are checked at run time:
 
