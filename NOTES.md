@@ -30,7 +30,7 @@
 14. A group and rank that's promised outright twice pays once, and a team that's just been paid
     under them has a pick to give under them.
 
-These all hold with ranked terms too. The names that such a term uses are those that its ranks meant.
+These all hold with ranked terms too. The names that one uses are those that its ranks meant.
 
 ## Other rules
 - A debt rolls only into the years that its agreement lists. After those it converts or expires,
@@ -53,7 +53,7 @@ These all hold with ranked terms too. The names that such a term uses are those 
      counts once, under the first of them listed.
   2. Picks that this team has conveyed outright under the same group, at any rank, keep their
      places, each once.
-  3. If there are too few picks, or the one at the rank wasn't found in step 1, the term goes unpaid.
+  3. The term goes unpaid if there are too few picks, or step 1 didn't find the one at the rank.
   4. Otherwise the term goes on as if it had used that pick's name.
 - Once a team has got a pick under a group and rank, outright or in a swap, or has conveyed one
   outright under them, they mean the name that was used, for that team in that round. The latest
