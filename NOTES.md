@@ -1,11 +1,11 @@
 # Notes
 
 ## Open questions
-- **Should a name keep its pick in a ranking once that pick is gone?** Today each term looks the
-  names up afresh. Say that ATL and BOS both find #2, so "the 2nd best of ATL/BOS" has too few
-  picks. If #2 is then conveyed as "the best of ATL/BOS", and the team also holds a #3 that was last
-  traded as BOS's, BOS now finds #3, and "the 2nd best" pays with it. The alternative is to leave
-  out every name that found a pick which is gone under the group.
+- **May a term wait for an agreement that's junior to its own?** Today that's refused, even if the
+  two have one date and are only listed in the wrong order. The ticket says "another of the league's
+  agreements", but the junior's delivery would decide what the senior gets, against rule 3. Treating
+  it as undelivered would break rule 16. Allowing it needs an exception to rule 3, and drafts would
+  have to be settled a year at a time.
 
 ## Rules that must always hold
 1. Every pick in the draft order ends with exactly one owner. None is lost, added or reordered.
@@ -13,7 +13,7 @@
 3. A later agreement can claim only what earlier ones leave to the team that made it, and never
    changes what an earlier one gets.
 4. A protected pick stays home if it lands early enough. Otherwise a team that holds the pick it
-   promised hands it over.
+   promised hands it over, unless the term's wait isn't met (rule 15).
 5. A swap gives its holder the better of the two picks, and leaves the other team the worse one.
 6. An obligation is delivered, converted, expired or carried forward, and never silently disappears.
 7. No obligation is paid twice.
@@ -29,6 +29,10 @@
     that one is protected or gone under the group.
 14. A group and rank that's promised outright twice pays once, and a team that's just been paid
     under them has a pick to give under them.
+15. A term with `after` never pays sooner than that many years after the agreement that it names was
+    delivered.
+16. The report says that an agreement wasn't delivered by a year only when that's true.
+17. A league with no `after` is settled and reported just as if there were no such field.
 
 These all hold with ranked terms too. The names that one uses are those that its ranks meant.
 
@@ -49,8 +53,9 @@ These all hold with ranked terms too. The names that one uses are those that its
   3. The earliest in the round that was last moved by a term which promised "Atlanta's pick". After
      a swap, both picks answer to both of the term's names.
 - A ranked side is decided at its term's turn, in that round, for the team that would give the pick.
-  1. Each of the group's names finds a pick as above, or is left out. A pick that several names find
-     counts once, under the first of them listed.
+  1. Each of the group's names finds a pick as above, afresh at each turn, or is left out. So a name
+     whose pick is gone under the group may find another. A pick that several names find counts
+     once, under the first of them listed.
   2. Picks that this team has conveyed outright under the same group, at any rank, keep their
      places, each once.
   3. The term goes unpaid if there are too few picks, or step 1 didn't find the one at the rank.
@@ -61,6 +66,9 @@ These all hold with ranked terms too. The names that one uses are those that its
   words pays only if the team gets that pick again (rule 9).
 - The same teams in any order are the same group. A rank from the best is never the same rank as one
   from the worst, even where both would count to one pick.
+- A wait counts the drafts' years, and not their dates. One that could never be met is accepted,
+  and its term is carried forward until its draft is given.
+- Every `after` is checked, even in a term or a replacement that's never reached.
 - A round that's empty, or that repeats a team or has an unknown one, is refused for that, and not
   for a team that it leaves out. It can't be empty even if every team has forfeited it.
 - A forfeit's team has to be one of the teams, and its round at least 1. One that's repeated, or is
