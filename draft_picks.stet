@@ -17,6 +17,7 @@ pub type Forfeit = board.Forfeit
 pub type Agreement = agreement.Agreement
 pub type Term = agreement.Term
 pub type RankedPick = agreement.RankedPick
+pub type Wait = agreement.Wait
 pub type Name = agreement.Name
 pub type Team = agreement.Team
 pub type RoundNumber = agreement.RoundNumber

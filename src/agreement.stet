@@ -21,7 +21,12 @@ pub data Term {
   // These take the place of `pick_of` and `swap_for`. They're Frozen to keep other terms small.
   pick_among: Frozen<RankedPick>? = none,
   swap_among: Frozen<RankedPick>? = none,
+
+  after: Frozen<Wait>? = none,
 }
+
+// A term can pay only if this agreement was delivered at least `years` before the term's draft.
+pub data Wait { agreement: Name, years: Int }
 
 // One of a group's picks, chosen by its rank. `best` counts from the earliest pick, and `worst`,
 // given instead, from the latest.

@@ -1,6 +1,6 @@
 // Every round whose order is known.
 import time
-import ./agreement { Agreement, RoundNumber, Team, Term }
+import ./agreement { Agreement, Name, RoundNumber, Team, Term }
 import ./ledger { Entry, Ledger, only_its_round_changes, order_of, stays_right }
 import ./round { Outcome, Round }
 
@@ -19,6 +19,7 @@ pub data RoundId { year: Int, number: Int }
 
 pub type Board {
   pub readonly rounds: Map<RoundId, Round>,
+  delivered_in: Map<Name, Int>,  // The year in which each agreement was delivered, if it has been.
   internal readonly ledger: ProofOnly<Ledger>,
 }
   // It has exactly the drafts' rounds, and nothing happens to them that isn't in the ledger.
@@ -74,7 +75,7 @@ internal fn Board.new(drafts: [Draft]) -> Board {
     add_rounds(edit rounds, draft)
   }
 
-  Board { rounds, ledger: proof_only(Ledger { drafts, entries: [] }) }
+  Board { rounds, delivered_in: Map(), ledger: proof_only(Ledger { drafts, entries: [] }) }
 }
 
 fn add_rounds(edit rounds: Map<RoundId, Round>, draft: Draft) {
@@ -106,8 +107,21 @@ pub spec fn Board.confirms(self, agreement: Agreement, term: Term, outcome: Outc
   @can_decide(term) and @rounds[RoundId.of(term)].confirms(agreement, outcome)
 }
 
+// Returns the reason that a term can't pay, if it has a wait that isn't met.
+fn Board.unmet_wait(self, term: Term) -> Outcome? {
+  wait = try term.after
+  by_year = term.year - wait.years
+  if @delivered_in.get(wait.agreement) is some(year) and year <= by_year { return none }
+  :not_delivered(wait.agreement, by_year)
+}
+
 // Returns none if the order of the term's round isn't known.
-internal fn Board.apply(edit self, agreement: Agreement, term: Term) -> Outcome? {
+internal fn Board.apply(
+  edit self,
+  agreement: Agreement,
+  term: Term,
+  is_replacement: Bool,
+) -> Outcome? {
   claim @continues(old self)
   claim if result is some(outcome) {
     @confirms(agreement, term, outcome)
@@ -116,8 +130,11 @@ internal fn Board.apply(edit self, agreement: Agreement, term: Term) -> Outcome?
     not @can_decide(term) and @ledger == old @ledger
   }
 
-  edit round = @rounds.get(RoundId.of(term)) else return none
-  outcome = round.apply(agreement, term)
+  if not @rounds.has(RoundId.of(term)) { return none }
+
+  outcome = @unmet_wait(term) else @rounds[RoundId.of(term)].apply(agreement, term)
+  if outcome.is_payment() and not is_replacement { @delivered_in[agreement.id] = term.year }
+
   prove @ledger.calls_for(Entry { agreement, term, outcome })
   proof stays_right(@ledger, Entry { agreement, term, outcome })
   @ledger = proof_only(@ledger.plus([Entry { agreement, term, outcome }]))

@@ -76,7 +76,7 @@ pub fn settle(edit board: Board, agreement: Agreement) -> Settlement {
   claim board.continues(old board) and result.agrees_with(board)
   claim board.ledger == (old board).ledger.plus(result.entries())
 
-  var original = collect(edit board, agreement, agreement.terms)
+  var original = collect(edit board, agreement, agreement.terms, is_replacement: false)
   var replacements = List<Obligation>()
   if original.status == :expired and not agreement.converts_to.is_empty() {
     original.status = :converted
@@ -97,18 +97,26 @@ fn collect_replacements(edit board: Board, agreement: Agreement) -> List<Obligat
   claim board.ledger == (old board).ledger.plus(entries_of_all(agreement, result))
 
   var replacements = List<Obligation>()
-  for term in agreement.converts_to { replacements.push(collect(edit board, agreement, [term])) }
+  for term in agreement.converts_to {
+    replacements.push(collect(edit board, agreement, [term], is_replacement: true))
+  }
+
   replacements
 }
 
-fn collect(edit board: Board, agreement: Agreement, terms: [Term]) -> Obligation {
+fn collect(
+  edit board: Board,
+  agreement: Agreement,
+  terms: [Term],
+  is_replacement: Bool,
+) -> Obligation {
   claim result.accounts_for(terms) and result.status != :converted
   claim board.continues(old board) and result.agrees_with(board, agreement)
   claim board.ledger == (old board).ledger.plus(entries_of(agreement, result.attempts))
 
   var attempts = List<Attempt>()
   for index, term in terms {
-    outcome = board.apply(agreement, term)
+    outcome = board.apply(agreement, term, is_replacement)
       else return Obligation { status: :carried_forward, attempts, remaining: terms[index..] }
     attempts.push(Attempt { term, outcome })
     if outcome.is_payment() { return Obligation { status: :delivered, attempts } }

@@ -96,6 +96,10 @@ fn describe_term(agreement: Agreement, term: Term) -> Text {
   }
 
   if term.protected_top > 0 { text.add(", top {term.protected_top} protected") }
+  if term.after is some(wait) {
+    text.add(", {wait.years.with_noun("year")} after {wait.agreement}")
+  }
+
   text
 }
 
@@ -124,5 +128,6 @@ fn describe_outcome(outcome: Outcome) -> Text {
     :not_held(team, pick_of) if team == pick_of => "{team} didn't hold its own pick"
     :not_held(team, pick_of) => "{team} didn't hold {pick_of}'s pick"
     :not_held_among(team, ranked) => "{team} didn't hold {describe_rank(ranked)}"
+    :not_delivered(agreement, by_year) => "{agreement} wasn't delivered by {by_year}"
   }
 }

@@ -1,5 +1,5 @@
 // One round of one draft, and what a single term of an agreement does to it.
-import ./agreement { Agreement, RankedPick, Side, Team, Term }
+import ./agreement { Agreement, Name, RankedPick, Side, Team, Term }
 import ./ledger { Entry, Holdings, Slot, is_same_words, one_pick_per_rank, untraded }
 import ./pick { Move, Pick }
 import ./rank_history { RankHistory, RankedMove }
@@ -12,6 +12,7 @@ pub type Outcome =
   | not_better(position: Int, offered: Int)
   | not_held(team: Team, pick_of: Team)
   | not_held_among(team: Team, ranked: Frozen<RankedPick>)
+  | not_delivered(agreement: Name, by_year: Int)
 
 fn not_held(team: Team, side: Side) -> Outcome {
   match side {
@@ -24,6 +25,7 @@ pub fn Outcome.is_payment(self) -> Bool {
   match self {
     :conveyed(_) | :swapped(_, _) => true
     :protected(_) | :not_better(_, _) | :not_held(_, _) | :not_held_among(_, _) => false
+    :not_delivered(_, _) => false
   }
 }
 
@@ -108,6 +110,7 @@ pub spec fn Round.confirms(self, agreement: Agreement, outcome: Outcome) -> Bool
         move.agreement == agreement.id and move.from == agreement.from and move.to == agreement.to
       }
     :protected(_) | :not_better(_, _) | :not_held(_, _) | :not_held_among(_, _) => true
+    :not_delivered(_, _) => true
   }
 }
 
@@ -273,6 +276,7 @@ spec fn Round.justifies(self, agreement: Agreement, term: Term, outcome: Outcome
       name = @holdings.ranked_name(team, ranked)
       is_needed and every position in 1..=@picks.size { not @holds(team, name, position) }
     }
+    :not_delivered(_, _) => false  // The board checks a wait before the term gets to its round.
   }
 }
 

@@ -1,6 +1,6 @@
 // Builders that the tests share.
 import time
-import ./agreement { Agreement, Name, RankedPick, Team, Term }
+import ./agreement { Agreement, Name, RankedPick, Team, Term, Wait }
 
 pub fn day(text: Str) -> time.Date { time.Date.parse(text) else panic("tests give valid dates") }
 
@@ -29,4 +29,8 @@ pub fn worst(rank: Int, group: Str) -> Frozen<RankedPick> {
 
 pub fn among(ranked: Frozen<RankedPick>) -> Term {
   Term { ..first_round(2027), pick_among: ranked }
+}
+
+pub fn waiting(term: Term, years: Int, agreement: Name) -> Term {
+  Term { ..term, after: Frozen.of(Wait { agreement, years }) }
 }
