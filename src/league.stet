@@ -1,8 +1,10 @@
 // Everything that a caller provides, and the mistakes in it that are refused.
 import json { Json }
 import time
-import ./agreement { Agreement, Name, RankedPick, RoundNumber, Team, Term }
+import ./agreement { Agreement, Name, RankedPick, RoundNumber, Team, Term, Wait }
 import ./board { Draft, Forfeit, has_one_per_year }
+
+const max_wait_years = 10
 
 pub data League { teams: List<Team>, drafts: List<Draft>, agreements: List<Agreement> }
 
@@ -29,6 +31,8 @@ pub type Problem =
   | group_too_small
   | not_one_rank
   | rank_out_of_range(rank: Int, group_size: Int)
+  | wait_out_of_range(years: Int)
+  | unknown_agreement(id: Name)
 
 pub Invalid is Shown {
   fn text(self) -> Text {
@@ -61,6 +65,8 @@ fn Problem.message(self) -> Text {
     :group_too_small => "a group needs at least two teams"
     :not_one_rank => "a group needs exactly one of best and worst"
     :rank_out_of_range(rank, size) => "a group of {size} has no rank {rank}"
+    :wait_out_of_range(years) => "a wait is from 1 to {max_wait_years} years, not {years}"
+    :unknown_agreement(id) => "it waits for {id}, which isn't one of the agreements"
   }
 }
 
@@ -71,6 +77,7 @@ pub spec fn League.is_valid(self) -> Bool {
     and @agreements.all_distinct(agreement => agreement.id)
     and every draft in @drafts { @allows_draft(draft) }
     and every agreement in @agreements { @allows_agreement(agreement) }
+    and every agreement in @agreements { @allows_waits(agreement.all_terms()) }
 }
 
 spec fn League.allows_draft(self, draft: Draft) -> Bool {
@@ -130,6 +137,16 @@ spec fn League.allows_ranked(self, ranked: RankedPick) -> Bool {
     and (if worst is some(rank) { 1 <= rank <= teams.size })
 }
 
+spec fn League.allows_waits(self, terms: [Term]) -> Bool {
+  every term in terms {
+    if term.after is some(wait) { @allows_wait(wait) }
+  }
+}
+
+spec fn League.allows_wait(self, wait: Wait) -> Bool {
+  1 <= wait.years <= 10 and any awaited in @agreements { awaited.id == wait.agreement }
+}
+
 // Says that all of the league's drafts are earlier than `year`.
 pub spec fn League.ends_before(self, year: Int) -> Bool {
   every draft in @drafts { draft.year < year }
@@ -168,6 +185,13 @@ internal fn League.validate(self) {
     invariant every checked in @agreements[..at] { @allows_agreement(checked) }
 
     known.add_agreement(agreement) catch problem {
+      fail Invalid { subject: :agreement(agreement.id), problem }
+    }
+  }
+
+  // These come last, since a term may wait for an agreement that's listed after its own.
+  for agreement in @agreements {
+    known.check_waits(agreement) catch problem {
       fail Invalid { subject: :agreement(agreement.id), problem }
     }
   }
@@ -298,6 +322,17 @@ fn Known.check_ranked(self, ranked: RankedPick) {
   if ranked.best is not none and ranked.worst is not none { fail Problem.not_one_rank }
   rank = ranked.best else ranked.worst else fail Problem.not_one_rank
   if rank < 1 or rank > size { fail Problem.rank_out_of_range(rank, size) }
+}
+
+fn Known.check_waits(self, agreement: Agreement) {
+  for term in agreement.terms { @check_wait(term) }
+  for term in agreement.converts_to { @check_wait(term) }
+}
+
+fn Known.check_wait(self, term: Term) {
+  wait = term.after else return
+  if wait.years < 1 or wait.years > max_wait_years { fail Problem.wait_out_of_range(wait.years) }
+  if not @ids.has(wait.agreement) { fail Problem.unknown_agreement(wait.agreement) }
 }
 
 fn Known.check_team(self, team: Team) {

@@ -1,4 +1,4 @@
-import ./samples { best, day, first_round, trade, worst }
+import ./samples { best, day, first_round, trade, waiting, worst }
 
 fn valid_league() -> League {
   League {
@@ -184,4 +184,27 @@ test "a swap with a ranked side may share names between its sides" {
   ranked = Term { ..first_round(2027), pick_among: best(1, "A/B") }
   expect verdict_on(Term { ..ranked, swap_for: each("A", "B") }) == "ok"
   expect verdict_on(Term { ..ranked, swap_among: best(1, "A/B") }) == "ok"
+}
+
+// Tries it in a term that's due, and in a term and a replacement for a draft that isn't given.
+fn verdict_on_wait(years: Int, id: Name) -> Text {
+  (due, later) = (first_round(2029), waiting(first_round(2030), years, id))
+  agreement = each(
+    trade("w", "B", "A", [waiting(due, years, id)], "2027-01-01"),
+    trade("w", "B", "A", [due, later], "2027-01-01"),
+    Agreement { ..trade("w", "B", "A", [due], "2027-01-01"), converts_to: [later] },
+  )
+
+  verdict(league => league.agreements.insert(each(0, 1), agreement))
+}
+
+test "a wait is from 1 to 10 years" {
+  expect verdict_on_wait(each(1, 10), "t") == "ok"
+
+  years = each(Int.min_value(), -1, 0, 11, Int.max_value())
+  expect verdict_on_wait(years, "t") == "agreement w: a wait is from 1 to 10 years, not {years}"
+}
+
+test "a wait names one of the agreements, exactly" {
+  expect verdict_on_wait(1, "T") == "agreement w: it waits for T, which isn't one of the agreements"
 }

@@ -205,3 +205,41 @@ test "both sides of a swap can be ranked in JSON" with scenarios {
     )
   })
 }
+
+// A league in which ATL owes BOS a pick, and then owes CHI one. `fields` has the rest of that debt.
+fn waiting_league(fields: Str) -> Text {
+  `{"teams": ["ATL", "BOS", "CHI"], "drafts": [{"year": 2027, "rounds": [["ATL", "BOS", "CHI"]]}], `
+    + `"agreements": [{"id": "okafor", "date": "2025-02-06", "from": "ATL", "to": "BOS", `
+    + `"terms": [{"year": 2027, "round": 1, "protected_top": 1}, {"year": 2028, "round": 1}]}, `
+    + `{"id": "tanaka", "date": "2026-02-05", "from": "ATL", "to": "CHI", `
+    + fields
+    + "}]}"
+}
+
+fn term_after(wait: Str) -> Text {
+  waiting_league(`"terms": [{"year": 2029, "round": 1, "after": ` + wait + "}]")
+}
+
+fn replacement_after(wait: Str) -> Text {
+  waiting_league(
+    `"terms": [{"year": 2029, "round": 1}], "converts_to": [{"year": 2030, "round": 1, "after": `
+      + wait
+      + "}]"
+  )
+}
+
+test "a wait can be given in JSON" with scenarios {
+  with_tool(() => {
+    expect run_command("", input: term_after(`{"agreement": "okafor", "years": 2}`)).stdout
+      .ends_with("    ATL's 2029 round 1, 2 years after okafor: due next\n")
+  })
+}
+
+test "a wait that can't stand is refused, in the name of the agreement that has it" with scenarios {
+  with_tool(() => {
+    expect run_command("", input: term_after(`{"agreement": "okafer", "years": 2}`))
+      == refused("agreement tanaka: it waits for okafer, which isn't one of the agreements")
+    expect run_command("", input: replacement_after(`{"agreement": "okafor", "years": 0}`))
+      == refused("agreement tanaka: a wait is from 1 to 10 years, not 0")
+  })
+}
