@@ -1,7 +1,7 @@
 // Everything that a caller provides, and the mistakes in it that are refused.
 import json { Json }
 import time
-import ./agreement { Agreement, Name, RankedPick, RoundNumber, Team, Term, Wait }
+import ./agreement { Agreement, Name, RankedPick, RoundNumber, Team, Term, Wait, outranks }
 import ./board { Draft, Forfeit, has_one_per_year }
 
 const max_wait_years = 10
@@ -33,6 +33,7 @@ pub type Problem =
   | rank_out_of_range(rank: Int, group_size: Int)
   | wait_out_of_range(years: Int)
   | unknown_agreement(id: Name)
+  | not_senior(id: Name)
 
 pub Invalid is Shown {
   fn text(self) -> Text {
@@ -67,6 +68,7 @@ fn Problem.message(self) -> Text {
     :rank_out_of_range(rank, size) => "a group of {size} has no rank {rank}"
     :wait_out_of_range(years) => "a wait is from 1 to {max_wait_years} years, not {years}"
     :unknown_agreement(id) => "it waits for {id}, which isn't one of the agreements"
+    :not_senior(id) => "it waits for {id}, which isn't senior to it"
   }
 }
 
@@ -77,7 +79,7 @@ pub spec fn League.is_valid(self) -> Bool {
     and @agreements.all_distinct(agreement => agreement.id)
     and every draft in @drafts { @allows_draft(draft) }
     and every agreement in @agreements { @allows_agreement(agreement) }
-    and every agreement in @agreements { @allows_waits(agreement.all_terms()) }
+    and every agreement in @agreements { @allows_waits(agreement) }
 }
 
 spec fn League.allows_draft(self, draft: Draft) -> Bool {
@@ -137,14 +139,16 @@ spec fn League.allows_ranked(self, ranked: RankedPick) -> Bool {
     and (if worst is some(rank) { 1 <= rank <= teams.size })
 }
 
-spec fn League.allows_waits(self, terms: [Term]) -> Bool {
-  every term in terms {
-    if term.after is some(wait) { @allows_wait(wait) }
+spec fn League.allows_waits(self, agreement: Agreement) -> Bool {
+  every term in agreement.all_terms() {
+    if term.after is some(wait) { @allows_wait(agreement, wait) }
   }
 }
 
-spec fn League.allows_wait(self, wait: Wait) -> Bool {
-  1 <= wait.years <= 10 and any awaited in @agreements { awaited.id == wait.agreement }
+spec fn League.allows_wait(self, agreement: Agreement, wait: Wait) -> Bool {
+  1 <= wait.years <= 10 and any awaited in @agreements {
+    awaited.id == wait.agreement and outranks(@agreements, awaited, agreement)
+  }
 }
 
 // Says that all of the league's drafts are earlier than `year`.
@@ -168,7 +172,7 @@ internal fn League.validate(self) {
   }
 
   for at, draft in @drafts {
-    invariant identical(known.league, self) and known.ids.is_empty()
+    invariant identical(known.league, self) and known.standings.is_empty()
     invariant has_one_per_year(@drafts[..at]) and known.has_drafts(@drafts[..at])
     invariant every checked in @drafts[..at] { @allows_draft(checked) }
 
@@ -178,20 +182,20 @@ internal fn League.validate(self) {
   for at, agreement in @agreements {
     invariant identical(known.league, self) and known.has_drafts(@drafts)
     invariant every id: Name {
-      known.ids.has(id) == any checked in @agreements[..at] { checked.id == id }
+      known.standings.has(id) == any checked in @agreements[..at] { checked.id == id }
     }
 
     invariant @agreements[..at].all_distinct(checked => checked.id)
     invariant every checked in @agreements[..at] { @allows_agreement(checked) }
 
-    known.add_agreement(agreement) catch problem {
+    known.add_agreement(agreement, at) catch problem {
       fail Invalid { subject: :agreement(agreement.id), problem }
     }
   }
 
   // These come last, since a term may wait for an agreement that's listed after its own.
-  for agreement in @agreements {
-    known.check_waits(agreement) catch problem {
+  for at, agreement in @agreements {
+    known.check_waits(agreement, at) catch problem {
       fail Invalid { subject: :agreement(agreement.id), problem }
     }
   }
@@ -203,13 +207,16 @@ type Known {
   teams: Set<Team>,
   last_year: Int?,
   drafts_by_year: Map<Int, KnownDraft> = Map(),
-  ids: Set<Name> = Set(),
+  standings: Map<Name, Standing> = Map(),
 }
   claim every team: Team { @teams.has(team) == @league.teams.has(team) }
   claim @teams.size == @league.teams.size
   claim every year: Int {
     @league.ends_before(year) == not (@last_year is some(last) and year <= last)
   }
+
+// An agreement's date and its index in the list. The lower standing is the senior one.
+type Standing = (time.Date, Int)
 
 data KnownDraft { rounds: Int, date: time.Date? }
 
@@ -261,11 +268,11 @@ fn Known.check_round(self, round: RoundNumber, order: [Team], forfeits: Set<Forf
   }
 }
 
-fn Known.add_agreement(edit self, agreement: Agreement) {
+fn Known.add_agreement(edit self, agreement: Agreement, at: Int) {
   proved require @has_drafts(@league.drafts)
-  claim succeeds == (not (old @ids).has(agreement.id) and @league.allows_agreement(agreement))
+  claim succeeds == (not (old @standings).has(agreement.id) and @league.allows_agreement(agreement))
 
-  if @ids.has(agreement.id) { fail Problem.listed_twice }
+  if @standings.has(agreement.id) { fail Problem.listed_twice }
   @check_team(agreement.from)
   @check_team(agreement.to)
   if agreement.from == agreement.to { fail Problem.trade_with_itself }
@@ -277,7 +284,7 @@ fn Known.add_agreement(edit self, agreement: Agreement) {
   }
 
   for term in agreement.terms + agreement.converts_to { @check_term(agreement, term) }
-  @ids.add(agreement.id)
+  @standings[agreement.id] = (agreement.date, at)
 }
 
 fn Known.check_term(self, agreement: Agreement, term: Term) {
@@ -324,15 +331,18 @@ fn Known.check_ranked(self, ranked: RankedPick) {
   if rank < 1 or rank > size { fail Problem.rank_out_of_range(rank, size) }
 }
 
-fn Known.check_waits(self, agreement: Agreement) {
-  for term in agreement.terms { @check_wait(term) }
-  for term in agreement.converts_to { @check_wait(term) }
+fn Known.check_waits(self, agreement: Agreement, at: Int) {
+  for term in agreement.terms { @check_wait(term, (agreement.date, at)) }
+  for term in agreement.converts_to { @check_wait(term, (agreement.date, at)) }
 }
 
-fn Known.check_wait(self, term: Term) {
+fn Known.check_wait(self, term: Term, standing: Standing) {
   wait = term.after else return
   if wait.years < 1 or wait.years > max_wait_years { fail Problem.wait_out_of_range(wait.years) }
-  if not @ids.has(wait.agreement) { fail Problem.unknown_agreement(wait.agreement) }
+  awaited = @standings.get(wait.agreement) else fail Problem.unknown_agreement(wait.agreement)
+
+  // Otherwise a later agreement would decide what an earlier one gets.
+  if awaited >= standing { fail Problem.not_senior(wait.agreement) }
 }
 
 fn Known.check_team(self, team: Team) {

@@ -208,3 +208,21 @@ test "a wait is from 1 to 10 years" {
 test "a wait names one of the agreements, exactly" {
   expect verdict_on_wait(1, "T") == "agreement w: it waits for T, which isn't one of the agreements"
 }
+
+test "an agreement can't wait for itself" {
+  expect verdict_on_wait(1, "w") == "agreement w: it waits for w, which isn't senior to it"
+}
+
+// The verdict on an agreement that waits for t, is made on `date` and is listed at index `at`.
+fn verdict_on_standing(date: Str, at: Int) -> Text {
+  agreement = trade("w", "B", "A", [waiting(first_round(2029), 1, "t")], date)
+  verdict(league => league.agreements.insert(at, agreement))
+}
+
+test "a term waits only for a senior agreement, by date and then as they're listed" {
+  junior = "agreement w: it waits for t, which isn't senior to it"
+  expect verdict_on_standing("2027-01-01", each(0, 1)) == "ok"
+  expect verdict_on_standing("2026-12-31", 1) == "ok"
+  expect verdict_on_standing("2026-12-31", 0) == junior
+  expect verdict_on_standing("2026-12-30", each(0, 1)) == junior
+}
