@@ -16,6 +16,15 @@ fn report_error(exit_code: u8, message: Str) -> u8 {
   io.report(exit_code, "draft-picks: {system.unquoted_line(message)}")
 }
 
+// If the place in the JSON at `path` is in an `after`, returns the id of the agreement that has it.
+fn agreement_with_wait(input: [u8], path: Str) -> Text? {
+  if not path.contains("].after") { return none }
+
+  (index, _) = (try path.strip_prefix("agreements[")).cut(']')
+  document = json.parse(input) catch _ { return none }
+  try document.at("agreements").item(try index.to_int()).at("id").as_text()
+}
+
 fn main() -> u8 {
   options = cli.read<Options>("draft-picks") catch e { return cli.report(e) }
   input = io.reader_or_stdin(options.file?.path()).read_all() catch e {
@@ -23,7 +32,11 @@ fn main() -> u8 {
   }
 
   // Reading is strict, since skipping a misspelled "protected_top" would give a pick away.
-  league = json.decode_strict<League>(input) catch e { return report_error(1, "{e}") }
+  league = json.decode_strict<League>(input) catch e {
+    subject = if agreement_with_wait(input, e.path) is some(id) { "agreement {id}: " } else { "" }
+    return report_error(1, "{subject}{e}")
+  }
+
   resolution = resolve(league) catch invalid { return report_error(1, "{invalid}") }
   io.with_stdout(print => print(report(resolution))) catch e {
     return report_error(3, "the output is incomplete: {e}")

@@ -243,3 +243,20 @@ test "a wait that can't stand is refused, in the name of the agreement that has 
       == refused("agreement tanaka: a wait is from 1 to 10 years, not 0")
   })
 }
+
+test "a wait that can't be read is refused in that name too, with the place" with scenarios {
+  (wait, reason) = each(
+    (`{"agreement": "", "years": 2}`, `.agreement": can't be blank or hold control characters`),
+    (`{"agreement": "okafor"}`, `.years": is needed`),
+    (`{"agreement": "okafor", "years": 1.5}`, `.years": must be a whole number`),
+    (`{"agreement": "okafor", "years": 99999999999999999999}`, `.years": is out of range`),
+    (`"okafor"`, `": must be an object`),
+  )
+
+  with_tool(() => {
+    expect run_command("", input: term_after(wait))
+      == refused(`agreement tanaka: "agreements[1].terms[0].after` + reason)
+    expect run_command("", input: replacement_after(wait))
+      == refused(`agreement tanaka: "agreements[1].converts_to[0].after` + reason)
+  })
+}
