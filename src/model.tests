@@ -1,7 +1,7 @@
 // Compares the library with a plain model on generated leagues. The library follows one agreement
 // through all the years. The model lives through one draft at a time, as a league office does, with
 // a queue of open debts.
-import ./agreement { Agreement, RankedPick, Team, Term }
+import ./agreement { Agreement, RankedPick, Team, Term, Wait }
 import ./board { Draft }
 import ./league { League }
 import ./resolution { Resolution, resolve }
@@ -25,6 +25,7 @@ data Debt {
   agreement: Agreement,
   terms: List<Term>,
   status: Text = "carried_forward",
+  paid_in: Int? = none,
 }
 
 // One pick's side of a payment, under the name that the term gave it.
@@ -72,6 +73,7 @@ fn Model.hold(edit self, draft: Draft) {
     var debt = @debts.remove(next)
     if @pay(debt.agreement, debt.terms.remove(0)) {
       debt.status = "delivered"
+      debt.paid_in = draft.year
       debt.terms.clear()
     } else if debt.terms.is_empty() {
       debt.status = "expired"
@@ -141,8 +143,19 @@ fn Model.ranked_name(self, term: Term, team: Team, ranked: RankedPick) -> Team? 
   names[try order.get(rank - 1)]
 }
 
+fn Model.has_waited(self, wait: Wait, year: Int) -> Bool {
+  @debts.any(debt => {
+    debt.agreement.id == wait.agreement
+      and debt.path.size == 1
+      and debt.paid_in is some(delivery)
+      and year - delivery >= wait.years
+  })
+}
+
 // Rewrites a term with names for its ranks, as the league office used to do by hand.
 fn Model.pay(edit self, agreement: Agreement, take term: Term) -> Bool {
+  if term.after is some(wait) and not @has_waited(wait, term.year) { return false }
+
   if term.pick_among is some(ranked) {
     term.pick_of = some(@ranked_name(term, agreement.from, ranked) else return false)
   }
@@ -224,12 +237,13 @@ fn summary(result: Resolution) -> List<Text> {
 
 test "the library agrees with the model" (small: SmallLeague) {
   plain = each(small.league(), small.in_one_round())
-  league = each(plain, small.with_ranks(plain))
+  unwaiting = each(plain, small.with_ranks(plain))
+  league = each(unwaiting, small.with_waits(unwaiting))
   expect summary(resolve(league)) == Model(league).summary()
 }
 
 test "later agreements never change what earlier ones get" (small: SmallLeague) {
-  league = each(small.league(), small.with_ranks(small.league()))
+  league = small.each_league()
   settlements = resolve(league).settlements
   for count in 0..settlements.size {
     agreements = settlements[..count].map(settlement => settlement.agreement)
@@ -238,7 +252,7 @@ test "later agreements never change what earlier ones get" (small: SmallLeague) 
 }
 
 test "holding another draft never changes an earlier one" (small: SmallLeague) {
-  league = each(small.league(), small.with_ranks(small.league()))
+  league = small.each_league()
   rounds = resolve(league).board.rounds
   for id, round in resolve(League { ..league, drafts: league.drafts[..1] }).board.rounds {
     expect round.picks == rounds[id].picks
@@ -246,7 +260,7 @@ test "holding another draft never changes an earlier one" (small: SmallLeague) {
 }
 
 test "holding another draft changes only the debts that were carried forward" (small: SmallLeague) {
-  league = each(small.league(), small.with_ranks(small.league()))
+  league = small.each_league()
   settlements = resolve(league).settlements
   for index, earlier in resolve(League { ..league, drafts: league.drafts[..1] }).settlements {
     debts = [settlements[index].original] + settlements[index].replacements
@@ -261,7 +275,7 @@ test "holding another draft changes only the debts that were carried forward" (s
 }
 
 test "the order in which drafts are listed changes no result" (small: SmallLeague) {
-  league = each(small.league(), small.with_ranks(small.league()))
+  league = small.each_league()
   forward = resolve(league)
   backward = resolve(League { ..league, drafts: league.drafts.reversed() })
   expect backward.settlements == forward.settlements
@@ -301,4 +315,23 @@ test "busy rounds pay at several ranks, outright and in swaps, and agree with th
       expect kinds.has((rank, none, is_swap)) and kinds.has((none, rank, is_swap))
     }
   }
+}
+
+test "busy leagues meet and miss waits of each length, and agree with the model" {
+  var kinds = Set<(Int, Bool)>()
+  for seed in 0..500 {
+    small = SmallLeague { seed: u32(seed), agreements: 24 }
+    league = small.with_waits(small.league())
+    result = resolve(league)
+    expect summary(result) == Model(league).summary()
+    for settlement in result.settlements {
+      for attempt in settlement.original.attempts {
+        wait = attempt.term.after else continue
+        if attempt.outcome.is_payment() { kinds.add((wait.years, true)) }
+        if attempt.outcome is :not_delivered(_, _) { kinds.add((wait.years, false)) }
+      }
+    }
+  }
+
+  expect kinds.size == 4
 }

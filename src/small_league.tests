@@ -1,9 +1,9 @@
 // Generates valid leagues that are small enough for agreements to compete for the same picks.
 import random
-import ./agreement { Agreement, RankedPick, Team, Term }
+import ./agreement { Agreement, Name, RankedPick, Team, Term }
 import ./board { Draft, Forfeit }
 import ./league { League }
-import ./samples { trade }
+import ./samples { trade, waiting }
 
 const teams: List<Team> = ["A", "B", "C", "D"]
 
@@ -40,6 +40,33 @@ pub fn SmallLeague.with_ranks(self, take league: League) -> League {
   }
 
   league
+}
+
+// Adds the 2029 draft to one of those leagues, and makes about half of its terms wait for a senior
+// agreement. Those of 2027 seldom do, since nothing is delivered before then.
+pub fn SmallLeague.with_waits(self, take league: League) -> League {
+  var rng = random.new(Int(@seed) + 2)
+  league.drafts.push(some_draft(edit rng, 2029))
+  ids = league.agreements.sorted_by(agreement => agreement.date).map(agreement => agreement.id)
+  for edit agreement in league.agreements {
+    seniors = ids[..ids.find(agreement.id) else panic("every agreement is ranked")]
+    for edit term in agreement.terms { add_wait(edit rng, seniors, edit term) }
+    for edit term in agreement.converts_to { add_wait(edit rng, seniors, edit term) }
+  }
+
+  league
+}
+
+fn add_wait(edit rng: random.Rng, seniors: [Name], edit term: Term) {
+  if rng.below(if term.year == 2027 { 8 } else { 2 }) == 0 and rng.choice(seniors) is some(id) {
+    term = waiting(term, 1 + rng.below(2), id)
+  }
+}
+
+// Each kind of league that spans several drafts.
+pub fn SmallLeague.each_league(self) -> League {
+  league = each(@league(), @with_ranks(@league()))
+  each(league, @with_waits(league))
 }
 
 fn rank_sides(edit rng: random.Rng, groups: [List<Team>], edit term: Term) {

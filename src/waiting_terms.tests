@@ -5,6 +5,7 @@ import ./league { League }
 import ./report { report }
 import ./resolution { resolve }
 import ./samples { first_round, trade, waiting, worst }
+import ./small_league { SmallLeague }
 
 // There's a draft for each order, from 2027 on, as in "ATL BOS CHI". A slash begins another round.
 fn report_on(orders: [Str], agreements: List<Agreement>) -> Text {
@@ -240,4 +241,30 @@ test "a swap that wasn't used is no delivery" {
   )
 
   expect text.ends_with("1 year after reyes: reyes wasn't delivered by 2027\n")
+}
+
+test "the report blames a wait exactly when it isn't met, by the right year" (small: SmallLeague) {
+  result = resolve(small.with_waits(small.league()))
+  var delivered_in = Map<Text, Int>(), expected = List<Text>()
+  for settlement in result.settlements {
+    if settlement.original.status == :delivered {
+      delivered_in[settlement.agreement.id] = settlement.original.attempts.last()?.term.year
+        else panic("a delivered debt has a term that paid")
+    }
+  }
+
+  for settlement in result.settlements {
+    for debt in [settlement.original] + settlement.replacements {
+      for attempt in debt.attempts {
+        wait = attempt.term.after else continue
+        by_year = attempt.term.year - wait.years
+        if not (delivered_in.get(wait.agreement) is some(year) and year <= by_year) {
+          expected.push("{wait.agreement} wasn't delivered by {by_year}")
+        }
+      }
+    }
+  }
+
+  reasons = report(result).lines().filter_map(line => line.cut_text(": ").1)
+  expect reasons.filter(reason => reason.contains("wasn't")).join("\n") == expected.join("\n")
 }
