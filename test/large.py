@@ -82,3 +82,30 @@ for each in league["agreements"]:
 agreements = check_report()
 assert re.search(r"^    the 2nd best of .*: conveyed #", agreements, re.M)
 assert re.search(r"^    the worst of .* in a swap for the best of .*: took #", agreements, re.M)
+
+# Then with waits too, for any senior agreement. The most senior tenth have none, so that some pay.
+by_seniority = sorted(league["agreements"], key=lambda each: each["date"])
+for rank, each in list(enumerate(by_seniority))[AGREEMENTS // 10:]:
+    for term in each["terms"] + each["converts_to"]:
+        awaited = by_seniority[rng.randrange(rank)]
+        term["after"] = {"agreement": awaited["id"], "years": rng.randint(1, 10)}
+agreements = check_report()
+
+# Each line with a wait has to agree with what the report says of the agreement that it names.
+delivered_in = {}
+waits = collections.Counter()
+for line in agreements.splitlines():
+    if line.startswith("  a"):
+        current, is_delivered = line.split()[0], line.endswith(": delivered")
+    elif term := re.search(r" (\d+) round .*: (?!due )(.*)", line):
+        year, reason = int(term[1]), term[2]
+        is_paid = reason.startswith(("conveyed", "took"))
+        if is_paid and is_delivered:
+            delivered_in[current] = year
+        if wait := re.search(r", (\d+) years? after (a\d+):", line):
+            by_year, awaited = year - int(wait[1]), wait[2]
+            is_met = awaited in delivered_in and delivered_in[awaited] <= by_year
+            assert is_met or reason == f"{awaited} wasn't delivered by {by_year}", line
+            assert not (is_met and "wasn't" in reason), line
+            waits[is_met, is_paid] += 1
+assert len(waits) == 3, waits

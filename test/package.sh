@@ -79,3 +79,31 @@ diff - out <<'END'
 delivered
 agreement t: a group of 2 has no rank 0
 END
+
+# This one waits for a pick that's conveyed in 2027.
+cat > src/main.stet <<'END'
+import time
+import league/draft_picks { Agreement, Draft, League, Term, Wait, resolve }
+
+fn main() {
+  date = time.Date { year: 2025, month: 7, day: 1 }
+  drafts: List<Draft> = [2027, 2028].map(year => Draft { year, rounds: [["ATL", "BOS"]] })
+  first = Agreement { id: "a", date, from: "ATL", to: "BOS", terms: [Term { year: 2027, round: 1 }] }
+  for years in [1, 2, 11] {
+    term = Term { year: 2028, round: 1, after: Frozen.of(Wait { agreement: "a", years }) }
+    agreements: List<Agreement> = [first, Agreement { ..first, id: "b", terms: [term] }]
+    resolved = resolve(League { teams: ["ATL", "BOS"], drafts, agreements }) catch invalid {
+      Console.print("{invalid}")
+      continue
+    }
+
+    Console.print(resolved.settlements[1].original.status.name)
+  }
+}
+END
+stet run src/main.stet > out
+diff - out <<'END'
+delivered
+expired
+agreement b: a wait is from 1 to 10 years, not 11
+END
