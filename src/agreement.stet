@@ -37,6 +37,11 @@ internal type Side = named(Team) | ranked(Frozen<RankedPick>)
 
 pub spec fn Term.is_swap(self) -> Bool { @swap_for is not none or @swap_among is not none }
 
+// Says that counting a wait back from the term's year can't overflow.
+pub spec fn Term.can_count_back(self) -> Bool {
+  if @after is some(wait) { @year >= 0 and wait.years >= 0 }
+}
+
 // The side that `giver` gives.
 internal fn Term.promised(self, giver: Team) -> Side {
   if @pick_among is some(ranked) { :ranked(ranked) } else { :named(@pick_of else giver) }

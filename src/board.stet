@@ -1,7 +1,7 @@
 // Every round whose order is known.
 import time
 import ./agreement { Agreement, Name, RoundNumber, Team, Term }
-import ./ledger { Entry, Ledger, only_its_round_changes, order_of, stays_right }
+import ./ledger { Entry, Ledger, delivery_year, only_its_round_changes, order_of, stays_right }
 import ./round { Outcome, Round }
 
 // Each round lists the teams that earned its picks, in order, before any trades.
@@ -29,6 +29,7 @@ pub type Board {
   claim every id: RoundId {
     if @rounds.has(id) { @ledger.explains(id, @rounds[id]) }
   }
+  claim every id: Name { @delivered_in.get(id) == delivery_year(@ledger.entries, id) }
   claim @ledger.is_right()
 
 pub fn RoundId.of(term: Term) -> RoundId {
@@ -109,6 +110,8 @@ pub spec fn Board.confirms(self, agreement: Agreement, term: Term, outcome: Outc
 
 // Returns the reason that a term can't pay, if it has a wait that isn't met.
 fn Board.unmet_wait(self, term: Term) -> Outcome? {
+  proved require term.can_count_back()
+
   wait = try term.after
   by_year = term.year - wait.years
   if @delivered_in.get(wait.agreement) is some(year) and year <= by_year { return none }
@@ -122,10 +125,11 @@ internal fn Board.apply(
   term: Term,
   is_replacement: Bool,
 ) -> Outcome? {
+  proved require term.can_count_back()
   claim @continues(old self)
   claim if result is some(outcome) {
     @confirms(agreement, term, outcome)
-      and @ledger == (old @ledger).plus([Entry { agreement, term, outcome }])
+      and @ledger == (old @ledger).plus([Entry { agreement, term, outcome, is_replacement }])
   } else {
     not @can_decide(term) and @ledger == old @ledger
   }
@@ -135,13 +139,14 @@ internal fn Board.apply(
   outcome = @unmet_wait(term) else @rounds[RoundId.of(term)].apply(agreement, term)
   if outcome.is_payment() and not is_replacement { @delivered_in[agreement.id] = term.year }
 
-  prove @ledger.calls_for(Entry { agreement, term, outcome })
-  proof stays_right(@ledger, Entry { agreement, term, outcome })
-  @ledger = proof_only(@ledger.plus([Entry { agreement, term, outcome }]))
+  spec entry = Entry { agreement, term, outcome, is_replacement }
+  prove @ledger.calls_for(entry)
+  proof stays_right(@ledger, entry)
+  @ledger = proof_only(@ledger.plus([entry]))
   prove every id: RoundId {
     if @rounds.has(id) { @ledger.explains(id, @rounds[id]) }
   } by {
-    only_its_round_changes(old @ledger, Entry { agreement, term, outcome }, id)
+    only_its_round_changes(old @ledger, entry, id)
   }
 
   outcome

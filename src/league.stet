@@ -181,10 +181,7 @@ internal fn League.validate(self) {
 
   for at, agreement in @agreements {
     invariant identical(known.league, self) and known.has_drafts(@drafts)
-    invariant every id: Name {
-      known.standings.has(id) == any checked in @agreements[..at] { checked.id == id }
-    }
-
+    invariant known.has_standings(@agreements[..at])
     invariant @agreements[..at].all_distinct(checked => checked.id)
     invariant every checked in @agreements[..at] { @allows_agreement(checked) }
 
@@ -195,6 +192,8 @@ internal fn League.validate(self) {
 
   // These come last, since a term may wait for an agreement that's listed after its own.
   for at, agreement in @agreements {
+    invariant every checked in @agreements[..at] { @allows_waits(checked) }
+
     known.check_waits(agreement, at) catch problem {
       fail Invalid { subject: :agreement(agreement.id), problem }
     }
@@ -227,6 +226,17 @@ spec fn Known.has_drafts(self, drafts: [Draft]) -> Bool {
     and every year: Int {
       if @drafts_by_year.has(year) {
         any draft in drafts { draft.year == year }
+      }
+    }
+}
+
+spec fn Known.has_standings(self, agreements: [Agreement]) -> Bool {
+  every at, agreement in agreements {
+    @standings.get(agreement.id) is some((date, index)) and date == agreement.date and index == at
+  }
+    and every id: Name {
+      if @standings.has(id) {
+        any agreement in agreements { agreement.id == id }
       }
     }
 }
@@ -332,17 +342,23 @@ fn Known.check_ranked(self, ranked: RankedPick) {
 }
 
 fn Known.check_waits(self, agreement: Agreement, at: Int) {
-  for term in agreement.terms { @check_wait(term, (agreement.date, at)) }
-  for term in agreement.converts_to { @check_wait(term, (agreement.date, at)) }
+  proved require @has_standings(@league.agreements) and @league.agreements.get(at) == agreement
+  claim succeeds == @league.allows_waits(agreement)
+
+  for term in agreement.terms { @check_wait(agreement, at, term) }
+  for term in agreement.converts_to { @check_wait(agreement, at, term) }
 }
 
-fn Known.check_wait(self, term: Term, standing: Standing) {
+fn Known.check_wait(self, agreement: Agreement, at: Int, term: Term) {
+  proved require @has_standings(@league.agreements) and @league.agreements.get(at) == agreement
+  claim succeeds == if term.after is some(wait) { @league.allows_wait(agreement, wait) }
+
   wait = term.after else return
   if wait.years < 1 or wait.years > max_wait_years { fail Problem.wait_out_of_range(wait.years) }
   awaited = @standings.get(wait.agreement) else fail Problem.unknown_agreement(wait.agreement)
 
   // Otherwise a later agreement would decide what an earlier one gets.
-  if awaited >= standing { fail Problem.not_senior(wait.agreement) }
+  if awaited >= (agreement.date, at) { fail Problem.not_senior(wait.agreement) }
 }
 
 fn Known.check_team(self, team: Team) {

@@ -1,12 +1,12 @@
 // The record of every term that was tried, and what the board has to look like as a result. Only
 // proofs use it. It states the rules apart from the code that follows them, so keep the two apart.
-import ./agreement { Agreement, RankedPick, Team, Term }
+import ./agreement { Agreement, Name, RankedPick, Team, Term, Wait }
 import ./board { Draft, RoundId }
 import ./pick { Move }
 import ./rank_history { RankedMove }
 import ./round { Outcome, Round }
 
-pub data Entry { agreement: Agreement, term: Term, outcome: Outcome }
+pub data Entry { agreement: Agreement, term: Term, outcome: Outcome, is_replacement: Bool = false }
 
 // A pick at some point in the ledger. `stands_for` is the team whose pick agreements mean by it,
 // and `traded_as` has the names in the term that last moved it.
@@ -265,8 +265,29 @@ pub spec fn Entry.is_right(self, holdings: Holdings) -> Bool {
   }
 }
 
-// Says that an entry is right if it comes next.
+// Says that an entry pays the agreement called `id` by one of its own terms.
+pub spec fn Entry.delivers(self, id: Name) -> Bool {
+  @agreement.id == id and not @is_replacement and @outcome is :conveyed(_) | :swapped(_, _)
+}
+
+// The year in which the entries deliver an agreement, if they do.
+pub spec fn delivery_year(entries: [Entry], id: Name) -> Int? {
+  entry = try entries.last()
+  if entry.delivers(id) { entry.term.year } else { delivery_year(entries[..entries.size - 1], id) }
+}
+
+pub spec fn Ledger.meets(self, wait: Wait, year: Int) -> Bool {
+  delivery_year(@entries, wait.agreement) is some(delivery) and delivery + wait.years <= year
+}
+
+// Says that an entry is right if it comes next. Its wait is checked before anything else.
 pub spec fn Ledger.calls_for(self, entry: Entry) -> Bool {
+  if entry.term.after is some(wait) and not @meets(wait, entry.term.year) {
+    return entry.outcome is :not_delivered(id, by_year)
+      and id == wait.agreement
+      and by_year + wait.years == entry.term.year
+  }
+
   entry.is_right(@holdings(RoundId.of(entry.term)))
 }
 

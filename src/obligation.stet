@@ -51,17 +51,23 @@ pub spec fn Settlement.agrees_with(self, board: Board) -> Bool {
     and every replacement in @replacements { replacement.agrees_with(board, @agreement) }
 }
 
-pub spec fn entries_of(agreement: Agreement, attempts: [Attempt]) -> [Entry] {
-  attempts.map(attempt => Entry { agreement, term: attempt.term, outcome: attempt.outcome })
+pub spec fn entries_of(agreement: Agreement, attempts: [Attempt], is_replacement: Bool) -> [Entry] {
+  attempts.map(attempt => Entry {
+    agreement,
+    term: attempt.term,
+    outcome: attempt.outcome,
+    is_replacement,
+  })
 }
 
-pub spec fn entries_of_all(agreement: Agreement, obligations: [Obligation]) -> [Entry] {
-  obligations.flat_map(obligation => entries_of(agreement, obligation.attempts))
+pub spec fn entries_of_all(agreement: Agreement, replacements: [Obligation]) -> [Entry] {
+  replacements.flat_map(each => entries_of(agreement, each.attempts, is_replacement: true))
 }
 
 // Every attempt that a settlement reports, in order.
 internal spec fn Settlement.entries(self) -> [Entry] {
-  entries_of(@agreement, @original.attempts) + entries_of_all(@agreement, @replacements)
+  entries_of(@agreement, @original.attempts, is_replacement: false)
+    + entries_of_all(@agreement, @replacements)
 }
 
 pub proof fn settlement_stands(settlement: Settlement, earlier: Board, later: Board) {
@@ -72,6 +78,7 @@ pub proof fn settlement_stands(settlement: Settlement, earlier: Board, later: Bo
 // Takes what an agreement is owed from the board, in every draft. A debt that rolls over or
 // converts keeps its seniority, so all of this comes before the next agreement's turn.
 pub fn settle(edit board: Board, agreement: Agreement) -> Settlement {
+  proved require every term in agreement.all_terms() { term.can_count_back() }
   claim result.agreement == agreement and result.is_complete()
   claim board.continues(old board) and result.agrees_with(board)
   claim board.ledger == (old board).ledger.plus(result.entries())
@@ -87,6 +94,7 @@ pub fn settle(edit board: Board, agreement: Agreement) -> Settlement {
 }
 
 fn collect_replacements(edit board: Board, agreement: Agreement) -> List<Obligation> {
+  proved require every term in agreement.converts_to { term.can_count_back() }
   claim result.size == agreement.converts_to.size
   claim every i, replacement in result {
     replacement.accounts_for([agreement.converts_to[i]]) and replacement.status != :converted
@@ -110,9 +118,11 @@ fn collect(
   terms: [Term],
   is_replacement: Bool,
 ) -> Obligation {
+  proved require every term in terms { term.can_count_back() }
   claim result.accounts_for(terms) and result.status != :converted
   claim board.continues(old board) and result.agrees_with(board, agreement)
-  claim board.ledger == (old board).ledger.plus(entries_of(agreement, result.attempts))
+  claim board.ledger
+    == (old board).ledger.plus(entries_of(agreement, result.attempts, is_replacement))
 
   var attempts = List<Attempt>()
   for index, term in terms {

@@ -73,18 +73,26 @@ proof fn same_outcome(past: Ledger, a: Entry, b: Entry) {
   prove past.plus([a]).before(at) == past and past.plus([a]).entries[at] == a
 }
 
-proof fn same_attempts(past: Ledger, agreement: Agreement, a: [Attempt], b: [Attempt]) {
-  require may_follow(past, entries_of(agreement, a)), may_follow(past, entries_of(agreement, b))
+proof fn same_attempts(
+  past: Ledger,
+  agreement: Agreement,
+  a: [Attempt],
+  b: [Attempt],
+  is_replacement: Bool,
+) {
+  require may_follow(past, entries_of(agreement, a, is_replacement)),
+    may_follow(past, entries_of(agreement, b, is_replacement))
   require every i in 0..min(a.size, b.size) { a[i].term == b[i].term }
   claim every i in 0..min(a.size, b.size) { a[i] == b[i] }
   decreases a.size
 
   if a.size > 0 and b.size > 0 {
-    (first, other) = (entries_of(agreement, a)[0], entries_of(agreement, b)[0])
-    split(past, [first], entries_of(agreement, a[1..]))
-    split(past, [other], entries_of(agreement, b[1..]))
+    (first, other) =
+      (entries_of(agreement, a, is_replacement)[0], entries_of(agreement, b, is_replacement)[0])
+    split(past, [first], entries_of(agreement, a[1..], is_replacement))
+    split(past, [other], entries_of(agreement, b[1..], is_replacement))
     same_outcome(past, first, other)
-    same_attempts(past.plus([first]), agreement, a[1..], b[1..])
+    same_attempts(past.plus([first]), agreement, a[1..], b[1..], is_replacement)
   }
 }
 
@@ -94,16 +102,17 @@ proof fn same_obligation(
   terms: [Term],
   a: Obligation,
   b: Obligation,
+  is_replacement: Bool,
 ) {
-  require may_follow(past, entries_of(agreement, a.attempts))
-  require may_follow(past, entries_of(agreement, b.attempts))
+  require may_follow(past, entries_of(agreement, a.attempts, is_replacement))
+  require may_follow(past, entries_of(agreement, b.attempts, is_replacement))
   require a.accounts_for(terms), stops_in_time(past.drafts, a)
   require b.accounts_for(terms), stops_in_time(past.drafts, b)
   require not (a.status == :converted and b.status == :expired)
   require not (a.status == :expired and b.status == :converted)
   claim a == b
 
-  same_attempts(past, agreement, a.attempts, b.attempts)
+  same_attempts(past, agreement, a.attempts, b.attempts, is_replacement)
 }
 
 proof fn same_replacements(
@@ -119,12 +128,13 @@ proof fn same_replacements(
   decreases a.size
 
   if a.size > 0 {
-    (first, other) = (entries_of(agreement, a[0].attempts), entries_of(agreement, b[0].attempts))
+    (first, other) =
+      (entries_of(agreement, a[0].attempts, true), entries_of(agreement, b[0].attempts, true))
     prove entries_of_all(agreement, a) == first + entries_of_all(agreement, a[1..])
     prove entries_of_all(agreement, b) == other + entries_of_all(agreement, b[1..])
     split(past, first, entries_of_all(agreement, a[1..]))
     split(past, other, entries_of_all(agreement, b[1..]))
-    same_obligation(past, agreement, [terms[0]], a[0], b[0])
+    same_obligation(past, agreement, [terms[0]], a[0], b[0], true)
     same_replacements(past.plus(first), agreement, terms[1..], a[1..], b[1..])
   }
 }
@@ -144,10 +154,14 @@ proof fn same_settlement(past: Ledger, a: Settlement, b: Settlement) {
   claim a == b
 
   agreement = a.agreement
-  first = entries_of(agreement, a.original.attempts)
+  first = entries_of(agreement, a.original.attempts, false)
   split(past, first, entries_of_all(agreement, a.replacements))
-  split(past, entries_of(agreement, b.original.attempts), entries_of_all(agreement, b.replacements))
-  same_obligation(past, agreement, agreement.terms, a.original, b.original)
+  split(
+    past,
+    entries_of(agreement, b.original.attempts, false),
+    entries_of_all(agreement, b.replacements),
+  )
+  same_obligation(past, agreement, agreement.terms, a.original, b.original, false)
   if a.original.status == :converted {
     same_replacements(
       past.plus(first),
