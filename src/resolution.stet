@@ -1,14 +1,15 @@
 // The library's entry point: works out who owns each pick, and what became of each agreement.
-part proofs/resolution, proofs/seniority
+part proofs/resolution, proofs/seniority, proofs/waits
 
-import ./agreement { Agreement, Term, by_seniority, outranks }
+import ./agreement { Agreement, Name, Term, by_seniority, outranks }
 import ./board { Board, Draft, RoundId }
 import ./league { League }
-import ./ledger { Entry, Ledger, order_of }
+import ./ledger { Entry, Ledger, delivery_year, order_of }
 import ./obligation {
   Attempt, Obligation, Settlement, entries_of, entries_of_all, settle, settlement_stands,
 }
 import ./pick { Move }
+import ./round { Outcome }
 
 // There's one settlement for each agreement, with the most senior first.
 pub data Resolution { board: Board, settlements: List<Settlement> }
@@ -73,6 +74,37 @@ spec fn is_in_time_for(agreement: Agreement, draft: Draft) -> Bool {
   }
 }
 
+// Says that the agreement called `id` is reported as delivered, in the draft of `year` or earlier.
+spec fn was_delivered_by(settlements: [Settlement], id: Name, year: Int) -> Bool {
+  any settlement in settlements {
+    settlement.agreement.id == id
+      and settlement.original.status == :delivered
+      and settlement.original.attempts.last() is some(paid)
+      and paid.term.year <= year
+  }
+}
+
+// Says that a term didn't pay too soon, and that if a wait is blamed, the term has it and the
+// reason is true.
+spec fn is_true_to_wait(settlements: [Settlement], term: Term, outcome: Outcome) -> Bool {
+  if outcome is :not_delivered(id, by_year) {
+    term.after is some(wait)
+      and id == wait.agreement
+      and by_year == term.year - wait.years
+      and not was_delivered_by(settlements, id, by_year)
+  } else if term.after is some(wait) {
+    was_delivered_by(settlements, wait.agreement, term.year - wait.years)
+  } else {
+    true
+  }
+}
+
+spec fn keeps_its_waits(settlement: Settlement, settlements: [Settlement]) -> Bool {
+  every debt in [settlement.original] + settlement.replacements {
+    every attempt in debt.attempts { is_true_to_wait(settlements, attempt.term, attempt.outcome) }
+  }
+}
+
 // Fails with a `league.Invalid` if the league has a mistake in it.
 pub fn resolve(league: League) -> Resolution {
   claim succeeds == league.is_valid()
@@ -120,6 +152,12 @@ pub fn resolve(league: League) -> Resolution {
     }
   }
 
+  // No term pays too soon after the agreement that it waits for, and none is held back by a false
+  // reason. This goes by all the settlements, and not just those that came before the term's turn.
+  claim if succeeds {
+    every settlement in result.settlements { keeps_its_waits(settlement, result.settlements) }
+  }
+
   league.validate()
   var board = Board(league.drafts), settlements = List<Settlement>()
   for agreement in by_seniority(league.agreements) {
@@ -143,6 +181,8 @@ pub fn resolve(league: League) -> Resolution {
   prove every draft in league.drafts { accounts_for_every_team(board, league, draft) } by {
     no_team_is_left_out(league, board, draft)
   }
+
+  proof waits_are_kept(league, board.ledger, settlements)
 
   Resolution { board, settlements }
 }
