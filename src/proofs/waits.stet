@@ -8,7 +8,6 @@ proof fn waits_are_kept(league: League, ledger: Ledger, settlements: [Settlement
   require every settlement in settlements { settlement.is_complete() }
   claim every settlement in settlements { keeps_its_waits(settlement, settlements) }
 
-  rank_is_order(settlements.map(settlement => settlement.agreement), league.agreements)
   prove every turn in 0..settlements.size { waits_for_seniors(settlements, turn) } by {
     awaited_come_first(league, settlements, turn)
   }
@@ -50,16 +49,6 @@ proof fn turn_keeps_waits(ledger: Ledger, settlements: [Settlement], turn: Int) 
   prove every at, entry in own { is_true_to_wait(settlements, entry.term, entry.outcome) } by {
     entry_keeps_wait(ledger, settlements, turn, at)
   }
-
-  attempts_are_entries(settlements[turn], settlements)
-}
-
-proof fn attempts_are_entries(settlement: Settlement, settlements: [Settlement]) {
-  require every entry in settlement.entries() {
-    is_true_to_wait(settlements, entry.term, entry.outcome)
-  }
-
-  claim keeps_its_waits(settlement, settlements)
 }
 
 proof fn entry_keeps_wait(ledger: Ledger, settlements: [Settlement], turn: Int, at: Int) {
@@ -73,14 +62,11 @@ proof fn entry_keeps_wait(ledger: Ledger, settlements: [Settlement], turn: Int, 
   (seniors, own) = (entries_in(settlements[..turn]), settlements[turn].entries())
   entries_around(settlements, turn)
   past = ledger.before(seniors.size + at)
-  prove ledger.entries[seniors.size + at] == entry
   prove past.entries == seniors + own[..at] and past.calls_for(entry)
   entries_are_own(settlements[turn])
   if entry.term.after is some(wait) {
     others_change_no_delivery(seniors, own[..at], wait.agreement)
     deliveries_are_reported(settlements[..turn], wait.agreement, entry.term.year - wait.years)
-    prove was_delivered_by(settlements, wait.agreement, entry.term.year - wait.years)
-      == was_delivered_by(settlements[..turn], wait.agreement, entry.term.year - wait.years)
   }
 }
 
@@ -90,8 +76,6 @@ proof fn entries_around(settlements: [Settlement], turn: Int) {
     == entries_in(settlements[..turn])
       + settlements[turn].entries()
       + entries_in(settlements[turn + 1..])
-
-  prove settlements == settlements[..turn] + [settlements[turn]] + settlements[turn + 1..]
 }
 
 proof fn entries_are_own(settlement: Settlement) {
@@ -99,9 +83,6 @@ proof fn entries_are_own(settlement: Settlement) {
   claim every entry in settlement.entries() {
     entry.agreement == settlement.agreement and settlement.agreement.all_terms().has(entry.term)
   }
-
-  terms = settlement.agreement.all_terms()
-  prove every attempt in settlement.original.attempts { terms.has(attempt.term) }
 }
 
 proof fn others_change_no_delivery(first: [Entry], rest: [Entry], id: Name) {
@@ -122,7 +103,6 @@ proof fn deliveries_are_reported(settlements: [Settlement], id: Name, year: Int)
   if settlements.last() is some(last) {
     seniors = settlements[..settlements.size - 1]
     deliveries_are_reported(seniors, id, year)
-    prove entries_in(settlements) == entries_in(seniors) + last.entries()
     delivery_after(entries_in(seniors), last, id)
   }
 }
