@@ -88,7 +88,8 @@ import league/draft_picks { Agreement, Draft, League, Term, Wait, resolve }
 fn main() {
   date = time.Date { year: 2025, month: 7, day: 1 }
   drafts: List<Draft> = [2027, 2028].map(year => Draft { year, rounds: [["ATL", "BOS"]] })
-  first = Agreement { id: "a", date, from: "ATL", to: "BOS", terms: [Term { year: 2027, round: 1 }] }
+  terms: List<Term> = [Term { year: 2027, round: 1 }]
+  first = Agreement { id: "a", date, from: "ATL", to: "BOS", terms }
   for years in [1, 2, 11] {
     term = Term { year: 2028, round: 1, after: Frozen.of(Wait { agreement: "a", years }) }
     agreements: List<Agreement> = [first, Agreement { ..first, id: "b", terms: [term] }]
