@@ -75,6 +75,7 @@ converts. Its `terms` are tried in order until one pays:
 | `pick_of` | Whose pick is promised, if `from` is passing on one that it got by trade. |
 | `swap_for` | Makes the term a swap right, and names the team whose pick `to` gives back, usually `to` itself. The swap happens only if it gets `to` an earlier pick. |
 | `pick_among`, `swap_among` | A group and a rank, in place of `pick_of` or `swap_for`. |
+| `after` | An agreement that has to have been delivered some years before. |
 
 After a swap, "ATL's pick" means the one that came back for it, and a protection goes by where that
 one lands. A team can also pass a pick on under any name in the term that brought it.
@@ -90,6 +91,16 @@ group and rank can pass it on in the same words. The report reads:
 
     the best of ATL/BOS in 2027 round 1 in a swap for the worst of CHI/DEN, top 1 protected: took #2 for #5
     the worst of ATL/BOS in 2028 round 1: ATL didn't hold the worst of ATL/BOS
+
+With `"after": {"agreement": "okafor", "years": 2}`, a term or a replacement can pay only if okafor
+was delivered in a draft at least 2 years before its own. `years` is from 1 to 10. A swap that was
+used is a delivery, and an agreement that converted wasn't delivered, even if its replacements were.
+The wait is checked before anything else, and if it isn't met, the term goes unpaid. **The agreement
+that it names has to be senior:** dated earlier, or of the same date and listed first. Otherwise the
+league is refused, since a later agreement never changes what an earlier one gets. The report reads:
+
+    ATL's 2029 round 1, top 2 protected, 2 years after okafor: okafor wasn't delivered by 2027
+    ATL's 2030 round 1, 2 years after okafor: conveyed #3
 
 Every obligation ends up in one of four states:
 
@@ -108,7 +119,8 @@ the earlier drafts, since a term that's already due is refused if its round isn'
 Add it to your Stet project with `stet add THIS_FOLDER league/draft_picks`, and call `resolve`. It
 does no input or output, and fails with an `Invalid` that names any mistake in the league.
 [draft_picks.stet](draft_picks.stet) lists the types that it takes and returns. A term's group
-and rank are written `pick_among: Frozen.of(RankedPick { teams: ["ATL", "BOS"], best: 1 })`.
+and rank are written `pick_among: Frozen.of(RankedPick { teams: ["ATL", "BOS"], best: 1 })`, and its
+wait `after: Frozen.of(Wait { agreement: "okafor", years: 2 })`.
 
 ```stet
 import time
@@ -146,10 +158,15 @@ when that breaks a rule of `League.is_valid`, in src/league.stet. These are prov
   Each term is decided on just what the terms before it left.
 - **Later agreements change nothing.** If two accepted leagues differ only by agreements that are
   junior to all the rest, the rest are settled exactly alike in both.
-- **Protections and swaps.** A term pays unless the pick is protected, a team doesn't hold the pick
-  that it needs, or the swap is no better, and then it gives the true reason. A swap gives its
-  holder the earlier pick and the other team the later one. Afterward, a team's name means the pick
-  that came back, or else the original, or else the earliest that was last traded under that name.
+- **Protections and swaps.** A term pays unless its wait isn't met, the pick is protected, a team
+  doesn't hold the pick that it needs, or the swap is no better, and then it gives the true reason.
+  A swap gives its holder the earlier pick and the other team the later one. Afterward, a team's
+  name means the pick that came back, or else the original, or else the earliest that was last
+  traded under that name.
+- **Waits.** A term with `after` never pays sooner than that many years after the agreement that it
+  names was delivered. When a term is tried, it's held back for its wait exactly if the settlements
+  show no such delivery, and the reason has the right agreement and year. A term with no `after` is
+  never held back for a wait.
 - **A pick that's won can be passed on.** Right after a team is paid a pick, or gets one back in a
   swap, it has a pick to give under each name that the term used.
 - **A pick that's promised twice pays once.** Right after a team conveys a pick, it has no other
@@ -184,11 +201,12 @@ These are only tested:
   and that a group and rank don't pay again before their team gets another pick.
 - Which mistake a refusal names.
 - The command: reading the JSON, the text and order of the report, and the exit codes.
-- That another project can add the library, run the example above, and give forfeits, dates and
-  ranks.
+- That another project can add the library, run the example above, and give forfeits, dates, ranks
+  and waits.
 - Speed. The largest test has 100 seven-round drafts of 32 teams and 100,000 agreements, and
   takes under a second and 290 MB. With a ranked term in every agreement, it takes about two seconds
-  and 400 MB. A ranked side costs its group's size times its round's.
+  and 400 MB, and no more with waits in most terms too. A ranked side costs its group's size times
+  its round's.
 
 These are checked at run time:
 
