@@ -159,34 +159,38 @@ when that breaks a rule of `League.is_valid`, in src/league.stet. These are prov
 - **Later agreements change nothing.** If two accepted leagues differ only by agreements that are
   junior to all the rest, the rest are settled exactly alike in both.
 - **Protections and swaps.** A term pays unless its wait isn't met, the pick is protected, a team
-  doesn't hold the pick that it needs, or the swap is no better, and then it gives the true reason.
-  A swap gives its holder the earlier pick and the other team the later one. Afterward, a team's
-  name means the pick that came back, or else the original, or else the earliest that was last
-  traded under that name.
+  has no pick to give under the name that's used, or the swap is no better. If it doesn't pay, it
+  gives the true reason. A swap gives its holder the earlier pick and the other team the later one.
+- **Names.** When a team promises "ATL's pick", it gives the one that has taken that pick's place
+  through swaps. Failing that, it gives the one that ATL earned, or else the earliest that was last
+  traded as ATL's. Once it has conveyed "ATL's pick", only the first of these counts until it's paid
+  that pick again. So a team can own the pick that ATL earned, and be told that it didn't hold it.
 - **Waits.** A term with `after` never pays sooner than that many years after the agreement that it
   names was delivered. When a term is tried, it's held back for its wait exactly if the settlements
   show no such delivery, and the reason has the right agreement and year. A term with no `after` is
   never held back for a wait.
-- **A pick that's won can be passed on.** Right after a team is paid a pick, or gets one back in a
-  swap, it has a pick to give under each name that the term used.
-- **A pick that's promised twice pays once.** Right after a team conveys a pick, it has no other
-  pick to give under that name, even if it holds both picks of a swap.
-- **Ranks.** A ranked side moves the pick that its rank means, or nothing, and the rules above hold
-  of the name that it meant. Picks that the team has conveyed under the group keep their places, and
-  a protected pick isn't passed over. Once a team has got a pick under a group and rank, or conveyed
-  one outright, they mean the name that the latest such payment used.
-- **A rank pays once, and can be passed on.** Right after a team conveys a pick under a group and
-  rank, it has no pick to give under them, however the group is listed. Right after it gets one
-  under them, outright or in a swap, it has.
+- **Ranks.** A rank counts through the picks that the team holds under the group's names, and those
+  that it has conveyed outright under the group. The term moves the pick at that rank or nothing,
+  and never falls to the next. But once a team has got a pick under a group and rank, or conveyed
+  one outright, nothing is counted: those words mean the name that the latest such payment used.
+- **A team that's paid has a pick to pass on.** Right after a team is paid a pick, or gets one back
+  in a swap, it has a pick to give under each name that the term used. If it got the pick under a
+  group and rank, it has one to give under those too.
+- **A promise that's repeated straight away pays once.** Right after a team conveys a pick, it has
+  no other to give under that name, or under that group and rank, however the group is listed.
 - **Chains match payments.** A pick's chain has exactly the reported payments of that pick and the
   other halves of their swaps, in order. So nothing moves unreported, and no payment is undone.
 - **No pick is taken without a promise.** Every move is between the teams of the agreement that it
   names, which has a term for that round that doesn't protect that position.
 - **No trade comes too late.** No agreement has a term or a replacement for a draft whose date had
-  passed.
+  passed. For a draft with no date, only the year is checked.
 - **No debt is lost or paid twice.** An obligation's terms are tried in order, at most one pays, and
   it converts or expires only when all have failed. Every replacement is accounted for too. A debt
   that's carried forward keeps all its untried terms, and they're all after the last draft.
+
+**It isn't proved that a team passes on the same pick that it got, or that a promise pays once when
+other trades come between.** Both can fail for a team that buys both picks of a swap. Its "best" can
+then hand over the worse pick, or pay twice. [REVIEWS.md](REVIEWS.md) has the cases.
 
 The proofs begin at the `League` that `resolve` is given, and stop at the `Resolution` that it
 returns. They say nothing of time or memory. src/ledger.stet has the rules that each term is held
@@ -197,8 +201,10 @@ These are only tested:
 - That a later draft changes no earlier one, and no debt but those that were carried forward, and
   that drafts may be listed in any order. Generated leagues check these, and compare the library
   with a separate model that holds one draft at a time.
-- That a pick which is promised twice still pays once when other trades come between the promises,
-  and that a group and rank don't pay again before their team gets another pick.
+- That a team which has conveyed "ATL's pick" doesn't pay under that name again until it's paid
+  under that name, or gets the pick that has taken its place.
+- That a team which has conveyed a pick under a group and rank doesn't pay under them again until it
+  gets another pick of any kind.
 - Which mistake a refusal names.
 - The command: reading the JSON, the text and order of the report, and the exit codes.
 - That another project can add the library, run the example above, and give forfeits, dates, ranks
