@@ -92,3 +92,79 @@ Each of these was tried, and looks deliberate or is left open, but could hurt a 
 7. **An undated draft lets a December trade take June's pick.**
 8. **A postponed draft refuses a trade that's in time.** With the 2027 draft dated 2028-02-01, an
    agreement of 2028-01-05 is refused as "dated after the 2027 draft".
+
+## 2027-01-08, at e06f45a
+
+One new bug, a small one in a refusal's words. Bugs 1 and 2 are still there, and take less to reach
+than the review above shows. I found no other wrong owner that I'd call a bug.
+
+### What was tried
+The last review compared the program with NOTES.md's rules, so this one judged the answers without
+those rules.
+- About 90,000 random chains of up to six paid trades in one round. After each, the team passed its
+  pick on in the same words, or sold a group's best and worst in both orders. I looked for a changed
+  pick, a best that's later than the worst, and a repeated promise that pays with another pick.
+- About 90 odd inputs and arguments: nulls, escaped and repeated keys, two mistakes in one file,
+  other date forms and encodings, and names in other scripts. Also ordinals up to 121st.
+- Closed, read-only and non-blocking streams, and the report piped back in.
+- Size: 100,000 replacements, 100,000 drafts, 160,000 forfeits, 100,000 random groups in one round,
+  and a bad `after` behind 200,000 agreements. Each took under a second.
+- A caller in another project, with waits in year 0 and in the largest year.
+
+### Bug 3: an `after` with a repeated key is refused without naming its agreement
+```json
+{"teams": ["ATL", "BOS"], "drafts": [], "agreements": [
+  {"id": "okafor", "date": "2025-01-01", "from": "ATL", "to": "BOS", "terms": [
+    {"year": 2027, "round": 1}]},
+  {"id": "tanaka", "date": "2025-02-01", "from": "ATL", "to": "BOS", "terms": [
+    {"year": 2029, "round": 1, "after": {"agreement": "okafor", "years": 2, "years": 3}}]}]}
+```
+
+**Right answer:** a refusal that names tanaka. The ticket says that the refusal of an `after` "names
+the agreement that has it", and NOTES.md that it "gives the agreement's id as well as the place".
+
+**What it did:** it exits with 1, rightly, but gives only the place:
+
+    draft-picks: "agreements[1].terms[0].after.years": appears twice
+
+The same goes for a term with two `after`s, as someone might write to wait for two agreements. An
+`after` with no `years` also loses its id if another key is repeated later in the file.
+
+### More inputs for bugs 1 and 2
+Here and below, the teams and the order are bug 1's, and the trades are listed by date. Each is for
+2027 round 1 unless it says otherwise. "The swap" is bug 1's, in which BOS takes #1 for #2. These
+three follow the letter of NOTES.md's finer rules too.
+
+- **Bug 1, with one purchase.** After the swap, ATL buys the best of ATL/BOS from BOS, and is paid
+  #1. It sells the best to DEN and the worst to MIA. They should get #1 and #2. DEN gets #2, MIA
+  gets nothing, and ATL keeps #1.
+- **Bug 1, by a swap right.** After the swap, CHI buys ATL's own pick. It then swaps its own for the
+  best of ATL/BOS, from BOS, and takes #1. It sells the best of ATL/BOS to DEN, which should get #1,
+  and gets #2.
+- **Bug 2, with nothing bought under a rank.** After the swap, BOS sells the best of ATL/BOS to DEN,
+  which gets #1. BOS buys ATL's own pick, and promises the best of ATL/BOS again, to MIA. That
+  should expire, but conveys #2. It does expire if both promises list the group as BOS/ATL.
+
+### For the owner to decide
+These follow the written rules, but could hurt a user. The numbers go on from the list above.
+
+9. **"The worst" can take #1 while the team keeps #2.** CHI swaps its own for BOS's #2, and sells
+   its own pick, now #2, to BOS. BOS then swaps its own for ATL's #1, so it holds the very picks
+   that ATL and BOS earned. If it sells the best of ATL/BOS and then the worst, they convey #1 and
+   #2. If it sells the worst first, that conveys #1, the best expires, and BOS keeps #2. The ticket
+   on ranks says that they can be sold "in any order of seniority". You settled that names are
+   looked up afresh, but the question that you were asked didn't show this result.
+10. **Two picks can be passed on crosswise with no rank at all.** After the swap, CHI buys "ATL's
+    pick" from BOS and is paid #1, and buys "BOS's pick" from ATL and is paid #2. When it sells
+    them, "ATL's" conveys #2 and "BOS's" conveys #1. "ATL's" conveys even if it's top 1 protected.
+    A cure for bug 1 that changes only ranks would leave this.
+11. **When a group has one pick left, "the worst" can take it from "the best".** ATL's #1 is owed to
+    BOS, but is protected and stays home. BOS has promised the worst of ATL/BOS to MIA, and later
+    the best to DEN. MIA gets #2, and DEN gets nothing.
+12. **The report leaves out what a carried debt would convert to.** A protected 2028 first that
+    converts to a 2029 second shows only the first, as "due next". It reads just like a debt that
+    would expire, so the 2029 second looks free to trade.
+13. **A canceled or shortened draft refuses the whole league.** If 2027 is given with no rounds, a
+    debt with terms for 2027 and 2028 can't roll over: "it needs the order of 2027 round 1". If 2028
+    has one round, a replacement for its second is refused too, even though the debt was delivered
+    in 2027. The user has to edit old agreements, or make up an order.
