@@ -10,7 +10,7 @@ import ./small_league { SmallLeague }
 const own_pick = first_round(2027)
 
 // The agreements are a month apart.
-fn report_on(drafts: List<Draft>, take agreements: List<Agreement>) -> Text {
+pub fn report_on(drafts: List<Draft>, take agreements: List<Agreement>) -> Text {
   for index, edit agreement in agreements { agreement.date = day("2025-0{index + 1}-01") }
 
   report(resolve(League { teams: ["ATL", "BOS", "CHI", "DEN", "MIA"], drafts, agreements }))

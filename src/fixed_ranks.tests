@@ -1,0 +1,81 @@
+// The pick that a group and rank come to mean for a team that has traded under them.
+import ./agreement { Term }
+import ./board { Draft }
+import ./ranked_picks { report_on }
+import ./samples { among, best, first_round, trade, worst }
+
+const drafts: List<Draft> = [Draft { year: 2027, rounds: [["ATL", "BOS", "CHI", "DEN", "MIA"]] }]
+const own_pick = first_round(2027)
+
+// BOS takes ATL's #1 for its own #2.
+const the_swap = trade("swap", "ATL", "BOS", [Term { ..own_pick, swap_for: "BOS" }])
+
+fn the_best() -> Term { among(best(1, "ATL/BOS")) }
+fn the_worst() -> Term { among(worst(1, "ATL/BOS")) }
+
+test "a team that buys the best and the worst of a swap's picks passes each on in those words" {
+  text = report_on(drafts, [
+    the_swap,
+    trade("buy-best", "BOS", "CHI", [the_best()]),
+    trade("buy-worst", "ATL", "CHI", [the_worst()]),
+    trade("sell-best", "CHI", "DEN", [the_best()]),
+    trade("sell-worst", "CHI", "MIA", [the_worst()]),
+  ])
+
+  expect text == """
+    2027 round 1
+      #1  DEN  ATL -> BOS (swap, swap for #2) -> CHI (buy-best) -> DEN (sell-best)
+      #2  MIA  BOS -> ATL (swap, swap for #1) -> CHI (buy-worst) -> MIA (sell-worst)
+      #3  CHI  own pick
+      #4  DEN  own pick
+      #5  MIA  own pick
+
+    Agreements, most senior first
+      swap (2025-01-01), ATL to BOS: delivered
+        ATL's 2027 round 1 in a swap for BOS's: took #1 for #2
+      buy-best (2025-02-01), BOS to CHI: delivered
+        the best of ATL/BOS in 2027 round 1: conveyed #1
+      buy-worst (2025-03-01), ATL to CHI: delivered
+        the worst of ATL/BOS in 2027 round 1: conveyed #2
+      sell-best (2025-04-01), CHI to DEN: delivered
+        the best of ATL/BOS in 2027 round 1: conveyed #1
+      sell-worst (2025-05-01), CHI to MIA: delivered
+        the worst of ATL/BOS in 2027 round 1: conveyed #2
+
+    """
+}
+
+test "the best means the pick that a swap won under it, and then the one that comes back for that" {
+  text = report_on(drafts, [
+    the_swap,
+    trade("buy", "ATL", "CHI", [own_pick]),
+    trade("win-best", "BOS", "CHI", [Term { ..the_best(), swap_for: "CHI" }]),
+    trade("guarded", "CHI", "DEN", [Term { ..among(best(1, "BOS/ATL")), protected_top: 1 }]),
+    trade("lose-it", "CHI", "MIA", [Term { ..own_pick, swap_for: "MIA" }]),
+    trade("sell-best", "CHI", "DEN", [the_best()]),
+  ])
+
+  expect text == """
+    2027 round 1
+      #1  MIA  ATL -> BOS (swap, swap for #2) -> CHI (win-best, swap for #3) -> MIA (lose-it, swap for #5)
+      #2  CHI  BOS -> ATL (swap, swap for #1) -> CHI (buy)
+      #3  BOS  CHI -> BOS (win-best, swap for #1)
+      #4  DEN  own pick
+      #5  DEN  MIA -> CHI (lose-it, swap for #1) -> DEN (sell-best)
+
+    Agreements, most senior first
+      swap (2025-01-01), ATL to BOS: delivered
+        ATL's 2027 round 1 in a swap for BOS's: took #1 for #2
+      buy (2025-02-01), ATL to CHI: delivered
+        ATL's 2027 round 1: conveyed #2
+      win-best (2025-03-01), BOS to CHI: delivered
+        the best of ATL/BOS in 2027 round 1 in a swap for CHI's: took #1 for #3
+      guarded (2025-04-01), CHI to DEN: expired
+        the best of BOS/ATL in 2027 round 1, top 1 protected: stayed home at #1
+      lose-it (2025-05-01), CHI to MIA: delivered
+        CHI's 2027 round 1 in a swap for MIA's: took #1 for #5
+      sell-best (2025-06-01), CHI to DEN: delivered
+        the best of ATL/BOS in 2027 round 1: conveyed #5
+
+    """
+}
