@@ -1,8 +1,12 @@
 // The pick that a group and rank come to mean for a team that has traded under them.
-import ./agreement { Term }
+import ./agreement { Agreement, RankedPick, Team, Term }
 import ./board { Draft }
+import ./league { League }
+import ./obligation { Attempt }
 import ./ranked_picks { report_on }
+import ./resolution { resolve }
 import ./samples { among, best, first_round, trade, worst }
+import ./small_league { SmallLeague }
 
 const drafts: List<Draft> = [Draft { year: 2027, rounds: [["ATL", "BOS", "CHI", "DEN", "MIA"]] }]
 const own_pick = first_round(2027)
@@ -78,4 +82,68 @@ test "the best means the pick that a swap won under it, and then the one that co
         the best of ATL/BOS in 2027 round 1: conveyed #5
 
     """
+}
+
+// What a report says of one side of a term. `position` is none if `from` had no pick to give.
+data Offer {
+  from: Team,
+  to: Team,
+  among: Frozen<RankedPick>?,
+  position: Int? = none,
+  is_paid: Bool = false,
+  swapped_for: Int? = none,
+}
+
+// A group and rank, for one team.
+type Words = (Team, List<Team>, Int?, Int?)
+
+fn Offer.words_for(self, team: Team) -> Words? {
+  ranked = try @among
+  (team, ranked.teams.sorted(), ranked.best, ranked.worst)
+}
+
+fn offers_in(agreement: Agreement, attempt: Attempt) -> List<Offer> {
+  Agreement { from, to, .. } = agreement
+  is_paid = attempt.outcome.is_payment()
+  promised = Offer { from, to, among: attempt.term.pick_among, is_paid }
+  returned = Offer { from: to, to: from, among: attempt.term.swap_among, is_paid }
+  match attempt.outcome {
+    :conveyed(position) | :protected(position) => [Offer { ..promised, position }]
+    :swapped(position, offered) | :not_better(position, offered) => [
+      Offer { ..promised, position, swapped_for: offered },
+      Offer { ..returned, position: offered, swapped_for: position },
+    ]
+    :not_held(team, _) | :not_held_among(team, _) => [
+      if team == from { promised } else { returned },
+    ]
+    :not_delivered(_, _) => []
+  }
+}
+
+// The offers of each turn in a league whose agreements have one term each.
+fn turns_of(league: League) -> List<List<Offer>> {
+  resolve(league).settlements.map(each => offers_in(each.agreement, each.original.attempts[0]))
+}
+
+test "a team passes on the pick that it got under a rank, or its swap" (small: SmallLeague) {
+  league = small.long_ranked_round()
+  var owners = copy league.drafts[0].rounds[0], got = Map<Words, Int>()
+  for offers in turns_of(league) {
+    for offer in offers {
+      words = offer.words_for(offer.from) else continue
+      pick = got.get(words) else continue
+      expect offer.position == if owners[pick - 1] == offer.from { some(pick) } else { none }
+    }
+
+    for offer in offers.filter(offer => offer.is_paid) {
+      position = offer.position else panic("a payment has a pick")
+      owners[position - 1] = offer.to
+      if offer.words_for(offer.to) is some(words) { got[words] = position }
+
+      returned = offer.swapped_for else continue
+      for words in got.keys() {
+        if words.0 == offer.from and got[words] == position { got[words] = returned }
+      }
+    }
+  }
 }

@@ -42,6 +42,20 @@ pub fn SmallLeague.with_ranks(self, take league: League) -> League {
   league
 }
 
+// Ten times as many agreements, each with one term for the same round, and ranked as above. It takes
+// that many for teams to collect several picks, and to trade again in words that they've used.
+pub fn SmallLeague.long_ranked_round(self) -> League {
+  var rng = random.new(@seed)
+  draft = some_draft(edit rng, 2027)
+  agreements = List.filled_by(10 * @agreements, index => {
+    agreement = some_agreement(edit rng, index)
+    term = Term { ..agreement.terms[0], year: 2027, round: 1 }
+    Agreement { ..agreement, terms: [term], converts_to: [] }
+  })
+
+  @with_ranks(League { teams, drafts: [draft], agreements })
+}
+
 // Adds the 2029 draft to one of those leagues, and makes about half of its terms wait for a senior
 // agreement. Those of 2027 seldom do, since nothing is delivered before then.
 pub fn SmallLeague.with_waits(self, take league: League) -> League {
