@@ -84,6 +84,76 @@ test "the best means the pick that a swap won under it, and then the one that co
     """
 }
 
+test "the best that's promised again pays only once the team has that very pick back" {
+  text = report_on(drafts, [
+    the_swap,
+    trade("sell-best", "BOS", "DEN", [the_best()]),
+    trade("buy", "ATL", "BOS", [own_pick]),
+    trade("again", "BOS", "MIA", [the_best()]),
+    trade("buy-back", "DEN", "BOS", [Term { ..own_pick, pick_of: "BOS" }]),
+    trade("third-time", "BOS", "CHI", [among(best(1, "BOS/ATL"))]),
+  ])
+
+  expect text == """
+    2027 round 1
+      #1  CHI  ATL -> BOS (swap, swap for #2) -> DEN (sell-best) -> BOS (buy-back) -> CHI (third-time)
+      #2  BOS  BOS -> ATL (swap, swap for #1) -> BOS (buy)
+      #3  CHI  own pick
+      #4  DEN  own pick
+      #5  MIA  own pick
+
+    Agreements, most senior first
+      swap (2025-01-01), ATL to BOS: delivered
+        ATL's 2027 round 1 in a swap for BOS's: took #1 for #2
+      sell-best (2025-02-01), BOS to DEN: delivered
+        the best of ATL/BOS in 2027 round 1: conveyed #1
+      buy (2025-03-01), ATL to BOS: delivered
+        ATL's 2027 round 1: conveyed #2
+      again (2025-04-01), BOS to MIA: expired
+        the best of ATL/BOS in 2027 round 1: BOS didn't hold the best of ATL/BOS
+      buy-back (2025-05-01), DEN to BOS: delivered
+        BOS's 2027 round 1: conveyed #1
+      third-time (2025-06-01), BOS to CHI: delivered
+        the best of BOS/ATL in 2027 round 1: conveyed #1
+
+    """
+}
+
+test "a second promise of the best doesn't take a pick that was bought as the worst" {
+  text = report_on(drafts, [
+    the_swap,
+    trade("buy-best", "BOS", "CHI", [the_best()]),
+    trade("sell-best", "CHI", "DEN", [the_best()]),
+    trade("buy-worst", "ATL", "CHI", [the_worst()]),
+    trade("again", "CHI", "BOS", [the_best()]),
+    trade("sell-worst", "CHI", "MIA", [the_worst()]),
+  ])
+
+  expect text == """
+    2027 round 1
+      #1  DEN  ATL -> BOS (swap, swap for #2) -> CHI (buy-best) -> DEN (sell-best)
+      #2  MIA  BOS -> ATL (swap, swap for #1) -> CHI (buy-worst) -> MIA (sell-worst)
+      #3  CHI  own pick
+      #4  DEN  own pick
+      #5  MIA  own pick
+
+    Agreements, most senior first
+      swap (2025-01-01), ATL to BOS: delivered
+        ATL's 2027 round 1 in a swap for BOS's: took #1 for #2
+      buy-best (2025-02-01), BOS to CHI: delivered
+        the best of ATL/BOS in 2027 round 1: conveyed #1
+      sell-best (2025-03-01), CHI to DEN: delivered
+        the best of ATL/BOS in 2027 round 1: conveyed #1
+      buy-worst (2025-04-01), ATL to CHI: delivered
+        the worst of ATL/BOS in 2027 round 1: conveyed #2
+      again (2025-05-01), CHI to BOS: expired
+        the best of ATL/BOS in 2027 round 1: CHI didn't hold the best of ATL/BOS
+      sell-worst (2025-06-01), CHI to MIA: delivered
+        the worst of ATL/BOS in 2027 round 1: conveyed #2
+
+    """
+}
+
 // What a report says of one side of a term. `position` is none if `from` had no pick to give.
 data Offer {
   from: Team,
