@@ -190,9 +190,12 @@ fn offers_in(agreement: Agreement, attempt: Attempt) -> List<Offer> {
   }
 }
 
-// The offers of each turn in a league whose agreements have one term each.
+// The offers of each term that was tried, in order.
 fn turns_of(league: League) -> List<List<Offer>> {
-  resolve(league).settlements.map(each => offers_in(each.agreement, each.original.attempts[0]))
+  resolve(league).settlements.flat_map(settlement => {
+    debts = [settlement.original] + settlement.replacements
+    debts.flat_map(debt => debt.attempts.map(attempt => offers_in(settlement.agreement, attempt)))
+  })
 }
 
 test "a team passes on the pick that it got under a rank, or its swap" (small: SmallLeague) {
@@ -214,6 +217,24 @@ test "a team passes on the pick that it got under a rank, or its swap" (small: S
       for words in got.keys() {
         if words.0 == offer.from and got[words] == position { got[words] = returned }
       }
+    }
+  }
+}
+
+test "a rank pays again only after its pick comes back, or another under it" (small: SmallLeague) {
+  var gone = Map<Words, Int?>()
+  for offers in turns_of(each(small.long_ranked_round(), small.with_ranks(small.in_one_round()))) {
+    paid = offers.filter(offer => offer.is_paid)
+    for offer in paid {
+      words = offer.words_for(offer.from) else continue
+      expect not gone.has(words)
+      if offer.swapped_for is none { gone[words] = offer.position }
+    }
+
+    for offer in paid {
+      gone.retain((words, position) => {
+        words.0 != offer.to or (position != offer.position and words != offer.words_for(offer.to))
+      })
     }
   }
 }

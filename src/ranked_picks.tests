@@ -1,11 +1,10 @@
 // Leagues that trade the best or worst of several picks.
-import ./agreement { Agreement, Team, Term }
+import ./agreement { Agreement, Term }
 import ./board { Draft }
 import ./league { League }
 import ./report { report }
 import ./resolution { resolve }
 import ./samples { among, best, day, first_round, trade, worst }
-import ./small_league { SmallLeague }
 
 const own_pick = first_round(2027)
 
@@ -267,24 +266,4 @@ test "a rank that's promised twice pays once, even if the ranking has changed si
         the 2nd best of BOS/ATL/CHI in 2027 round 1: ATL didn't hold the 2nd best of BOS/ATL/CHI
 
     """
-}
-
-test "a team pays again under a group and rank only after it gets a pick" (small: SmallLeague) {
-  var used_up = List<(Team, List<Team>, Int?, Int?)>()
-  for settlement in resolve(small.with_ranks(small.in_one_round())).settlements {
-    Agreement { from, to, .. } = settlement.agreement
-    for debt in [settlement.original] + settlement.replacements {
-      if debt.status != :delivered { continue }
-
-      attempt = debt.attempts[debt.attempts.size - 1]
-      if attempt.term.pick_among is some(ranked) {
-        words = (from, ranked.teams.sorted(), ranked.best, ranked.worst)
-        expect not used_up.has(words)
-        if attempt.outcome is :conveyed(_) { used_up.push(words) }
-      }
-
-      is_swap = attempt.outcome is :swapped(_, _)
-      used_up.retain(each => each.0 != to and not (is_swap and each.0 == from))
-    }
-  }
 }

@@ -42,8 +42,9 @@ pub fn SmallLeague.with_ranks(self, take league: League) -> League {
   league
 }
 
-// Ten times as many agreements, each with one term for the same round, and ranked as above. It takes
-// that many for teams to collect several picks, and to trade again in words that they've used.
+// Ten times as many agreements, each with one term for the same round, and ranked as above. It
+// takes that many for teams to collect several picks, and to trade again in words that they've
+// used.
 pub fn SmallLeague.long_ranked_round(self) -> League {
   var rng = random.new(@seed)
   draft = some_draft(edit rng, 2027)
