@@ -33,6 +33,10 @@
     delivered.
 16. The report says that an agreement wasn't delivered by a year only when that's true.
 17. A league with no `after` is settled and reported just as if there were no such field.
+18. A team that got a pick under a group and rank passes on that very pick in those words, or what
+    it swapped it for, until they're fixed anew.
+19. Once a team conveys a pick under a group and rank, they pay nothing more until it gets that pick
+    back, or another under them.
 
 These all hold with ranked terms too. The names that one uses are those that its ranks meant.
 
@@ -61,9 +65,10 @@ These all hold with ranked terms too. The names that one uses are those that its
   3. The term goes unpaid if there are too few picks, or step 1 didn't find the one at the rank.
   4. Otherwise the term goes on as if it had used that pick's name.
 - Once a team has got a pick under a group and rank, outright or in a swap, or has conveyed one
-  outright under them, they mean the name that was used, for that team in that round. The latest
-  such payment counts, and giving a pick up in a swap fixes nothing. So a second promise in those
-  words pays only if the team gets that pick again (rule 9).
+  outright under them, they're fixed: they mean that very pick, for that team in that round, and
+  nothing is ranked. The latest such payment counts, and giving a pick up in a swap fixes nothing.
+  If the team gives their pick up in any swap, they mean the one that comes back. While it doesn't
+  hold their pick, they go unpaid.
 - The same teams in any order are the same group. A rank from the best is never the same rank as one
   from the worst, even where both would count to one pick.
 - A wait counts the drafts' years, and not their dates. One that could never be met is accepted,

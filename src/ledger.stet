@@ -3,22 +3,18 @@
 import ./agreement { Agreement, Name, RankedPick, Team, Term, Wait }
 import ./board { Draft, RoundId }
 import ./pick { Move }
-import ./rank_history { RankedMove }
+import ./rank_history { Transfer }
 import ./round { Outcome, Round }
 
 pub data Entry { agreement: Agreement, term: Term, outcome: Outcome, is_replacement: Bool = false }
 
 // A pick at some point in the ledger. `stands_for` is the team whose pick agreements mean by it,
 // and `traded_as` has the names in the term that last moved it.
-pub data Slot { origin: Team, owner: Team, stands_for: Team, traded_as: List<Team> }
+pub spec data Slot { origin: Team, owner: Team, stands_for: Team, traded_as: List<Team> }
 
 // How a round stands at some point in the ledger. `spent` has `(team, name)` if the team has
 // conveyed that pick, and hasn't been paid it since.
-pub spec data Holdings {
-  slots: List<Slot>,
-  spent: List<(Team, Team)>,
-  ranked_moves: List<RankedMove>,
-}
+pub spec data Holdings { slots: List<Slot>, spent: List<(Team, Team)>, transfers: List<Transfer> }
 
 // The entries are in the order in which they were tried.
 pub spec data Ledger { drafts: List<Draft>, entries: List<Entry> }
@@ -72,19 +68,15 @@ pub spec fn untraded(order: [Team]) -> Holdings {
   Holdings {
     slots: order.map(team => Slot { origin: team, owner: team, stands_for: team, traded_as: [] }),
     spent: [],
-    ranked_moves: [],
+    transfers: [],
   }
 }
 
 // How an entry's round stands after it, given how it stood just before.
 pub spec fn Entry.leaves(self, before: Holdings) -> Holdings {
-  pick_of = before.promised_name(@agreement.from, @term) else return before
   match @outcome {
-    :conveyed(position) => before.after_conveying(@agreement, @term, position, pick_of)
-    :swapped(better, worse) => {
-      swap_for = before.returned_name(@agreement.to, @term) else return before
-      before.after_swapping(@agreement, @term, better, worse, pick_of, swap_for)
-    }
+    :conveyed(position) => before.after_conveying(@agreement, @term, position)
+    :swapped(better, worse) => before.after_swapping(@agreement, @term, better, worse)
     else => before
   }
 }
@@ -94,17 +86,18 @@ pub spec fn Holdings.after_conveying(
   agreement: Agreement,
   term: Term,
   position: Int,
-  pick_of: Team,
 ) -> Holdings {
   if position < 1 or position > @slots.size { return self }
 
   Agreement { from, to, .. } = agreement
-  given = Slot { ..@slots[position - 1], owner: to, traded_as: [pick_of] }
+  names = @promised_names(from, term, position)
+  given = Slot { ..@slots[position - 1], owner: to, traded_as: names }
   Holdings {
     slots: @slots.with_item_at(position - 1, given),
-    spent: (@spent + [(from, pick_of)]).filter(each => each != (to, pick_of)),
-    ranked_moves: @ranked_moves
-      + moves_under(term.pick_among, pick_of, from, to, Size.of(position)),
+    spent: (@spent + names.map(name => (from, name))).filter(
+      ((team, name)) => not (team == to and names.has(name))
+    ),
+    transfers: @transfers + [Transfer { position, from, to, among: term.pick_among }],
   }
 }
 
@@ -114,14 +107,13 @@ pub spec fn Holdings.after_swapping(
   term: Term,
   better: Int,
   worse: Int,
-  pick_of: Team,
-  swap_for: Team,
 ) -> Holdings {
   if not (1 <= better < worse <= @slots.size) { return self }
 
   Agreement { from, to, .. } = agreement
   (given, returned) = (@slots[better - 1], @slots[worse - 1])
-  traded_as: List<Team> = [pick_of, swap_for]
+  (pick_of, swap_for) = (@promised_names(from, term, better), @returned_names(to, term, worse))
+  traded_as = pick_of + swap_for
   Holdings {
     slots: @slots
       .with_item_at(better - 1, Slot {
@@ -136,22 +128,25 @@ pub spec fn Holdings.after_swapping(
         stands_for: given.stands_for,
         traded_as,
       }),
-    spent: @spent.filter(each => each != (to, pick_of) and each != (from, swap_for)),
-    ranked_moves: @ranked_moves
-      + moves_under(term.pick_among, pick_of, from, to, none)
-      + moves_under(term.swap_among, swap_for, to, from, none),
+    spent: @spent.filter(((team, name)) => {
+      not (team == to and pick_of.has(name)) and not (team == from and swap_for.has(name))
+    }),
+    transfers: @transfers
+      + [Transfer { position: better, from, to, among: term.pick_among, swapped_for: worse }]
+      + [
+        Transfer {
+          position: worse,
+          from: to,
+          to: from,
+          among: term.swap_among,
+          swapped_for: better,
+        },
+      ],
   }
 }
 
-// The record of one side of a payment, if that side is ranked.
-spec fn moves_under(
-  among: Frozen<RankedPick>?,
-  name: Team,
-  from: Team,
-  to: Team,
-  conveyed: Size?,
-) -> [RankedMove] {
-  if among is some(ranked) { [RankedMove { ranked, name, from, to, conveyed }] } else { [] }
+pub spec fn Holdings.owns(self, team: Team, position: Int) -> Bool {
+  1 <= position <= @slots.size and @slots[position - 1].owner == team
 }
 
 // The position of the pick that `team` means by `pick_of`'s: the one that it holds in that one's
@@ -174,31 +169,49 @@ pub spec fn is_same_words(a: RankedPick, b: RankedPick) -> Bool {
 
 // Says that `team` has conveyed the pick at `position` outright under a group, at any rank.
 pub spec fn has_conveyed(
-  moves: [RankedMove],
+  transfers: [Transfer],
   team: Team,
   ranked: RankedPick,
   position: Int,
 ) -> Bool {
-  any move in moves {
-    move.from == team and move.conveyed == position and is_same_group(move.ranked, ranked)
+  any each in transfers {
+    each.from == team
+      and each.position == position
+      and each.swapped_for is none
+      and each.among is some(words)
+      and is_same_group(words, ranked)
   }
 }
 
-// The name that was used when `team` last got a pick in these words, or conveyed one outright.
-pub spec fn fixed_name(moves: [RankedMove], team: Team, ranked: RankedPick) -> Team? {
-  move = try moves.last()
-  is_party = move.to == team or (move.from == team and move.conveyed is not none)
-  if is_party and is_same_words(move.ranked, ranked) {
-    move.name
+// Says that in a transfer, `team` gets a pick in these words, or conveys one outright.
+pub spec fn fixes(transfer: Transfer, team: Team, ranked: RankedPick) -> Bool {
+  (transfer.to == team or (transfer.from == team and transfer.swapped_for is none))
+    and transfer.among is some(words)
+    and is_same_words(words, ranked)
+}
+
+// The position of the pick that last fixed these words for `team`, or of the one that has come back
+// for it through the team's swaps since.
+pub spec fn fixed_pick(transfers: [Transfer], team: Team, ranked: RankedPick) -> Int? {
+  last = try transfers.last()
+  if fixes(last, team, ranked) { return last.position }
+
+  earlier = fixed_pick(transfers[..transfers.size - 1], team, ranked)
+  if last.from == team and earlier == last.position {
+    last.swapped_for else earlier
   } else {
-    fixed_name(moves[..moves.size - 1], team, ranked)
+    earlier
   }
+}
+
+// Says that `team` holds the pick at `position` as one of a group's.
+pub spec fn Holdings.is_found(self, team: Team, ranked: RankedPick, position: Int) -> Bool {
+  any name in ranked.teams { @meant(team, name) == position }
 }
 
 // Says that the pick at `position` takes a place in `team`'s ranking of a group.
 pub spec fn Holdings.takes_place(self, team: Team, ranked: RankedPick, position: Int) -> Bool {
-  any name in ranked.teams { @meant(team, name) == position }
-    or has_conveyed(@ranked_moves, team, ranked, position)
+  @is_found(team, ranked, position) or has_conveyed(@transfers, team, ranked, position)
 }
 
 // How many picks from position `start` up to but not including `end` take a place in that ranking.
@@ -215,26 +228,51 @@ pub spec fn Holdings.has_rank(self, team: Team, ranked: RankedPick, position: In
   }
 }
 
-// The first of a group's names that finds the pick with the rank.
-pub spec fn Holdings.name_at_rank(self, team: Team, ranked: RankedPick) -> Team? {
-  ranked.teams.first_where(name => {
-    @meant(team, name) is some(position) and @has_rank(team, ranked, position)
+// The position of the pick that has the rank, if it's one of those that are found.
+pub spec fn Holdings.pick_at_rank(self, team: Team, ranked: RankedPick) -> Int? {
+  range_list(1, @slots.size + 1).first_where(position => {
+    @is_found(team, ranked, position) and @has_rank(team, ranked, position)
   })
 }
 
-pub spec fn Holdings.ranked_name(self, team: Team, ranked: RankedPick) -> Team? {
+// The position of the pick that `team` has to give under a group and rank.
+pub spec fn Holdings.ranked_pick(self, team: Team, ranked: RankedPick) -> Int? {
   opaque
-  fixed_name(@ranked_moves, team, ranked) else @name_at_rank(team, ranked)
+  position = fixed_pick(@transfers, team, ranked) else return @pick_at_rank(team, ranked)
+  if @owns(team, position) { position } else { none }
 }
 
-// The name of the pick that a term promises, or none if its rank means no pick.
-pub spec fn Holdings.promised_name(self, from: Team, term: Term) -> Team? {
-  if term.pick_among is some(ranked) { @ranked_name(from, ranked) } else { term.pick_of else from }
+// The position of the pick that a term promises, or none if `from` has none to give.
+pub spec fn Holdings.promised_pick(self, from: Team, term: Term) -> Int? {
+  if term.pick_among is some(ranked) { return @ranked_pick(from, ranked) }
+  @meant(from, term.pick_of else from)
 }
 
 // The same for the pick that's given back, which is also none if the term isn't a swap right.
-pub spec fn Holdings.returned_name(self, to: Team, term: Term) -> Team? {
-  if term.swap_among is some(ranked) { @ranked_name(to, ranked) } else { term.swap_for }
+pub spec fn Holdings.returned_pick(self, to: Team, term: Term) -> Int? {
+  if term.swap_among is some(ranked) {
+    @ranked_pick(to, ranked)
+  } else {
+    @meant(to, try term.swap_for)
+  }
+}
+
+// The names that a ranked side uses if `team` gives the pick at `position`.
+pub spec fn Holdings.group_names(self, team: Team, ranked: RankedPick, position: Int) -> [Team] {
+  found = ranked.teams.first_where(name => @meant(team, name) == position)
+  if found is some(name) { [name] } else { [] }
+}
+
+// The names under which a term moves the pick that it promises, which is at `position`.
+pub spec fn Holdings.promised_names(self, from: Team, term: Term, position: Int) -> [Team] {
+  if term.pick_among is some(ranked) { return @group_names(from, ranked, position) }
+  [term.pick_of else from]
+}
+
+// The same for the pick that's given back.
+pub spec fn Holdings.returned_names(self, to: Team, term: Term, position: Int) -> [Team] {
+  if term.swap_among is some(ranked) { return @group_names(to, ranked, position) }
+  if term.swap_for is some(name) { [name] } else { [] }
 }
 
 // Says that an outcome blames `team` for lacking a side's pick, in the words of the term.
@@ -249,15 +287,13 @@ spec fn blames(outcome: Outcome, team: Team, name: Team?, among: Frozen<RankedPi
 // Says that an entry has the one outcome that its term calls for, given how its round stands.
 pub spec fn Entry.is_right(self, holdings: Holdings) -> Bool {
   Agreement { from, to, .. } = @agreement
-  pick_of = holdings.promised_name(from, @term)
-  position = (if pick_of is some(name) { holdings.meant(from, name) } else { none })
-    else return blames(@outcome, from, pick_of, @term.pick_among)
+  position = holdings.promised_pick(from, @term)
+    else return blames(@outcome, from, @term.pick_of else from, @term.pick_among)
   if position <= @term.protected_top { return @outcome is :protected(at) and at == position }
   if not @term.is_swap() { return @outcome is :conveyed(at) and at == position }
 
-  swap_for = holdings.returned_name(to, @term)
-  offered = (if swap_for is some(name) { holdings.meant(to, name) } else { none })
-    else return blames(@outcome, to, swap_for, @term.swap_among)
+  offered = holdings.returned_pick(to, @term)
+    else return blames(@outcome, to, @term.swap_for, @term.swap_among)
   if position < offered {
     @outcome is :swapped(at, other) and at == position and other == offered
   } else {

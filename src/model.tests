@@ -28,11 +28,11 @@ data Debt {
   paid_in: Int? = none,
 }
 
-// One pick's side of a payment, under the name that the term gave it.
+// One pick's side of a payment, under the names that the term gave it.
 data Transfer {
   year: Int,
   round: Int,
-  name: Team,
+  names: List<Team>,
   from: Team,
   to: Team,
   is_swap: Bool,
@@ -40,7 +40,15 @@ data Transfer {
   slot: Int,
 }
 
-type Model { slots: List<Slot> = [], debts: List<Debt> = [], transfers: List<Transfer> = [] }
+// A group and rank have come to mean the pick in `slot` for `team`.
+data Meaning { year: Int, round: Int, team: Team, ranked: RankedPick, slot: Int }
+
+type Model {
+  slots: List<Slot> = [],
+  debts: List<Debt> = [],
+  transfers: List<Transfer> = [],
+  meanings: List<Meaning> = [],
+}
 
 fn Model.new(league: League) -> Model {
   var model = Model {}
@@ -104,43 +112,58 @@ fn Model.held(self, term: Term, team: Team, name: Team) -> Int? {
   }
 
   latest = @transfers.last_where(each => {
-    (each.year, each.round, each.name) == (term.year, term.round, name)
+    (each.year, each.round) == (term.year, term.round)
+      and each.names.has(name)
       and (each.to == team or (each.from == team and not each.is_swap))
   })
 
   if latest?.from == team { none } else { found else by_last_term.min() }
 }
 
-fn Model.ranked_name(self, term: Term, team: Team, ranked: RankedPick) -> Team? {
-  under_group = @transfers.filter(each => {
-    (each.year, each.round) == (term.year, term.round)
+fn is_same_group(a: RankedPick, b: RankedPick) -> Bool { Set.of(a.teams) == Set.of(b.teams) }
+
+fn Model.ranked_slot(self, term: Term, team: Team, ranked: RankedPick) -> Int? {
+  meanings = @meanings.filter(each => {
+    (each.year, each.round, each.team) == (term.year, term.round, team)
+      and is_same_group(each.ranked, ranked)
+  })
+
+  fixed = meanings.first_where(
+    each => (each.ranked.best, each.ranked.worst) == (ranked.best, ranked.worst)
+  )
+  if fixed is some(meaning) {
+    return if @slots[meaning.slot].owner == team { meaning.slot } else { none }
+  }
+
+  found = ranked.teams.filter_map(name => @held(term, team, name))
+  conveyed = @transfers.filter(each => {
+    (each.year, each.round, each.from) == (term.year, term.round, team)
+      and not each.is_swap
       and each.ranked is some(other)
-      and Set.of(other.teams) == Set.of(ranked.teams)
+      and is_same_group(other, ranked)
   })
 
-  fixed = under_group.last_where(each => {
-    each.ranked is some(other)
-      and (other.best, other.worst) == (ranked.best, ranked.worst)
-      and (each.to == team or (each.from == team and not each.is_swap))
-  })
-
-  if fixed is some(transfer) { return transfer.name }
-
-  var names = Map<Int, Team?>()
-  for name in ranked.teams {
-    if @held(term, team, name) is some(slot) and not names.has(slot) { names[slot] = name }
-  }
-
-  for each in under_group {
-    if each.from == team and not each.is_swap and not names.has(each.slot) {
-      names[each.slot] = none
-    }
-  }
-
-  var order = names.keys().sorted()
+  var order = Set.of(found + conveyed.map(each => each.slot)).keys().sorted()
   if ranked.worst is not none { order.reverse() }
   rank = try (ranked.best else ranked.worst)
-  names[try order.get(rank - 1)]
+  slot = try order.get(rank - 1)
+  if found.has(slot) { slot } else { none }
+}
+
+// The slot that `team` would give for one side of a term, and the names that the side would use.
+fn Model.choose(
+  self,
+  term: Term,
+  team: Team,
+  name: Team?,
+  among: Frozen<RankedPick>?,
+) -> (Int, List<Team>)? {
+  if among is some(ranked) {
+    slot = try @ranked_slot(term, team, ranked)
+    return (slot, copy ranked.teams.filter(each => @held(term, team, each) == slot).first_items(1))
+  }
+
+  (try @held(term, team, try name), [try name])
 }
 
 fn Model.has_waited(self, wait: Wait, year: Int) -> Bool {
@@ -152,63 +175,68 @@ fn Model.has_waited(self, wait: Wait, year: Int) -> Bool {
   })
 }
 
-// Rewrites a term with names for its ranks, as the league office used to do by hand.
-fn Model.pay(edit self, agreement: Agreement, take term: Term) -> Bool {
+fn Model.pay(edit self, agreement: Agreement, term: Term) -> Bool {
   if term.after is some(wait) and not @has_waited(wait, term.year) { return false }
 
-  if term.pick_among is some(ranked) {
-    term.pick_of = some(@ranked_name(term, agreement.from, ranked) else return false)
-  }
-
-  if term.swap_among is some(ranked) {
-    term.swap_for = some(@ranked_name(term, agreement.to, ranked) else return false)
-  }
-
-  @pay_by_name(agreement, term)
-}
-
-fn Model.pay_by_name(edit self, agreement: Agreement, term: Term) -> Bool {
   Agreement { from, to, .. } = agreement
   Term { year, round, .. } = term
-  pick_of = term.pick_of else from
-  wanted = @held(term, from, pick_of) else return false
+  (wanted, pick_of) = @choose(term, from, term.pick_of else from, term.pick_among) else return false
   if @slots[wanted].position <= term.protected_top { return false }
-  var names: List<Team> = [pick_of]
-  if term.swap_for is some(name) {
-    names.push(name)
-    offered = @held(term, to, name) else return false
-    if @slots[offered].position < @slots[wanted].position { return false }
-    @slots.edit_two(wanted, offered, (a, b) => swap(edit a.known_as, edit b.known_as))
-    @slots[offered].owner = from
-    @slots[offered].via.push(agreement.id)
-    @slots[offered].last_term_names = names
-    @transfers.push(Transfer {
+
+  is_swap = term.swap_for is not none or term.swap_among is not none
+  var sides: List<Transfer> = [
+    Transfer {
       year,
       round,
-      name,
+      names: pick_of,
+      from,
+      to,
+      is_swap,
+      ranked: term.pick_among,
+      slot: wanted,
+    },
+  ]
+  if is_swap {
+    (offered, names) = @choose(term, to, term.swap_for, term.swap_among) else return false
+    if @slots[offered].position < @slots[wanted].position { return false }
+
+    @slots.edit_two(wanted, offered, (a, b) => swap(edit a.known_as, edit b.known_as))
+    for edit meaning in @meanings {
+      if (meaning.team, meaning.slot) == (from, wanted) { meaning.slot = offered }
+      if (meaning.team, meaning.slot) == (to, offered) { meaning.slot = wanted }
+    }
+
+    sides.push(Transfer {
+      ..sides[0],
+      names,
       from: to,
       to: from,
-      is_swap: true,
       ranked: term.swap_among,
       slot: offered,
     })
   }
 
-  @slots[wanted].owner = to
-  @slots[wanted].via.push(agreement.id)
-  @slots[wanted].last_term_names = names
-  @transfers.push(Transfer {
-    year,
-    round,
-    name: pick_of,
-    from,
-    to,
-    is_swap: term.swap_for is not none,
-    ranked: term.pick_among,
-    slot: wanted,
-  })
+  for side in sides {
+    @slots[side.slot].owner = side.to
+    @slots[side.slot].via.push(agreement.id)
+    @slots[side.slot].last_term_names = sides.flat_map(each => each.names)
+    @transfers.push(side)
+    if side.ranked is some(ranked) {
+      @fix(Meaning { year, round, team: side.to, ranked, slot: side.slot })
+      if not is_swap {
+        @fix(Meaning { year, round, team: from, ranked, slot: side.slot })
+      }
+    }
+  }
 
   true
+}
+
+fn Model.fix(edit self, meaning: Meaning) {
+  var latest = meaning
+  latest.ranked.teams.sort()
+  @meanings.retain(each => Meaning { ..each, slot: latest.slot } != latest)
+  @meanings.push(latest)
 }
 
 fn Model.summary(self) -> List<Text> {
@@ -239,6 +267,11 @@ test "the library agrees with the model" (small: SmallLeague) {
   plain = each(small.league(), small.in_one_round())
   unwaiting = each(plain, small.with_ranks(plain))
   league = each(unwaiting, small.with_waits(unwaiting))
+  expect summary(resolve(league)) == Model(league).summary()
+}
+
+test "the library agrees with the model on a long round of ranked trades" (small: SmallLeague) {
+  league = small.long_ranked_round()
   expect summary(resolve(league)) == Model(league).summary()
 }
 

@@ -1,76 +1,90 @@
 // What one round's payments under groups and ranks mean for the terms that come after them.
 import ./agreement { RankedPick, Team }
-import ./ledger { fixed_name, has_conveyed, is_same_group, is_same_words }
+import ./ledger { fixed_pick, has_conveyed, is_same_group }
 
-// A pick that moved under a group and rank, which meant `name`. `conveyed` is its position if it
-// went outright, and none if it went in a swap.
-pub data RankedMove { ranked: RankedPick, name: Team, from: Team, to: Team, conveyed: Int? = none }
+// One side of a payment. `among` is its group and rank, if it has them, and `swapped_for` is the
+// position of the pick that went the other way, if it's a swap.
+pub data Transfer {
+  position: Int,
+  from: Team,
+  to: Team,
+  among: Frozen<RankedPick>?,
+  swapped_for: Int? = none,
+}
 
-// `conveyed` has the positions of the picks that a team has conveyed outright under a group, and
-// `fixed` has the name that a group and rank have come to mean for a team. Groups are sorted in
-// both, since the order of its teams doesn't make another group.
+// A `best` and a `worst`.
+type Rank = (Int?, Int?)
+
+// For a team and a group, `conveyed` has the positions of the picks that the team has conveyed
+// outright under it, and `fixed` has the pick that each of its ranks has come to mean. Groups are
+// sorted in both, since the order of its teams doesn't make another group.
 pub type RankHistory {
-  internal readonly moves: ProofOnly<List<RankedMove>>,
+  internal readonly transfers: ProofOnly<List<Transfer>>,
   conveyed: Map<(Team, List<Team>), List<Int>>,
-  fixed: Map<(Team, RankedPick), Team>,
+  fixed: Map<(Team, List<Team>), Map<Rank, Int>>,
 }
   claim every team: Team {
     every ranked: RankedPick {
-      @fixed.get((team, sort_group(ranked))) == fixed_name(@moves, team, ranked)
+      @pick_for(team, ranked) == fixed_pick(@transfers, team, ranked)
     }
   }
   claim every team: Team {
     every ranked: RankedPick {
       every position: Int {
-        (@conveyed.get((team, sort_group(ranked).teams)) is some(positions)
-            and positions.has(position))
-          == has_conveyed(@moves, team, ranked, position)
+        (@conveyed.get((team, group_of(ranked))) is some(positions) and positions.has(position))
+          == has_conveyed(@transfers, team, ranked, position)
       }
     }
   }
 
-fn sort_group(ranked: RankedPick) -> RankedPick {
-  RankedPick { ..ranked, teams: ranked.teams.sorted() }
-}
+fn group_of(ranked: RankedPick) -> List<Team> { ranked.teams.sorted() }
+fn rank_of(ranked: RankedPick) -> Rank { (ranked.best, ranked.worst) }
 
 proof fn sorts_alike(a: RankedPick, b: RankedPick) {
-  claim (sort_group(a).teams == sort_group(b).teams) == is_same_group(a, b)
-  claim (sort_group(a) == sort_group(b)) == is_same_words(a, b)
+  claim (group_of(a) == group_of(b)) == is_same_group(a, b)
 }
 
 internal fn RankHistory.new() -> RankHistory {
-  RankHistory { moves: proof_only([]), conveyed: Map(), fixed: Map() }
+  RankHistory { transfers: proof_only([]), conveyed: Map(), fixed: Map() }
 }
 
 internal fn RankHistory.conveyed_under(self, team: Team, ranked: RankedPick) -> List<Int> {
   claim every position: Int {
-    result.has(position) == has_conveyed(@moves, team, ranked, position)
+    result.has(position) == has_conveyed(@transfers, team, ranked, position)
   }
 
-  @conveyed.get((team, sort_group(ranked).teams)) else []
+  @conveyed.get((team, group_of(ranked))) else []
 }
 
-internal fn RankHistory.name_for(self, team: Team, ranked: RankedPick) -> Team? {
-  claim result == fixed_name(@moves, team, ranked)
-
-  @fixed.get((team, sort_group(ranked)))
+// Returns the position of the pick that a group and rank have come to mean for `team`, if any.
+internal fn RankHistory.pick_for(self, team: Team, ranked: RankedPick) -> Int? {
+  (try @fixed.get((team, group_of(ranked)))).get(rank_of(ranked))
 }
 
-internal fn RankHistory.record(edit self, move: RankedMove) {
-  claim @moves == old @moves + [move]
+internal fn RankHistory.record(edit self, transfer: Transfer) {
+  claim @transfers == old @transfers + [transfer]
 
-  sorted = sort_group(move.ranked)
-  @moves = proof_only(@moves + [move])
-  @fixed[(move.to, sorted)] = move.name
-  if move.conveyed is some(position) {
-    @fixed[(move.from, sorted)] = move.name
-    @conveyed.get_or_insert((move.from, sorted.teams), []).push_unique(position)
+  Transfer { position, from, to, among, swapped_for } = transfer
+  @transfers = proof_only(@transfers + [transfer])
+  if swapped_for is some(returned) {
+    for (team, _), edit picks in @fixed {
+      for _, edit pick in picks {
+        if team == from and pick == position { pick = returned }
+      }
+    }
+  }
+
+  ranked = among else return
+  (group, rank) = (group_of(ranked), rank_of(ranked))
+  @fixed.get_or_insert((to, group), Map()).put(rank, position)
+  if swapped_for is none {
+    @fixed.get_or_insert((from, group), Map()).put(rank, position)
+    @conveyed.get_or_insert((from, group), []).push_unique(position)
   }
 
   prove every other: RankedPick {
-    (sort_group(other).teams == sort_group(move.ranked).teams) == is_same_group(move.ranked, other)
-      and (sort_group(other) == sort_group(move.ranked)) == is_same_words(move.ranked, other)
+    (group_of(other) == group_of(ranked)) == is_same_group(ranked, other)
   } by {
-    sorts_alike(move.ranked, other)
+    sorts_alike(ranked, other)
   }
 }

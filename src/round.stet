@@ -2,7 +2,7 @@
 import ./agreement { Agreement, Name, RankedPick, Side, Team, Term }
 import ./ledger { Entry, Holdings, Slot, is_same_words, one_pick_per_rank, untraded }
 import ./pick { Move, Pick }
-import ./rank_history { RankHistory, RankedMove }
+import ./rank_history { RankHistory, Transfer }
 
 // What came of a term. A position is a pick's place in its round, counted from 1.
 pub type Outcome =
@@ -69,7 +69,7 @@ pub type Round {
     }
   }
   claim every pair: (Team, Team) { @holdings.spent.has(pair) == @spent.has(pair) }
-  claim @holdings.ranked_moves == @ranks.moves
+  claim @holdings.transfers == @ranks.transfers
 
 internal fn Round.new(order: [Team]) -> Round {
   proved require order.all_distinct(team => team)
@@ -158,21 +158,19 @@ fn Round.find_held(self, team: Team, pick_of: Team) -> Int? {
 }
 
 // Ranks the picks that `team` holds under a group's names, along with those that it has conveyed
-// under the group. Returns the first name that finds the one at the rank.
-fn Round.name_at_rank(self, team: Team, ranked: RankedPick) -> Team? {
-  claim result == @holdings.name_at_rank(team, ranked)
+// under the group. Returns the position of the one at the rank, unless that's gone.
+fn Round.find_at_rank(self, team: Team, ranked: RankedPick) -> Int? {
+  claim result == @holdings.pick_at_rank(team, ranked)
 
   // "The best" never passes over an earlier pick that the team holds under the group's names or has
   // conveyed under the group, and "the worst" never passes over a later one.
-  claim if result is some(name) {
-    ranked.teams.has(name)
-      and @find_held(team, name) is some(chosen)
-      and every other in 1..=@picks.size {
-        if @holdings.takes_place(team, ranked, other) {
-          (if ranked.best == 1 { chosen <= other })
-            and (if ranked.best is none and ranked.worst == 1 { chosen >= other })
-        }
+  claim if result is some(chosen) {
+    @holdings.is_found(team, ranked, chosen) and every other in 1..=@picks.size {
+      if @holdings.takes_place(team, ranked, other) {
+        (if ranked.best == 1 { chosen <= other })
+          and (if ranked.best is none and ranked.worst == 1 { chosen >= other })
       }
+    }
   }
 
   found = ranked.teams.map(name => @find_held(team, name))
@@ -212,30 +210,48 @@ fn Round.name_at_rank(self, team: Team, ranked: RankedPick) -> Team? {
         one_pick_per_rank(@holdings, team, ranked, position, other)
       }
 
-      return ranked.teams[try found.find(position)]
+      return if found.has(position) { position } else { none }
     }
   }
 
   none
 }
 
-// Returns the name that a side goes by if `team` gives it, or none if its rank means no pick.
-fn Round.name_of(self, team: Team, side: Side) -> Team? {
-  claim result == match side {
-    :named(name) => some(name)
-    :ranked(ranked) => @holdings.ranked_name(team, ranked)
-  }
+fn Round.owns(self, team: Team, position: Int) -> Bool {
+  1 <= position <= @picks.size and @picks[position - 1].owner == team
+}
 
-  match side {
-    :named(name) => name
-    :ranked(ranked) => @ranks.name_for(team, ranked) else @name_at_rank(team, ranked)
-  }
+// Returns the position of the pick that `team` would give under a group and rank. Once they've come
+// to mean a pick, no other will do.
+fn Round.find_ranked(self, team: Team, ranked: RankedPick) -> Int? {
+  claim result == @holdings.ranked_pick(team, ranked)
+  claim if result is some(position) { @owns(team, position) }
+
+  position = @ranks.pick_for(team, ranked) else return @find_at_rank(team, ranked)
+  if @owns(team, position) { position } else { none }
 }
 
 fn Round.find_side(self, team: Team, side: Side) -> Int? {
-  claim result == if @name_of(team, side) is some(name) { @find_held(team, name) } else { none }
+  match side {
+    :named(name) => @find_held(team, name)
+    :ranked(ranked) => @find_ranked(team, ranked)
+  }
+}
 
-  @find_held(team, try @name_of(team, side))
+// Returns the names that a side uses if `team` gives the pick at `position` for it.
+fn Round.names_used(self, team: Team, side: Side, position: Int) -> List<Team> {
+  claim result == match side {
+    :named(name) => [name]
+    :ranked(ranked) => @holdings.group_names(team, ranked, position)
+  }
+
+  match side {
+    :named(name) => [name]
+    :ranked(ranked) => {
+      found = ranked.teams.first_where(name => @find_held(team, name) == position)
+      if found is some(name) { [name] } else { [] }
+    }
+  }
 }
 
 // Says what a term would get from the round as it stands.
@@ -252,18 +268,33 @@ fn Round.decide(self, agreement: Agreement, term: Term) -> Outcome {
   if position < offered { :swapped(position, offered) } else { :not_better(position, offered) }
 }
 
+// Says that the pick at `position` is one that `team` may give for a side, which is ranked if it
+// has an `among`.
+spec fn Round.fits(
+  self,
+  team: Team,
+  name: Team?,
+  among: Frozen<RankedPick>?,
+  position: Int,
+) -> Bool {
+  ranked = among else return @holds(team, name, position)
+  @owns(team, position) and @holdings.ranked_pick(team, ranked) == position
+}
+
 // Says that an outcome names the promised picks, and that any reason it gives for not paying is
 // true.
 spec fn Round.justifies(self, agreement: Agreement, term: Term, outcome: Outcome) -> Bool {
   Agreement { from, to, .. } = agreement
-  (pick_of, swap_for) = (@holdings.promised_name(from, term), @holdings.returned_name(to, term))
+  Term { pick_among, swap_for, swap_among, .. } = term
+  pick_of = term.pick_of else from
   match outcome {
-    :conveyed(position) => @holds(from, pick_of, position)
-    :protected(position) => @holds(from, pick_of, position) and position <= term.protected_top
+    :conveyed(position) => @fits(from, pick_of, pick_among, position)
+    :protected(position) => {
+      @fits(from, pick_of, pick_among, position) and position <= term.protected_top
+    }
     :swapped(position, offered) | :not_better(position, offered) => {
-      is_offered = @holds(to, swap_for, offered)
-      @holds(from, pick_of, position)
-        and is_offered
+      @fits(from, pick_of, pick_among, position)
+        and @fits(to, swap_for, swap_among, offered)
         and outcome.is_payment() == (position < offered)
     }
     :not_held(team, name) => {
@@ -271,35 +302,29 @@ spec fn Round.justifies(self, agreement: Agreement, term: Term, outcome: Outcome
       is_needed and every position in 1..=@picks.size { not @holds(team, name, position) }
     }
     :not_held_among(team, ranked) => {
-      is_needed =
-        (team == from and term.pick_among == ranked) or (team == to and term.swap_among == ranked)
-      name = @holdings.ranked_name(team, ranked)
-      is_needed and every position in 1..=@picks.size { not @holds(team, name, position) }
+      is_needed = (team == from and pick_among == ranked) or (team == to and swap_among == ranked)
+      is_needed and @holdings.ranked_pick(team, ranked) is none
     }
     :not_delivered(_, _) => false  // The board checks a wait before the term gets to its round.
   }
 }
 
-// Says that `team` has a pick to give under each name that a term uses.
-spec fn Round.has_each_name(self, team: Team, pick_of: Team?, swap_for: Team?) -> Bool {
-  pick_of is some(promised)
-    and @find_held(team, promised) is not none
-    and if swap_for is some(name) { @find_held(team, name) is not none }
+// Says that `team` has a pick to give under each of these names.
+spec fn Round.has_each_name(self, team: Team, names: [Team]) -> Bool {
+  every name in names { @holdings.meant(team, name) is not none }
 }
 
-// Says that `team` has a pick to give under a group and rank, however the group is listed, or with
-// `has_pick` false, that it has none.
-spec fn Round.has_under(self, team: Team, ranked: RankedPick, has_pick: Bool) -> Bool {
-  every again: Frozen<RankedPick> {
-    if is_same_words(ranked, again) { (@find_side(team, :ranked(again)) is not none) == has_pick }
+// Says that `team` would give the pick at `position` under a group and rank, however the group is
+// listed, or if `position` is none, that it has none to give.
+spec fn Round.gives_under(self, team: Team, ranked: RankedPick, position: Int?) -> Bool {
+  every again: RankedPick {
+    if is_same_words(ranked, again) { @holdings.ranked_pick(team, again) == position }
   }
 }
 
 // Pays a term if it can be paid, and says what happened.
 internal fn Round.apply(edit self, agreement: Agreement, term: Term) -> Outcome {
   spec before = old @picks
-  spec promised = (old @holdings).promised_name(agreement.from, term)
-  spec returned = (old @holdings).returned_name(agreement.to, term)
   spec entry = Entry { agreement, term, outcome: result }
 
   claim entry.is_right(old @holdings) and @holdings == entry.leaves(old @holdings)
@@ -326,32 +351,35 @@ internal fn Round.apply(edit self, agreement: Agreement, term: Term) -> Outcome 
       and every i, pick in @picks { i == position - 1 or pick == before[i] }
   }
 
-  // Once a pick is conveyed, a second promise of it finds nothing to take.
-  claim if result is :conveyed(_) and agreement.from != agreement.to {
-    promised is some(name) and @find_held(agreement.from, name) is none
+  // Once a pick is conveyed, a second promise of it finds nothing to take, under any name that the
+  // term used, or under its group and rank.
+  claim if result is :conveyed(position) and agreement.from != agreement.to {
+    every name in (old @holdings).promised_names(agreement.from, term, position) {
+      @holdings.meant(agreement.from, name) is none
+    } and if term.pick_among is some(ranked) { @gives_under(agreement.from, ranked, none) }
   }
 
   // A team that's paid a pick, or gets one back in a swap, has a pick to give under each name that
   // the term used.
-  claim if result.is_payment() {
-    @has_each_name(agreement.to, promised, returned)
-      and if result is :swapped(_, _) { @has_each_name(agreement.from, promised, returned) }
+  claim if result is :conveyed(position) {
+    @has_each_name(agreement.to, (old @holdings).promised_names(agreement.from, term, position))
   }
 
-  // Once a pick is conveyed under a group and rank, a second promise of them finds nothing to take.
-  claim if result is :conveyed(_)
-      and agreement.from != agreement.to
-      and term.pick_among is some(ranked) {
-    @has_under(agreement.from, ranked, has_pick: false)
+  claim if result is :swapped(better, worse) {
+    names = (old @holdings).promised_names(agreement.from, term, better)
+      + (old @holdings).returned_names(agreement.to, term, worse)
+    @has_each_name(agreement.to, names) and @has_each_name(agreement.from, names)
   }
 
-  // A team that's paid under a group and rank, on either side, has a pick to give under them.
-  claim if result.is_payment() and term.pick_among is some(ranked) {
-    @has_under(agreement.to, ranked, has_pick: true)
+  // A team that's paid under a group and rank, on either side, has that very pick to give under
+  // them.
+  claim if result is :conveyed(position) and term.pick_among is some(ranked) {
+    @gives_under(agreement.to, ranked, position)
   }
 
-  claim if result.is_payment() and term.swap_among is some(ranked) {
-    @has_under(agreement.from, ranked, has_pick: true)
+  claim if result is :swapped(better, worse) and agreement.from != agreement.to {
+    (if term.pick_among is some(ranked) { @gives_under(agreement.to, ranked, better) })
+      and (if term.swap_among is some(ranked) { @gives_under(agreement.from, ranked, worse) })
   }
 
   // A swap gives the receiver the earlier pick and the giver the later one, and no other pick
@@ -370,68 +398,58 @@ internal fn Round.apply(edit self, agreement: Agreement, term: Term) -> Outcome 
   }
 
   outcome = @decide(agreement, term)
-  if not outcome.is_payment() { return outcome }
-
-  Agreement { from, to, .. } = agreement
-  pick_of = @name_of(from, term.promised(from)) else panic("a side that pays has a name")
-  if outcome is :conveyed(position) {
-    @convey(agreement, term, position, pick_of)
-  } else if outcome is :swapped(better, worse) and term.returned() is some(side) {
-    swap_for = @name_of(to, side) else panic("a side that pays has a name")
-    @swap(agreement, term, better, worse, pick_of, swap_for)
+  match outcome {
+    :conveyed(position) => @convey(agreement, term, position)
+    :swapped(better, worse) => @swap(agreement, term, better, worse)
+    else => {}
   }
 
   outcome
 }
 
-fn Round.convey(edit self, agreement: Agreement, term: Term, position: Int, pick_of: Team) {
-  proved require 1 <= position <= @picks.size and @picks[position - 1].owner == agreement.from
-  claim @holdings == (old @holdings).after_conveying(agreement, term, position, pick_of)
+fn Round.convey(edit self, agreement: Agreement, term: Term, position: Int) {
+  proved require @owns(agreement.from, position)
+  claim @holdings == (old @holdings).after_conveying(agreement, term, position)
 
   Agreement { id, date, from, to, .. } = agreement
+  names = @names_used(from, term.promised(from), position)
   @picks[position - 1].hand_over(Move { agreement: id, date, from, to })
-  @traded_as[position - 1] = [pick_of]
-  @spent.add((from, pick_of))
-  _ = @spent.swap_remove((to, pick_of))
-  if term.pick_among is some(ranked) {
-    @ranks.record(RankedMove { ranked, name: pick_of, from, to, conveyed: position })
+  for name in names {
+    @spent.add((from, name))
+    _ = @spent.swap_remove((to, name))
   }
 
-  @holdings = proof_only(@holdings.after_conveying(agreement, term, position, pick_of))
+  @traded_as[position - 1] = names
+  @ranks.record(Transfer { position, from, to, among: term.pick_among })
+  @holdings = proof_only(@holdings.after_conveying(agreement, term, position))
 }
 
-fn Round.swap(
-  edit self,
-  agreement: Agreement,
-  term: Term,
-  better: Int,
-  worse: Int,
-  pick_of: Team,
-  swap_for: Team,
-) {
-  proved require 1 <= better < worse <= @picks.size
-  proved require @picks[better - 1].owner == agreement.from
-    and @picks[worse - 1].owner == agreement.to
-  claim @holdings
-    == (old @holdings).after_swapping(agreement, term, better, worse, pick_of, swap_for)
+fn Round.swap(edit self, agreement: Agreement, term: Term, better: Int, worse: Int) {
+  proved require term.is_swap() and better < worse
+  proved require @owns(agreement.from, better) and @owns(agreement.to, worse)
+  claim @holdings == (old @holdings).after_swapping(agreement, term, better, worse)
 
   Agreement { id, date, from, to, .. } = agreement
+  returned = term.returned() else panic("a swap has a side to give back")
+  pick_of = @names_used(from, term.promised(from), better)
+  swap_for = @names_used(to, returned, worse)
   move = Move { agreement: id, date, from, to }
   @picks[better - 1].hand_over(Move { ..move, swapped_for: worse })
   @picks[worse - 1].hand_over(Move { ..move, from: to, to: from, swapped_for: better })
   @stands_for.swap(better - 1, worse - 1)
-  @traded_as[better - 1] = [pick_of, swap_for]
-  @traded_as[worse - 1] = [pick_of, swap_for]
-  _ = @spent.swap_remove((to, pick_of))
-  _ = @spent.swap_remove((from, swap_for))
-  if term.pick_among is some(ranked) {
-    @ranks.record(RankedMove { ranked, name: pick_of, from, to })
-  }
+  @traded_as[better - 1] = pick_of + swap_for
+  @traded_as[worse - 1] = pick_of + swap_for
+  for name in pick_of { _ = @spent.swap_remove((to, name)) }
+  for name in swap_for { _ = @spent.swap_remove((from, name)) }
 
-  if term.swap_among is some(ranked) {
-    @ranks.record(RankedMove { ranked, name: swap_for, from: to, to: from })
-  }
+  @ranks.record(Transfer { position: better, from, to, among: term.pick_among, swapped_for: worse })
+  @ranks.record(Transfer {
+    position: worse,
+    from: to,
+    to: from,
+    among: term.swap_among,
+    swapped_for: better,
+  })
 
-  @holdings =
-    proof_only(@holdings.after_swapping(agreement, term, better, worse, pick_of, swap_for))
+  @holdings = proof_only(@holdings.after_swapping(agreement, term, better, worse))
 }

@@ -237,14 +237,14 @@ test "each team in a swap can pass on what it got, in the words that it got it u
   expect round.apply(trade("on", "A", "E"), among(worst(2, "E/D"))) == :conveyed(4)
 }
 
-test "only the same group and rank mean the name that was used" {
+test "only the same group and rank mean the pick that moved" {
   var round = a_holds_three()
   expect round.apply(trade("t", "A", "E"), among(best(2, "A/B/C"))) == :conveyed(2)
   other = each(worst(2, "A/B/C"), best(3, "A/B/C"), best(2, "A/B"))
   expect round.apply(trade("on", "E", "D"), among(other)) == :not_held_among("E", other)
 }
 
-test "the latest payment under a group and rank says which name they mean" {
+test "the latest payment under a group and rank says which pick they mean" {
   var round = a_holds_three()
   term = among(worst(1, "C/D"))
   expect round.apply(trade("first", "D", "E"), term) == :conveyed(4)
@@ -253,7 +253,7 @@ test "the latest payment under a group and rank says which name they mean" {
   expect round.apply(trade("again", "E", "B"), term) == :not_held_among("E", worst(1, "C/D"))
 }
 
-test "giving up a pick in a swap leaves a name that was fixed before" {
+test "a rank whose pick is given up in a swap means the one that comes back" {
   var round = a_holds_three()
   term = among(best(1, "B/D"))
   expect round.apply(trade("paid", "A", "D"), term) == :conveyed(2)
