@@ -58,12 +58,12 @@ These all hold with ranked terms too. The names that one uses are those that its
      a swap, both picks answer to both of the term's names.
 - A ranked side is decided at its term's turn, in that round, for the team that would give the pick.
   1. Each of the group's names finds a pick as above, afresh at each turn, or is left out. So a name
-     whose pick is gone under the group may find another. A pick that several names find counts
-     once, under the first of them listed.
+     whose pick is gone under the group may find another. A pick that the team holds is found too
+     if any rank of the group has come to mean it (see below). Each pick counts once.
   2. Picks that this team has conveyed outright under the same group, at any rank, keep their
      places, each once.
   3. The term goes unpaid if there are too few picks, or step 1 didn't find the one at the rank.
-  4. Otherwise the term goes on as if it had used that pick's name.
+  4. Otherwise the term goes on as if it had used the first listed name that finds that pick, if any.
 - Once a team has got a pick under a group and rank, outright or in a swap, or has conveyed one
   outright under them, they're fixed: they mean that very pick, for that team in that round, and
   nothing is ranked. The latest such payment counts, and giving a pick up in a swap fixes nothing.

@@ -154,6 +154,38 @@ test "a second promise of the best doesn't take a pick that was bought as the wo
     """
 }
 
+test "a pick that one rank means is counted for the others, even if no name finds it" {
+  text = report_on(drafts, [
+    the_swap,
+    trade("buy", "ATL", "CHI", [own_pick]),
+    trade("win-best", "BOS", "CHI", [Term { ..the_best(), swap_for: "CHI" }]),
+    trade("sell-second", "CHI", "MIA", [among(best(2, "ATL/BOS"))]),
+    trade("sell-best", "CHI", "DEN", [the_best()]),
+  ])
+
+  expect text == """
+    2027 round 1
+      #1  DEN  ATL -> BOS (swap, swap for #2) -> CHI (win-best, swap for #3) -> DEN (sell-best)
+      #2  MIA  BOS -> ATL (swap, swap for #1) -> CHI (buy) -> MIA (sell-second)
+      #3  BOS  CHI -> BOS (win-best, swap for #1)
+      #4  DEN  own pick
+      #5  MIA  own pick
+
+    Agreements, most senior first
+      swap (2025-01-01), ATL to BOS: delivered
+        ATL's 2027 round 1 in a swap for BOS's: took #1 for #2
+      buy (2025-02-01), ATL to CHI: delivered
+        ATL's 2027 round 1: conveyed #2
+      win-best (2025-03-01), BOS to CHI: delivered
+        the best of ATL/BOS in 2027 round 1 in a swap for CHI's: took #1 for #3
+      sell-second (2025-04-01), CHI to MIA: delivered
+        the 2nd best of ATL/BOS in 2027 round 1: conveyed #2
+      sell-best (2025-05-01), CHI to DEN: delivered
+        the best of ATL/BOS in 2027 round 1: conveyed #1
+
+    """
+}
+
 // What a report says of one side of a term. `position` is none if `from` had no pick to give.
 data Offer {
   from: Team,

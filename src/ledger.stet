@@ -204,9 +204,22 @@ pub spec fn fixed_pick(transfers: [Transfer], team: Team, ranked: RankedPick) ->
   }
 }
 
+// Says that some rank of a group has come to mean the pick at `position` for `team`.
+pub spec fn is_fixed_in_group(
+  transfers: [Transfer],
+  team: Team,
+  ranked: RankedPick,
+  position: Int,
+) -> Bool {
+  any words: RankedPick {
+    is_same_group(words, ranked) and fixed_pick(transfers, team, words) == position
+  }
+}
+
 // Says that `team` holds the pick at `position` as one of a group's.
 pub spec fn Holdings.is_found(self, team: Team, ranked: RankedPick, position: Int) -> Bool {
   any name in ranked.teams { @meant(team, name) == position }
+    or (@owns(team, position) and is_fixed_in_group(@transfers, team, ranked, position))
 }
 
 // Says that the pick at `position` takes a place in `team`'s ranking of a group.

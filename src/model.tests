@@ -136,6 +136,7 @@ fn Model.ranked_slot(self, term: Term, team: Team, ranked: RankedPick) -> Int? {
   }
 
   found = ranked.teams.filter_map(name => @held(term, team, name))
+    + meanings.map(each => each.slot).filter(slot => @slots[slot].owner == team)
   conveyed = @transfers.filter(each => {
     (each.year, each.round, each.from) == (term.year, term.round, team)
       and not each.is_swap

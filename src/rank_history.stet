@@ -1,6 +1,6 @@
 // What one round's payments under groups and ranks mean for the terms that come after them.
 import ./agreement { RankedPick, Team }
-import ./ledger { fixed_pick, has_conveyed, is_same_group }
+import ./ledger { fixed_pick, has_conveyed, is_fixed_in_group, is_same_group }
 
 // One side of a payment. `among` is its group and rank, if it has them, and `swapped_for` is the
 // position of the pick that went the other way, if it's a swap.
@@ -59,6 +59,16 @@ internal fn RankHistory.conveyed_under(self, team: Team, ranked: RankedPick) -> 
 // Returns the position of the pick that a group and rank have come to mean for `team`, if any.
 internal fn RankHistory.pick_for(self, team: Team, ranked: RankedPick) -> Int? {
   (try @fixed.get((team, group_of(ranked)))).get(rank_of(ranked))
+}
+
+// Returns the positions of the picks that any of a group's ranks have come to mean for `team`.
+internal fn RankHistory.fixed_under(self, team: Team, ranked: RankedPick) -> List<Int> {
+  claim every position: Int {
+    result.has(position) == is_fixed_in_group(@transfers, team, ranked, position)
+  }
+
+  picks = @fixed.get((team, group_of(ranked))) else return []
+  picks.values()
 }
 
 internal fn RankHistory.record(edit self, transfer: Transfer) {

@@ -157,13 +157,13 @@ fn Round.find_held(self, team: Team, pick_of: Team) -> Int? {
   (original else so_traded).map(index => index + 1)
 }
 
-// Ranks the picks that `team` holds under a group's names, along with those that it has conveyed
-// under the group. Returns the position of the one at the rank, unless that's gone.
+// Ranks the picks that `team` holds under a group's names or ranks, along with those that it has
+// conveyed under the group. Returns the position of the one at the rank, unless that's gone.
 fn Round.find_at_rank(self, team: Team, ranked: RankedPick) -> Int? {
   claim result == @holdings.pick_at_rank(team, ranked)
 
-  // "The best" never passes over an earlier pick that the team holds under the group's names or has
-  // conveyed under the group, and "the worst" never passes over a later one.
+  // "The best" never passes over an earlier pick that the team holds or has conveyed under the
+  // group, and "the worst" never passes over a later one.
   claim if result is some(chosen) {
     @holdings.is_found(team, ranked, chosen) and every other in 1..=@picks.size {
       if @holdings.takes_place(team, ranked, other) {
@@ -173,7 +173,8 @@ fn Round.find_at_rank(self, team: Team, ranked: RankedPick) -> Int? {
     }
   }
 
-  found = ranked.teams.map(name => @find_held(team, name))
+  found = ranked.teams.filter_map(name => @find_held(team, name))
+    + @ranks.fixed_under(team, ranked).filter(position => @owns(team, position))
   conveyed = @ranks.conveyed_under(team, ranked)
   var count = 0
   for passed in 0..@picks.size {
