@@ -186,6 +186,45 @@ test "a pick that one rank means is counted for the others, even if no name find
     """
 }
 
+test "the worst finds nothing once the group's only pick is sold, however it's listed" {
+  group = each("ATL/BOS", "BOS/ATL")
+  text = report_on(drafts, [
+    trade("first-swap", "BOS", "CHI", [Term { ..own_pick, swap_for: "CHI" }]),
+    trade("buy", "CHI", "BOS", [own_pick]),
+    trade("second-swap", "ATL", "BOS", [Term { ..own_pick, swap_for: "BOS" }]),
+    trade("sell-best", "BOS", "DEN", [among(best(1, group))]),
+    trade("sell-worst", "BOS", "MIA", [among(worst(1, group))]),
+    trade("sell-own", "BOS", "ATL", [own_pick]),
+    trade("sell-chi", "BOS", "CHI", [Term { ..own_pick, pick_of: "CHI" }]),
+  ])
+
+  expect text.replace(group, "ATL/BOS") == """
+    2027 round 1
+      #1  DEN  ATL -> BOS (second-swap, swap for #3) -> DEN (sell-best)
+      #2  CHI  BOS -> CHI (first-swap, swap for #3) -> BOS (buy) -> CHI (sell-chi)
+      #3  ATL  CHI -> BOS (first-swap, swap for #2) -> ATL (second-swap, swap for #1)
+      #4  DEN  own pick
+      #5  MIA  own pick
+
+    Agreements, most senior first
+      first-swap (2025-01-01), BOS to CHI: delivered
+        BOS's 2027 round 1 in a swap for CHI's: took #2 for #3
+      buy (2025-02-01), CHI to BOS: delivered
+        CHI's 2027 round 1: conveyed #2
+      second-swap (2025-03-01), ATL to BOS: delivered
+        ATL's 2027 round 1 in a swap for BOS's: took #1 for #3
+      sell-best (2025-04-01), BOS to DEN: delivered
+        the best of ATL/BOS in 2027 round 1: conveyed #1
+      sell-worst (2025-05-01), BOS to MIA: expired
+        the worst of ATL/BOS in 2027 round 1: BOS didn't hold the worst of ATL/BOS
+      sell-own (2025-06-01), BOS to ATL: expired
+        BOS's 2027 round 1: BOS didn't hold its own pick
+      sell-chi (2025-07-01), BOS to CHI: delivered
+        CHI's 2027 round 1: conveyed #2
+
+    """
+}
+
 // What a report says of one side of a term. `position` is none if `from` had no pick to give.
 data Offer {
   from: Team,
