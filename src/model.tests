@@ -317,6 +317,11 @@ test "the order in which drafts are listed changes no result" (small: SmallLeagu
   for id, round in forward.board.rounds { expect is_same_round(backward.board.rounds[id], round) }
 }
 
+test "the order in which a group lists its teams changes no result" (small: SmallLeague) {
+  league = each(small.long_ranked_round(), small.with_ranks(small.league()))
+  expect summary(resolve(small.with_groups_shuffled(league))) == summary(resolve(league))
+}
+
 test "busy leagues reach every status and long chains, and agree with the model" {
   var statuses = Set<Text>(), longest_chain = 0
   for seed in 0..300 {

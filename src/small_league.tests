@@ -57,6 +57,27 @@ pub fn SmallLeague.long_ranked_round(self) -> League {
   @with_ranks(League { teams, drafts: [draft], agreements })
 }
 
+// Lists the group of every ranked side in a fresh order.
+pub fn SmallLeague.with_groups_shuffled(self, take league: League) -> League {
+  var rng = random.new(Int(@seed) + 3)
+  for edit agreement in league.agreements {
+    for edit term in agreement.terms { shuffle_groups(edit rng, edit term) }
+    for edit term in agreement.converts_to { shuffle_groups(edit rng, edit term) }
+  }
+
+  league
+}
+
+fn shuffle_groups(edit rng: random.Rng, edit term: Term) {
+  if edit term.pick_among is some(side) {
+    side.edit_value(ranked => rng.shuffle(edit ranked.teams))
+  }
+
+  if edit term.swap_among is some(side) {
+    side.edit_value(ranked => rng.shuffle(edit ranked.teams))
+  }
+}
+
 // Adds the 2029 draft to one of those leagues, and makes about half of its terms wait for a senior
 // agreement. Those of 2027 seldom do, since nothing is delivered before then.
 pub fn SmallLeague.with_waits(self, take league: League) -> League {
