@@ -37,8 +37,9 @@
     it swapped it for, until they're fixed anew.
 19. Once a team conveys a pick under a group and rank, they pay nothing more until it gets that pick
     back, or another under them.
+20. The order in which a group lists its teams changes no owner.
 
-These all hold with ranked terms too. The names that one uses are those that its ranks meant.
+These all hold with ranked terms too. The names that a ranked side uses are given below.
 
 ## Other rules
 - A debt rolls only into the years that its agreement lists. After those it converts or expires,
@@ -63,12 +64,13 @@ These all hold with ranked terms too. The names that one uses are those that its
   2. Picks that this team has conveyed outright under the same group, at any rank, keep their
      places, each once.
   3. The term goes unpaid if there are too few picks, or step 1 didn't find the one at the rank.
-  4. Otherwise the term goes on as if it had used the first listed name that finds that pick, if any.
 - Once a team has got a pick under a group and rank, outright or in a swap, or has conveyed one
   outright under them, they're fixed: they mean that very pick, for that team in that round, and
   nothing is ranked. The latest such payment counts, and giving a pick up in a swap fixes nothing.
   If the team gives their pick up in any swap, they mean the one that comes back. While it doesn't
   hold their pick, they go unpaid.
+- A ranked side uses all of its group's names that find its pick for the team that gives it. That
+  may be none. The rules on names apply to each.
 - The same teams in any order are the same group. A rank from the best is never the same rank as one
   from the worst, even where both would count to one pick.
 - A wait counts the drafts' years, and not their dates. One that could never be met is accepted,

@@ -272,8 +272,7 @@ pub spec fn Holdings.returned_pick(self, to: Team, term: Term) -> Int? {
 
 // The names that a ranked side uses if `team` gives the pick at `position`.
 pub spec fn Holdings.group_names(self, team: Team, ranked: RankedPick, position: Int) -> [Team] {
-  found = ranked.teams.first_where(name => @meant(team, name) == position)
-  if found is some(name) { [name] } else { [] }
+  ranked.teams.filter(name => @meant(team, name) == position)
 }
 
 // The names under which a term moves the pick that it promises, which is at `position`.

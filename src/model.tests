@@ -161,7 +161,7 @@ fn Model.choose(
 ) -> (Int, List<Team>)? {
   if among is some(ranked) {
     slot = try @ranked_slot(term, team, ranked)
-    return (slot, copy ranked.teams.filter(each => @held(term, team, each) == slot).first_items(1))
+    return (slot, ranked.teams.filter(each => @held(term, team, each) == slot))
   }
 
   (try @held(term, team, try name), [try name])

@@ -239,7 +239,8 @@ fn Round.find_side(self, team: Team, side: Side) -> Int? {
   }
 }
 
-// Returns the names that a side uses if `team` gives the pick at `position` for it.
+// Returns the names that a side uses if `team` gives the pick at `position` for it. A ranked side
+// uses all that find the pick, so that the order of its group doesn't matter. That may be none.
 fn Round.names_used(self, team: Team, side: Side, position: Int) -> List<Team> {
   claim result == match side {
     :named(name) => [name]
@@ -248,10 +249,7 @@ fn Round.names_used(self, team: Team, side: Side, position: Int) -> List<Team> {
 
   match side {
     :named(name) => [name]
-    :ranked(ranked) => {
-      found = ranked.teams.first_where(name => @find_held(team, name) == position)
-      if found is some(name) { [name] } else { [] }
-    }
+    :ranked(ranked) => ranked.teams.filter(name => @find_held(team, name) == position)
   }
 }
 

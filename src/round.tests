@@ -165,14 +165,25 @@ test "a protection goes by the chosen pick, and the next one doesn't pay in its 
   expect round.apply(trade("t", "A", "E"), Term { ..guarded, protected_top: 1 }) == :conveyed(2)
 }
 
-test "a pick that two names find counts once, and moves under the first of them" {
+test "a pick that two names find counts once, and moves under both" {
   var round = after_two_swaps()
-  (group, used, other) = each(("A/C", "A", "C"), ("C/A", "C", "A"))
+  group = each("A/C", "C/A")
   second = best(2, group)
   expect round.apply(trade("t", "C", "D"), among(second)) == :not_held_among("C", second)
   expect round.apply(trade("t", "C", "D"), among(best(1, group))) == :conveyed(2)
-  expect round.apply(trade("on", "D", "E"), pick_of(used)) == :conveyed(2)
-  expect round.spent.has(("C", used)) and not round.spent.has(("C", other))
+  expect round.apply(trade("on", "D", "E"), pick_of(each("A", "C"))) == :conveyed(2)
+  expect round.spent.has(("C", "A")) and round.spent.has(("C", "C"))
+}
+
+test "a pick that no name finds moves under none, and spends none" {
+  var round = abcd()
+  term = among(best(1, "A/B"))
+  expect round.apply(trade("swap", "A", "B"), swap_for("B")) == :swapped(1, 2)
+  expect round.apply(trade("bought", "A", "C"), own_pick) == :conveyed(2)
+  expect round.apply(trade("won", "B", "C"), Term { ..term, swap_for: "C" }) == :swapped(1, 3)
+  expect round.apply(trade("on", "C", "D"), term) == :conveyed(1)
+  expect round.traded_as[0].is_empty()
+  expect round.apply(trade("other", "C", "D"), pick_of(each("A", "B"))) == :conveyed(2)
 }
 
 test "both sides of a swap can come to the same name, and still be two picks" {
@@ -215,8 +226,7 @@ test "a conveyed pick that comes back counts once, and can be given again" {
   expect round.apply(trade("t", "A", "D"), among(best(rank, "A/B/C"))) == :conveyed(rank)
 }
 
-// This pins today's answer to the open question in NOTES.md.
-test "a name whose pick is gone under the group can find another" {
+test "a name whose pick is gone under the group can find another, once it's paid again" {
   var round = after_two_swaps()
   expect round.apply(trade("third", "A", "D"), swap_for("D")) == :swapped(3, 4)
   expect round.apply(trade("sold", "D", "C"), pick_of("A")) == :conveyed(3)
@@ -224,7 +234,9 @@ test "a name whose pick is gone under the group can find another" {
   second = best(2, "C/A")
   expect round.apply(trade("t", "C", "E"), among(second)) == :not_held_among("C", second)
   expect round.apply(trade("t", "C", "E"), among(best(1, "C/A"))) == :conveyed(2)
-  expect round.apply(trade("t", "C", "E"), among(second)) == :conveyed(3)
+  expect round.apply(trade("t", "C", "E"), among(second)) == :not_held_among("C", second)
+  expect round.apply(trade("bought", "A", "C"), own_pick) == :conveyed(4)
+  expect round.apply(trade("t", "C", "E"), among(second)) == :conveyed(4)
 }
 
 test "each team in a swap can pass on what it got, in the words that it got it under" {
