@@ -1,7 +1,8 @@
+import ./agreement { Team }
 import ./board { Draft }
 import ./league { League }
 import ./resolution { resolve }
-import ./samples { first_round, trade, worst }
+import ./samples { first_round, trade, waiting, worst }
 import ./small_league { SmallLeague }
 
 fn report_on(agreements: List<Agreement>) -> Text {
@@ -46,6 +47,58 @@ test "a report with every outcome and every status" {
         C's 2027 round 1, top 3 protected: stayed home at #3
         replacement 1: carried forward
           C's 2028 round 1: due next
+
+    """
+}
+
+test "a debt that's carried forward shows what it would convert to" {
+  teams: List<Team> = ["ATL", "BOS", "CHI", "DEN", "MIA"]
+  second = Term { year: 2028, round: 2 }
+  okafor_terms: List<Term> = [first_round(2027, 2), first_round(2028, 2), first_round(2029, 1)]
+  agreements: List<Agreement> = [
+    Agreement {
+      ..trade("paid", "DEN", "MIA", [first_round(2027)], date: "2025-01-01"),
+      converts_to: [second],
+    },
+    Agreement {
+      ..trade("okafor", "ATL", "BOS", okafor_terms, date: "2025-02-01"),
+      converts_to: [
+        waiting(Term { year: 2030, round: 2 }, 1, "paid"),
+        Term { year: 2029, round: 2, pick_among: worst(1, "ATL/CHI"), swap_for: "BOS" },
+      ],
+    },
+    Agreement {
+      ..trade("lindqvist", "CHI", "DEN", [first_round(2027, 3)], date: "2025-03-01"),
+      converts_to: [second],
+    },
+    trade("moreau", "MIA", "CHI", [first_round(2028)], date: "2025-04-01"),
+  ]
+
+  text =
+    report(resolve(League { teams, drafts: [Draft { year: 2027, rounds: [teams] }], agreements }))
+  expect text == """
+    2027 round 1
+      #1  ATL  own pick
+      #2  BOS  own pick
+      #3  CHI  own pick
+      #4  MIA  DEN -> MIA (paid)
+      #5  MIA  own pick
+
+    Agreements, most senior first
+      paid (2025-01-01), DEN to MIA: delivered
+        DEN's 2027 round 1: conveyed #4
+      okafor (2025-02-01), ATL to BOS: carried forward
+        ATL's 2027 round 1, top 2 protected: stayed home at #1
+        ATL's 2028 round 1, top 2 protected: due next
+        ATL's 2029 round 1, top 1 protected: due if still unpaid
+        ATL's 2030 round 2, 1 year after paid: due if it converts
+        the worst of ATL/CHI in 2029 round 2 in a swap for BOS's: due if it converts
+      lindqvist (2025-03-01), CHI to DEN: converted
+        CHI's 2027 round 1, top 3 protected: stayed home at #3
+        replacement 1: carried forward
+          CHI's 2028 round 2: due next
+      moreau (2025-04-01), MIA to CHI: carried forward
+        MIA's 2028 round 1: due next
 
     """
 }
