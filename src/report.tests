@@ -149,6 +149,22 @@ test "a report has each debt's status, and a line for each of its terms" (small:
   expect lines.is_empty()
 }
 
+test "a report has every term and replacement of an undelivered agreement" (small: SmallLeague) {
+  resolution = resolve(small.each_league())
+  for settlement in resolution.settlements {
+    if settlement.original.status == :delivered { continue }
+
+    agreement = settlement.agreement
+    terms = agreement.terms + agreement.converts_to
+    text = describe_settlement(settlement)
+    lines = text.lines().filter(line => line.contains(" round "))
+    expect lines.size == terms.size
+    for index, term in terms {
+      expect lines[index].trim_start().starts_with("{describe_term(agreement, term)}: ")
+    }
+  }
+}
+
 test ordinal {
   2   => "2nd"
   3   => "3rd"
