@@ -111,6 +111,12 @@ Every obligation ends up in one of four states:
 | expired | No term paid, and there's no `converts_to`. |
 | carried forward | Its next term is after the last draft that was given. |
 
+If an agreement is itself carried forward, the report follows its terms with a line for each
+replacement. In the library's answer, those are only in the agreement's `converts_to`.
+
+    ATL's 2028 round 1, top 2 protected: due next
+    ATL's 2029 round 2: due if it converts
+
 Nothing is saved between runs. When the next order is known, add it to `drafts` and run again. Keep
 the earlier drafts, since a term that's already due is refused if its round isn't there.
 

@@ -51,6 +51,12 @@ fn describe_settlement(settlement: Settlement) -> Text {
   Settlement { agreement, original, replacements } = settlement
   var text = "  {agreement.id} ({agreement.date}), {agreement.from} to {agreement.to}: "
   text.add(describe_obligation(agreement, original, "    "))
+  if original.status == :carried_forward {
+    for term in agreement.converts_to {
+      text.add("    {describe_term(agreement, term)}: due if it converts\n")
+    }
+  }
+
   for index, replacement in replacements {
     text.add("    replacement {index + 1}: ")
     text.add(describe_obligation(agreement, replacement, "      "))

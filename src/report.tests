@@ -144,6 +144,12 @@ test "a report has each debt's status, and a line for each of its terms" (small:
         expect lines.remove(0).contains(" {pick_of}'s {term.year} round {term.round}")
       }
     }
+
+    if settlement.original.status == :carried_forward {
+      for _ in settlement.agreement.converts_to {
+        expect lines.remove(0).ends_with(": due if it converts")
+      }
+    }
   }
 
   expect lines.is_empty()
