@@ -260,3 +260,13 @@ test "a wait that can't be read is refused in that name too, with the place" wit
       == refused(`agreement tanaka: "agreements[1].converts_to[0].after` + reason)
   })
 }
+
+test "a wait with a repeated key is refused in that name too" with scenarios {
+  wait = `{"agreement": "okafor", "years": 2}`
+  with_tool(() => {
+    expect run_command("", input: term_after(`{"agreement": "okafor", "years": 2, "years": 3}`))
+      == refused(`agreement tanaka: "agreements[1].terms[0].after.years": appears twice`)
+    expect run_command("", input: term_after(wait + `, "after": ` + wait))
+      == refused(`agreement tanaka: "agreements[1].terms[0].after": appears twice`)
+  })
+}
