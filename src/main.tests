@@ -270,3 +270,24 @@ test "a wait with a repeated key is refused in that name too" with scenarios {
       == refused(`agreement tanaka: "agreements[1].terms[0].after": appears twice`)
   })
 }
+
+test "a refused wait names its own agreement, whatever key is repeated later" with scenarios {
+  wait = each(`{"agreement": "okafor"}`, `{"years": 2, "years": 3}`, `{"yeers": 2}`, `"okafor"`)
+  input = each(term_after(wait), replacement_after(wait))
+  member = each(
+    `"year": 2030`,
+    `"after": null`,
+    `"id": "okafor"`,
+    `"terms": []`,
+    `"teams": []`,
+    `"agreements": [{"id": "okafor"}, {"id": "okafor"}]`,
+  )
+
+  // The input ends by closing the term, the agreement and the league.
+  end = input.size - each("}]}]}", "}]}", "}").size
+  with_tool(() => {
+    result = run_command("", input: "{input[..end]}, {member}, {member}{input[end..]}")
+    expect result.exit_code == 1 and result.stdout == ""
+    expect result.stderr.starts_with(`draft-picks: agreement tanaka: "agreements[1].`)
+  })
+}
