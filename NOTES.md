@@ -75,8 +75,9 @@ These all hold with ranked terms too. The names that a ranked side uses are give
   from the worst, even where both would count to one pick.
 - A wait counts the drafts' years, and not their dates. One that could never be met is accepted,
   and its term is carried forward until its draft is given.
-- Every `after` is checked, even in a term or a replacement that's never reached. If its
-  JSON has the wrong shape, the refusal gives the agreement's id as well as the place.
+- Every `after` is checked, even in a term or a replacement that's never reached. If its JSON has
+  the wrong shape or is repeated, the refusal gives the agreement's id as well as the place. If the
+  agreement has two ids, that's the first.
 - A round that's empty, or that repeats a team or has an unknown one, is refused for that, and not
   for a team that it leaves out. It can't be empty even if every team has forfeited it.
 - A forfeit's team has to be one of the teams, and its round at least 1. One that's repeated, or is

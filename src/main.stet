@@ -16,13 +16,21 @@ fn report_error(exit_code: u8, message: Str) -> u8 {
   io.report(exit_code, "draft-picks: {system.unquoted_line(message)}")
 }
 
+// If a key is repeated, `at` finds the last value. But a league is read no further than the first.
+fn first_member(object: json.Node, name: Str) -> json.Node? {
+  members = object.entries() catch _ { return none }
+  (try members.first_where(member => member.name == name)).value
+}
+
 // If the place in the JSON at `path` is in an `after`, returns the id of the agreement that has it.
 fn agreement_with_wait(input: [u8], path: Str) -> Text? {
   if not path.contains("].after") { return none }
 
   (index, _) = (try path.strip_prefix("agreements[")).cut(']')
-  document = json.parse(input) catch _ { return none }
-  try document.at("agreements").item(try index.to_int()).at("id").as_text()
+  options = json.Options { allow_duplicates: true, keep_deeper_raw: true }
+  document = json.parse_with(input, options) catch _ { return none }
+  agreement = (try first_member(document.root(), "agreements")).item(try index.to_int())
+  try (try first_member(agreement, "id")).as_text()
 }
 
 fn main() -> u8 {
