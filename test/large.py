@@ -1,6 +1,7 @@
 #!/usr/bin/env python3
 """Runs a league far larger than any real one, and checks that the report's two halves agree."""
 import collections
+import itertools
 import json
 import os
 import random
@@ -109,3 +110,22 @@ for line in agreements.splitlines():
             assert not (is_met and "wasn't" in reason), line
             waits[is_met, is_paid] += 1
 assert len(waits) == 3, waits
+
+
+def hand_over(number, term):
+    giver, receiver = TEAMS[number % 2], TEAMS[1 - number % 2]
+    terms = [{"year": YEARS[0], "round": 1, **term}]
+    return {"id": f"a{number}", "date": "2026-07-01", "from": giver, "to": receiver, "terms": terms}
+
+
+# Last, two teams hand #1 to and fro in one round. They first sell it under many groups, so that all
+# of those mean it. Then they also swap it, and all of those groups have to follow each swap.
+league["drafts"][0]["rounds"][0] = TEAMS
+league["agreements"] = []
+for number, others in zip(range(AGREEMENTS), itertools.combinations(TEAMS[2:], 5)):
+    term = {"pick_among": {"teams": [TEAMS[0], *others], "best": 1}}
+    if number >= AGREEMENTS // 2 and number % 4 >= 2:
+        term = {"swap_for": TEAMS[1 - number % 2]}
+    league["agreements"].append(hand_over(number, term))
+agreements = check_report()
+assert agreements.count(": conveyed #1\n") + agreements.count(": took #1 for #2\n") == AGREEMENTS
