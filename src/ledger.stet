@@ -1,5 +1,7 @@
 // The record of every term that was tried, and what the board has to look like as a result. Only
 // proofs use it. It states the rules apart from the code that follows them, so keep the two apart.
+part proofs/payments
+
 import ./agreement { Agreement, Name, RankedPick, Team, Term, Wait }
 import ./board { Draft, RoundId }
 import ./pick { Move }
@@ -243,6 +245,19 @@ pub spec fn Holdings.has_rank(self, team: Team, ranked: RankedPick, position: In
 
 // The position of the pick that has the rank, if it's one of those that are found.
 pub spec fn Holdings.pick_at_rank(self, team: Team, ranked: RankedPick) -> Int? {
+  opaque
+
+  claim match result {
+    some(position) => {
+      1 <= position <= @slots.size
+        and @is_found(team, ranked, position)
+        and @has_rank(team, ranked, position)
+    }
+    none => every position in 1..=@slots.size {
+      not (@is_found(team, ranked, position) and @has_rank(team, ranked, position))
+    }
+  }
+
   range_list(1, @slots.size + 1).first_where(position => {
     @is_found(team, ranked, position) and @has_rank(team, ranked, position)
   })
@@ -285,6 +300,19 @@ pub spec fn Holdings.promised_names(self, from: Team, term: Term, position: Int)
 pub spec fn Holdings.returned_names(self, to: Team, term: Term, position: Int) -> [Team] {
   if term.swap_among is some(ranked) { return @group_names(to, ranked, position) }
   if term.swap_for is some(name) { [name] } else { [] }
+}
+
+// Says that `team` has a pick to give under each of these names.
+pub spec fn Holdings.has_each_name(self, team: Team, names: [Team]) -> Bool {
+  every name in names { @meant(team, name) is not none }
+}
+
+// Says that `team` would give the pick at `position` under a group and rank, however the group is
+// listed, or if `position` is none, that it has none to give.
+pub spec fn Holdings.gives_under(self, team: Team, ranked: RankedPick, position: Int?) -> Bool {
+  every again: RankedPick {
+    if is_same_words(ranked, again) { @ranked_pick(team, again) == position }
+  }
 }
 
 // Says that an outcome blames `team` for lacking a side's pick, in the words of the term.

@@ -82,8 +82,33 @@ internal fn RankHistory.fixed_under(self, team: Team, ranked: RankedPick) -> Lis
     result.has(position) == is_fixed_in_group(@transfers, team, ranked, position)
   }
 
+  prove every words: RankedPick {
+    if is_same_group(words, ranked) { group_of(words) == group_of(ranked) }
+  } by {
+    sorts_alike(words, ranked)
+  }
+
   ranks = @fixed.get((team, group_of(ranked))) else return []
-  ranks.map((_, marker) => @markers.position_of(marker))
+  prove every rank, marker in ranks {
+    @markers.places.get(marker) is some((_, position))
+      and is_fixed_in_group(@transfers, team, ranked, position)
+  } by {
+    words = RankedPick { teams: ranked.teams, best: rank.0, worst: rank.1 }
+    prove is_same_group(words, ranked) and marker_for(@fixed, team, words) == marker
+    prove fixed_pick(@transfers, team, words) == @markers.places[marker].1
+  }
+
+  positions = ranks.values().map(marker => @markers.position_of(marker))
+  prove every words: RankedPick {
+    if is_same_group(words, ranked) and fixed_pick(@transfers, team, words) is some(position) {
+      positions.has(position)
+    }
+  } by {
+    prove ranks.get(rank_of(words)) == marker_for(@fixed, team, words)
+    prove ranks.get(rank_of(words)) is some(marker) and ranks.values().has(marker)
+  }
+
+  positions
 }
 
 internal fn RankHistory.record(edit self, transfer: Transfer) {

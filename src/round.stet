@@ -1,6 +1,8 @@
 // One round of one draft, and what a single term of an agreement does to it.
 import ./agreement { Agreement, Name, RankedPick, Side, Team, Term }
-import ./ledger { Entry, Holdings, Slot, is_same_words, one_pick_per_rank, untraded }
+import ./ledger {
+  Entry, Holdings, Slot, conveying_hands_on, one_pick_per_rank, swapping_hands_on, untraded,
+}
 import ./pick { Move, Pick }
 import ./rank_history { RankHistory, Transfer }
 
@@ -175,6 +177,10 @@ fn Round.find_at_rank(self, team: Team, ranked: RankedPick) -> Int? {
 
   found = ranked.teams.filter_map(name => @find_held(team, name))
     + @ranks.fixed_under(team, ranked).filter(position => @owns(team, position))
+  prove every position: Int {
+    found.has(position) == @holdings.is_found(team, ranked, position)
+  }
+
   conveyed = @ranks.conveyed_under(team, ranked)
   var count = 0
   for passed in 0..@picks.size {
@@ -308,19 +314,6 @@ spec fn Round.justifies(self, agreement: Agreement, term: Term, outcome: Outcome
   }
 }
 
-// Says that `team` has a pick to give under each of these names.
-spec fn Round.has_each_name(self, team: Team, names: [Team]) -> Bool {
-  every name in names { @holdings.meant(team, name) is not none }
-}
-
-// Says that `team` would give the pick at `position` under a group and rank, however the group is
-// listed, or if `position` is none, that it has none to give.
-spec fn Round.gives_under(self, team: Team, ranked: RankedPick, position: Int?) -> Bool {
-  every again: RankedPick {
-    if is_same_words(ranked, again) { @holdings.ranked_pick(team, again) == position }
-  }
-}
-
 // Pays a term if it can be paid, and says what happened.
 internal fn Round.apply(edit self, agreement: Agreement, term: Term) -> Outcome {
   spec before = old @picks
@@ -355,30 +348,35 @@ internal fn Round.apply(edit self, agreement: Agreement, term: Term) -> Outcome 
   claim if result is :conveyed(position) and agreement.from != agreement.to {
     every name in (old @holdings).promised_names(agreement.from, term, position) {
       @holdings.meant(agreement.from, name) is none
-    } and if term.pick_among is some(ranked) { @gives_under(agreement.from, ranked, none) }
+    } and if term.pick_among is some(ranked) { @holdings.gives_under(agreement.from, ranked, none) }
   }
 
   // A team that's paid a pick, or gets one back in a swap, has a pick to give under each name that
   // the term used.
   claim if result is :conveyed(position) {
-    @has_each_name(agreement.to, (old @holdings).promised_names(agreement.from, term, position))
+    @holdings.has_each_name(
+      agreement.to,
+      (old @holdings).promised_names(agreement.from, term, position),
+    )
   }
 
   claim if result is :swapped(better, worse) {
     names = (old @holdings).promised_names(agreement.from, term, better)
       + (old @holdings).returned_names(agreement.to, term, worse)
-    @has_each_name(agreement.to, names) and @has_each_name(agreement.from, names)
+    @holdings.has_each_name(agreement.to, names) and @holdings.has_each_name(agreement.from, names)
   }
 
   // A team that's paid under a group and rank, on either side, has that very pick to give under
   // them.
   claim if result is :conveyed(position) and term.pick_among is some(ranked) {
-    @gives_under(agreement.to, ranked, position)
+    @holdings.gives_under(agreement.to, ranked, position)
   }
 
   claim if result is :swapped(better, worse) and agreement.from != agreement.to {
-    (if term.pick_among is some(ranked) { @gives_under(agreement.to, ranked, better) })
-      and (if term.swap_among is some(ranked) { @gives_under(agreement.from, ranked, worse) })
+    (if term.pick_among is some(ranked) { @holdings.gives_under(agreement.to, ranked, better) })
+      and (if term.swap_among is some(ranked) {
+        @holdings.gives_under(agreement.from, ranked, worse)
+      })
   }
 
   // A swap gives the receiver the earlier pick and the giver the later one, and no other pick
@@ -398,8 +396,14 @@ internal fn Round.apply(edit self, agreement: Agreement, term: Term) -> Outcome 
 
   outcome = @decide(agreement, term)
   match outcome {
-    :conveyed(position) => @convey(agreement, term, position)
-    :swapped(better, worse) => @swap(agreement, term, better, worse)
+    :conveyed(position) => {
+      proof conveying_hands_on(@holdings, agreement, term, position)
+      @convey(agreement, term, position)
+    }
+    :swapped(better, worse) => {
+      proof swapping_hands_on(@holdings, agreement, term, better, worse)
+      @swap(agreement, term, better, worse)
+    }
     else => {}
   }
 
@@ -413,11 +417,8 @@ fn Round.convey(edit self, agreement: Agreement, term: Term, position: Int) {
   Agreement { id, date, from, to, .. } = agreement
   names = @names_used(from, term.promised(from), position)
   @picks[position - 1].hand_over(Move { agreement: id, date, from, to })
-  for name in names {
-    @spent.add((from, name))
-    _ = @spent.swap_remove((to, name))
-  }
-
+  spend(edit @spent, from, names)
+  restore(edit @spent, to, names)
   @traded_as[position - 1] = names
   @ranks.record(Transfer { position, from, to, among: term.pick_among })
   @holdings = proof_only(@holdings.after_conveying(agreement, term, position))
@@ -438,9 +439,8 @@ fn Round.swap(edit self, agreement: Agreement, term: Term, better: Int, worse: I
   @stands_for.swap(better - 1, worse - 1)
   @traded_as[better - 1] = pick_of + swap_for
   @traded_as[worse - 1] = pick_of + swap_for
-  for name in pick_of { _ = @spent.swap_remove((to, name)) }
-  for name in swap_for { _ = @spent.swap_remove((from, name)) }
-
+  restore(edit @spent, to, pick_of)
+  restore(edit @spent, from, swap_for)
   @ranks.record(Transfer { position: better, from, to, among: term.pick_among, swapped_for: worse })
   @ranks.record(Transfer {
     position: worse,
@@ -451,4 +451,20 @@ fn Round.swap(edit self, agreement: Agreement, term: Term, better: Int, worse: I
   })
 
   @holdings = proof_only(@holdings.after_swapping(agreement, term, better, worse))
+}
+
+fn spend(edit spent: Set<(Team, Team)>, team: Team, names: [Team]) {
+  claim every pair: (Team, Team) {
+    spent.has(pair) == ((old spent).has(pair) or (pair.0 == team and names.has(pair.1)))
+  }
+
+  for name in names { spent.add((team, name)) }
+}
+
+fn restore(edit spent: Set<(Team, Team)>, team: Team, names: [Team]) {
+  claim every pair: (Team, Team) {
+    spent.has(pair) == ((old spent).has(pair) and not (pair.0 == team and names.has(pair.1)))
+  }
+
+  for name in names { _ = spent.swap_remove((team, name)) }
 }
