@@ -395,3 +395,9 @@ pub proof fn one_pick_per_rank(holdings: Holdings, team: Team, ranked: RankedPic
     a == b
   }
 }
+
+pub proof fn fixed_alike(transfers: [Transfer], team: Team, a: RankedPick, b: RankedPick) {
+  claim if is_same_words(a, b) {
+    fixed_pick(transfers, team, a) == fixed_pick(transfers, team, b)
+  }
+}
