@@ -1,11 +1,7 @@
 # Notes
 
 ## Open questions
-- **May a term wait for an agreement that's junior to its own?** Today that's refused, even if the
-  two have one date and are only listed in the wrong order. The ticket says "another of the league's
-  agreements", but the junior's delivery would decide what the senior gets, against rule 3. Treating
-  it as undelivered would break rule 16. Allowing it needs an exception to rule 3, and drafts would
-  have to be settled a year at a time.
+None.
 
 ## Rules that must always hold
 1. Every pick in the draft order ends with exactly one owner. None is lost, added or reordered.

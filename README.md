@@ -78,16 +78,21 @@ converts. Its `terms` are tried in order until one pays:
 | `after` | An agreement that has to have been delivered some years before. |
 
 After a swap, "ATL's pick" means the one that came back for it, and a protection goes by where that
-one lands. A team can also pass a pick on under any name in the term that brought it.
-[NOTES.md](NOTES.md) has the finer points.
+one lands. A team can also pass a pick on under any name in the term that brought it. **A team with
+several picks that answer to one name gives the one in that pick's place first, whatever it bought
+them as.** [NOTES.md](NOTES.md) has the finer points.
 
 `"pick_among": {"teams": ["ATL", "BOS", "CHI"], "best": 2}` promises the second best of those teams'
 picks. `best` counts from the earliest pick, and `worst`, given instead, from the latest. **Only the
 picks that the giving team holds at the term's turn are ranked,** along with any that it has already
 conveyed outright under the same group. So the best, second best and worst can go to three teams. If
-there are too few picks, or the one at the rank is gone, the term goes unpaid. Otherwise it goes on
-as if it had named that pick, and a protection goes by that pick. A team that gets a pick under a
-group and rank can pass it on in the same words. The report reads:
+there are too few picks, or the one at the rank is gone, the term goes unpaid. **A group's only pick
+is both its best and its worst, and goes to the senior claim.** A protection goes by the chosen
+pick, which moves under all of the group's names that find it, in whatever order they're listed.
+
+Once a team gets a pick under a group and rank, or conveys one outright, those words mean that very
+pick for it, or the one that comes back if it swaps that away. So it can pass the pick on in the
+same words, and they go unpaid while it doesn't hold it. The report reads:
 
     the best of ATL/BOS in 2027 round 1 in a swap for the worst of CHI/DEN, top 1 protected: took #2 for #5
     the worst of ATL/BOS in 2028 round 1: ATL didn't hold the worst of ATL/BOS
@@ -175,15 +180,22 @@ when that breaks a rule of `League.is_valid`, in src/league.stet. These are prov
   names was delivered. When a term is tried, it's held back for its wait exactly if the settlements
   show no such delivery, and the reason has the right agreement and year. A term with no `after` is
   never held back for a wait.
-- **Ranks.** A rank counts through the picks that the team holds under the group's names, and those
-  that it has conveyed outright under the group. The term moves the pick at that rank or nothing,
-  and never falls to the next. But once a team has got a pick under a group and rank, or conveyed
-  one outright, nothing is counted: those words mean the name that the latest such payment used.
+- **Ranks.** A rank counts through the picks that the team holds under the group's names or that
+  any of its ranks has come to mean, and those that it has conveyed outright under the group. The
+  term moves the pick at that rank or nothing, and never falls to the next. But once a team has got
+  a pick under a group and rank, or conveyed one outright, nothing is counted: those words mean the
+  pick that the latest such payment moved, or what the team has swapped it for.
+- **A rank stays on its pick, whatever trades come between.** A team that got a pick under a group
+  and rank gives no other in those words, except what it swapped that for, until another payment
+  fixes them anew. Once it conveys a pick under them, they pay nothing more until it gets that pick
+  back, or another under them.
+- **A group can be listed in any order.** At any one turn, a side gives the same pick, under the
+  same names, however its group is listed.
 - **A team that's paid has a pick to pass on.** Right after a team is paid a pick, or gets one back
   in a swap, it has a pick to give under each name that the term used. If it got the pick under a
-  group and rank, it has one to give under those too.
+  group and rank, it has that very pick to give under those.
 - **A promise that's repeated straight away pays once.** Right after a team conveys a pick, it has
-  no other to give under that name, or under that group and rank, however the group is listed.
+  no other to give under any name that the term used, or under that group and rank.
 - **Chains match payments.** A pick's chain has exactly the reported payments of that pick and the
   other halves of their swaps, in order. So nothing moves unreported, and no payment is undone.
 - **No pick is taken without a promise.** Every move is between the teams of the agreement that it
@@ -193,10 +205,6 @@ when that breaks a rule of `League.is_valid`, in src/league.stet. These are prov
 - **No debt is lost or paid twice.** An obligation's terms are tried in order, at most one pays, and
   it converts or expires only when all have failed. Every replacement is accounted for too. A debt
   that's carried forward keeps all its untried terms, and they're all after the last draft.
-
-**It isn't proved that a team passes on the same pick that it got, or that a promise pays once when
-other trades come between.** Both can fail for a team that buys both picks of a swap. Its "best" can
-then hand over the worse pick, or pay twice. [REVIEWS.md](REVIEWS.md) has the cases.
 
 The proofs begin at the `League` that `resolve` is given, and stop at the `Resolution` that it
 returns. They say nothing of time or memory. src/ledger.stet has the rules that each term is held
@@ -208,9 +216,9 @@ These are only tested:
   that drafts may be listed in any order. Generated leagues check these, and compare the library
   with a separate model that holds one draft at a time.
 - That a team which has conveyed "ATL's pick" doesn't pay under that name again until it's paid
-  under that name, or gets the pick that has taken its place.
-- That a team which has conveyed a pick under a group and rank doesn't pay under them again until it
-  gets another pick of any kind.
+  under that name, or gets the pick that has taken its place. With ranked terms, that's left to the
+  comparison with the model.
+- That listing a whole league's groups in other orders changes no owner, chain or status.
 - Which mistake a refusal names.
 - The command: reading the JSON, the text and order of the report, and the exit codes.
 - That another project can add the library, run the example above, and give forfeits, dates, ranks
@@ -218,7 +226,7 @@ These are only tested:
 - Speed. The largest test has 100 seven-round drafts of 32 teams and 100,000 agreements, and
   takes under a second and 290 MB. With a ranked term in every agreement, it takes about two seconds
   and 400 MB, and no more with waits in most terms too. A ranked side costs its group's size times
-  its round's.
+  its round's. A swap costs the same however many ranks mean its picks.
 
 These are checked at run time:
 

@@ -93,6 +93,14 @@ test "the winner of a swap can pass the pick on under either name" {
   expect round.apply(trade("on", "B", "C"), term) == :conveyed(1)
 }
 
+test "a name gives the pick in its place first, whatever that was bought as" {
+  var round = abcd()
+  expect round.apply(trade("swap", "A", "B"), swap_for("B")) == :swapped(1, 2)
+  expect round.apply(trade("as A's", "B", "C"), pick_of("A")) == :conveyed(1)
+  expect round.apply(trade("as B's", "A", "C"), pick_of("B")) == :conveyed(2)
+  expect round.apply(trade("on", "C", "D"), pick_of("A")) == :conveyed(2)
+}
+
 test "a team that holds both swapped picks passes on the one that it got under that name" {
   var round = abcd()
   expect round.apply(trade("swap", "A", "B"), swap_for("B")) == :swapped(1, 2)
@@ -156,6 +164,13 @@ test "a rank goes unpaid if the team holds too few of the group's picks" {
   var round = a_holds_three()
   ranked = each(best(3, "A/B/D"), worst(3, "A/B/D"), best(1, "D/E"))
   expect round.apply(trade("t", "A", "E"), among(ranked)) == :not_held_among("A", ranked)
+}
+
+test "a group's only pick is its best and its worst, and goes to the senior claim" {
+  var round = abcd()
+  (senior, junior) = each((best(1, "A/B"), worst(1, "A/B")), (worst(1, "A/B"), best(1, "A/B")))
+  expect round.apply(trade("senior", "B", "C"), among(senior)) == :conveyed(2)
+  expect round.apply(trade("junior", "B", "D"), among(junior)) == :not_held_among("B", junior)
 }
 
 test "a protection goes by the chosen pick, and the next one doesn't pay in its place" {
