@@ -441,7 +441,7 @@ proof fn places_alike(
   if start < end { places_alike(holdings, team, a, b, start, end - 1) }
 }
 
-pub proof fn fixed_alike(transfers: [Transfer], team: Team, a: RankedPick, b: RankedPick) {
+proof fn fixed_alike(transfers: [Transfer], team: Team, a: RankedPick, b: RankedPick) {
   claim if is_same_words(a, b) {
     fixed_pick(transfers, team, a) == fixed_pick(transfers, team, b)
   }

@@ -8,9 +8,9 @@ pub type Marker = Int
 // A team, and the position of a pick.
 pub type Place = (Team, Int)
 
-// Only the oldest marker in a place has its position, and the others lead to that one. Each link of
-// a path is to a marker that was the oldest in some place when the path's first was made, so no
-// path is longer than the round.
+// Only the oldest marker in a place has its position, and the others have a path to that one. The
+// markers on a marker's path were each the oldest in a different place when it was made, so no path
+// is longer than the round.
 type Link = at(position: Int) | beside(older: Marker)
 
 pub type Markers {
@@ -53,6 +53,7 @@ internal fn Markers.position_of(self, marker: Marker) -> Int {
 
   var current = marker
   loop {
+    // Every marker on the path is in the same place, and is older than the one before.
     invariant 0 <= current <= marker and @places[current] == @places[marker]
     decreases current
 

@@ -95,7 +95,6 @@ internal fn RankHistory.fixed_under(self, team: Team, ranked: RankedPick) -> Lis
   } by {
     words = RankedPick { teams: ranked.teams, best: rank.0, worst: rank.1 }
     prove is_same_group(words, ranked) and marker_for(@fixed, team, words) == marker
-    prove fixed_pick(@transfers, team, words) == @markers.places[marker].1
   }
 
   positions = ranks.values().map(marker => @markers.position_of(marker))

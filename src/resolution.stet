@@ -5,8 +5,8 @@ import ./agreement { Agreement, Name, RankedPick, Team, Term, by_seniority, outr
 import ./board { Board, Draft, RoundId }
 import ./league { League }
 import ./ledger {
-  Entry, Holdings, Ledger, delivery_year, fixed_alike, fixed_pick, fixes, is_same_words,
-  only_its_round_changes, order_of,
+  Entry, Holdings, Ledger, delivery_year, fixed_pick, fixes, is_same_words, only_its_round_changes,
+  order_of,
 }
 import ./obligation {
   Attempt, Obligation, Settlement, entries_of, entries_of_all, settle, settlement_stands,

@@ -65,17 +65,8 @@ proof fn transfer_keeps_rank(
     (start, end) = (ledger.before(i + 1).holdings(id), ledger.before(j).holdings(id))
     prove end.ranked_pick(team, ranked) == later.position and end.owns(team, later.position)
     if fixes(earlier, team, ranked) {
-      turn_fixes(
-        ledger.before(i).holdings(id).transfers,
-        ledger.entries[i],
-        id,
-        earlier,
-        team,
-        ranked,
-      )
       follows_swaps(start.transfers, between, team, ranked, earlier.position)
       if earlier.from == team and earlier.swapped_for is none {
-        prove not start.owns(team, earlier.position)
         stays_gone(ledger, id, i + 1, j, team, ranked, earlier.position)
       }
     }
@@ -106,7 +97,6 @@ proof fn turn_is_recorded(ledger: Ledger, id: RoundId, at: Int) {
   )
 
   (past, entry) = (ledger.before(at), ledger.entries[at])
-  prove past.plus([entry]) == ledger.before(at + 1) and past.calls_for(entry)
   only_its_round_changes(past, entry, id)
   if RoundId.of(entry.term) == id and entry.outcome.is_payment() {
     payment_is_recorded(past.holdings(id), entry, id)
@@ -127,28 +117,7 @@ proof fn turns_are_recorded(ledger: Ledger, id: RoundId, start: Int, end: Int) {
   if start < end {
     turns_are_recorded(ledger, id, start, end - 1)
     turn_is_recorded(ledger, id, end - 1)
-    one_more_turn(ledger.entries, id, start, end)
   }
-}
-
-proof fn one_more_turn(entries: [Entry], id: RoundId, start: Int, end: Int) {
-  require 0 <= start < end <= entries.size
-  claim transfers_in(entries[start..end], id)
-    == transfers_in(entries[start..end - 1], id) + transfers_of(entries[end - 1], id)
-}
-
-// The other half of a swap doesn't disturb the words that one half fixes.
-proof fn turn_fixes(
-  past: [Transfer],
-  entry: Entry,
-  id: RoundId,
-  transfer: Transfer,
-  team: Team,
-  ranked: RankedPick,
-) {
-  require transfers_of(entry, id).has(transfer), fixes(transfer, team, ranked)
-  require entry.agreement.from != entry.agreement.to
-  claim fixed_pick(past + transfers_of(entry, id), team, ranked) == transfer.position
 }
 
 proof fn follows_swaps(
@@ -189,7 +158,6 @@ proof fn stays_gone(
   if start < end {
     stays_gone(ledger, id, start, end - 1, team, ranked, position)
     turn_is_recorded(ledger, id, end - 1)
-    one_more_turn(ledger.entries, id, start, end)
     (before, after) = (ledger.before(end - 1).holdings(id), ledger.before(end).holdings(id))
     turn_leaves_gone(
       before,
@@ -220,12 +188,6 @@ proof fn turn_leaves_gone(
   }
 
   if is_gone(before, team, ranked, position) and not gets_again(transfers, team, ranked, position) {
-    prove every each in transfers {
-      if each.among is some(words) and is_same_words(words, ranked) { each.from != team }
-    } by {
-      if each.among is some(words) { fixed_alike(before.transfers, team, words, ranked) }
-    }
-
     follows_swaps(before.transfers, transfers, team, ranked, position)
     stays_unswapped(transfers, team, position)
   }
