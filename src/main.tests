@@ -1,5 +1,8 @@
 // These tests run the real main on a simulated machine.
 import server/scenarios { CommandResult, run_command, start_command }
+import ./agreement { Agreement, Team, Term }
+import ./board { Draft }
+import ./samples { first_round, trade, waiting }
 
 const example: Str = embed "../examples/league.json"
 const example_report: Str = embed "../examples/report.txt"
@@ -13,6 +16,19 @@ fn refusal(right: Str, wrong: Str) -> Text {
   result = run_command("", input: example.replace(right, wrong))
   expect result.exit_code == 1 and result.stdout == ""
   result.stderr.trim_prefix("draft-picks: ").trim_end()
+}
+
+fn refused(message: Str) -> CommandResult {
+  CommandResult { exit_code: 1, stderr: "draft-picks: {message}\n" }
+}
+
+fn run_on(league: League) -> CommandResult { run_command("", input: json.encode(league)) }
+
+const four_teams: List<Team> = ["ATL", "BOS", "CHI", "DEN"]
+const one_round = Draft { year: 2027, rounds: [four_teams] }
+
+fn league_of(agreements: List<Agreement>, draft: Draft = one_round) -> League {
+  League { teams: four_teams, drafts: [draft], agreements }
 }
 
 test "the example, from a file or from standard input" with scenarios {
@@ -45,8 +61,8 @@ test "JSON that doesn't describe a league is refused, with the place" with scena
 
 test "a missing file, a wrong option and help" with scenarios {
   with_tool(() => {
-    expect run_command("x")
-      == CommandResult { exit_code: 2, stderr: "draft-picks: \"x\": no such file or folder\n" }
+    stderr = "draft-picks: \"missing.json\": no such file or folder\n"
+    expect run_command("missing.json") == CommandResult { exit_code: 2, stderr }
     expect run_command("--nonsense").exit_code == 2
     expect run_command("--help").stdout.contains("usage")
   })
@@ -60,6 +76,163 @@ test "a reader that goes away ends the tool with 141" with scenarios {
   })
 }
 
+test "agreements take their turns by date, and then as they're listed" with scenarios {
+  league = league_of([
+    trade("zeta", "ATL", "BOS", [first_round(2027)], "2026-02-05"),
+    trade("alpha", "ATL", "CHI", [first_round(2027)], "2026-02-05"),
+    trade("too-soon", "BOS", "DEN", [Term { ..first_round(2027), pick_of: "ATL" }], "2025-07-01"),
+  ])
+
+  stdout = """
+    2027 round 1
+      #1  BOS  ATL -> BOS (zeta)
+      #2  BOS  own pick
+      #3  CHI  own pick
+      #4  DEN  own pick
+
+    Agreements, most senior first
+      too-soon (2025-07-01), BOS to DEN: expired
+        ATL's 2027 round 1: BOS didn't hold ATL's pick
+      zeta (2026-02-05), ATL to BOS: delivered
+        ATL's 2027 round 1: conveyed #1
+      alpha (2026-02-05), ATL to CHI: expired
+        ATL's 2027 round 1: ATL didn't hold its own pick
+
+    """
+  scenarios.run(main, autostart: false, files: [("league.json", json.encode(league))], () => {
+    expect run_command("league.json") == CommandResult { stdout }
+  })
+}
+
+test "columns line up, whatever the width of a position or a name" with scenarios {
+  teams: List<Team> = [
+    "Atlanta", "BOS", "CHI", "DEN", "LA", "MIA", "Montréal", "New York", "ORL", "PHX",
+  ]
+  drafts: List<Draft> = [
+    Draft { year: 2028, rounds: [teams.reversed()] },
+    Draft { year: 2027, rounds: [teams] },
+  ]
+  input = json.encode(League { teams, drafts, agreements: [] }).replace("é", `\u00e9`)
+  stdout = """
+    2028 round 1
+       #1  PHX       own pick
+       #2  ORL       own pick
+       #3  New York  own pick
+       #4  Montréal  own pick
+       #5  MIA       own pick
+       #6  LA        own pick
+       #7  DEN       own pick
+       #8  CHI       own pick
+       #9  BOS       own pick
+      #10  Atlanta   own pick
+
+    2027 round 1
+       #1  Atlanta   own pick
+       #2  BOS       own pick
+       #3  CHI       own pick
+       #4  DEN       own pick
+       #5  LA        own pick
+       #6  MIA       own pick
+       #7  Montréal  own pick
+       #8  New York  own pick
+       #9  ORL       own pick
+      #10  PHX       own pick
+
+    No agreements
+
+    """
+  with_tool(() => {
+    expect run_command("", input: input) == CommandResult { stdout }
+  })
+}
+
+test "a swap right with nothing to give back converts, ahead of a junior" with scenarios {
+  second = Term { year: 2027, round: 2 }
+  swap_right = Term { ..first_round(2027), swap_for: "BOS" }
+  agreements: List<Agreement> = [
+    trade("sold", "BOS", "CHI", [first_round(2027)], "2025-01-01"),
+    Agreement { ..trade("right", "ATL", "BOS", [swap_right], "2025-02-01"), converts_to: [second] },
+    trade("junior", "ATL", "DEN", [second, Term { year: 2028, round: 2 }], "2025-03-01"),
+  ]
+
+  league = league_of(agreements, Draft { year: 2027, rounds: [four_teams, four_teams] })
+  stdout = """
+    2027 round 1
+      #1  ATL  own pick
+      #2  CHI  BOS -> CHI (sold)
+      #3  CHI  own pick
+      #4  DEN  own pick
+
+    2027 round 2
+      #1  BOS  ATL -> BOS (right)
+      #2  BOS  own pick
+      #3  CHI  own pick
+      #4  DEN  own pick
+
+    Agreements, most senior first
+      sold (2025-01-01), BOS to CHI: delivered
+        BOS's 2027 round 1: conveyed #2
+      right (2025-02-01), ATL to BOS: converted
+        ATL's 2027 round 1 in a swap for BOS's: BOS didn't hold its own pick
+        replacement 1: delivered
+          ATL's 2027 round 2: conveyed #1
+      junior (2025-03-01), ATL to DEN: carried forward
+        ATL's 2027 round 2: ATL didn't hold its own pick
+        ATL's 2028 round 2: due next
+
+    """
+  with_tool(() => { expect run_on(league) == CommandResult { stdout } })
+}
+
+test "a name gives the pick in its place, and not the one bought under it" with scenarios {
+  league = league_of([
+    trade("swap", "ATL", "BOS", [Term { ..first_round(2027), swap_for: "BOS" }], "2025-01-01"),
+    trade("as-atl", "BOS", "CHI", [Term { ..first_round(2027), pick_of: "ATL" }], "2025-02-01"),
+    trade("as-bos", "ATL", "CHI", [Term { ..first_round(2027), pick_of: "BOS" }], "2025-03-01"),
+    trade("onward", "CHI", "DEN", [Term { ..first_round(2027), pick_of: "ATL" }], "2025-04-01"),
+  ])
+
+  stdout = """
+    2027 round 1
+      #1  CHI  ATL -> BOS (swap, swap for #2) -> CHI (as-atl)
+      #2  DEN  BOS -> ATL (swap, swap for #1) -> CHI (as-bos) -> DEN (onward)
+      #3  CHI  own pick
+      #4  DEN  own pick
+
+    Agreements, most senior first
+      swap (2025-01-01), ATL to BOS: delivered
+        ATL's 2027 round 1 in a swap for BOS's: took #1 for #2
+      as-atl (2025-02-01), BOS to CHI: delivered
+        ATL's 2027 round 1: conveyed #1
+      as-bos (2025-03-01), ATL to CHI: delivered
+        BOS's 2027 round 1: conveyed #2
+      onward (2025-04-01), CHI to DEN: delivered
+        ATL's 2027 round 1: conveyed #2
+
+    """
+  with_tool(() => { expect run_on(league) == CommandResult { stdout } })
+}
+
+test "a wait for a junior agreement is refused" with scenarios {
+  league = league_of([
+    trade("okafor", "ATL", "BOS", [waiting(first_round(2029), 2, "tanaka")]),
+    trade("tanaka", "ATL", "CHI", [first_round(2027)], "2026-02-05"),
+  ])
+
+  with_tool(() => {
+    expect run_on(league)
+      == refused("agreement okafor: it waits for tanaka, which isn't senior to it")
+  })
+}
+
+test "a replacement needs its round's order, even if it's never reached" with scenarios {
+  paid = trade("okafor", "ATL", "BOS", [first_round(2027)])
+  league = league_of([Agreement { ..paid, converts_to: [Term { year: 2027, round: 2 }] }])
+  with_tool(() => {
+    expect run_on(league) == refused("agreement okafor: it needs the order of 2027 round 2")
+  })
+}
+
 // CHI owes DEN its pick, top 2 protected. `draft` has the fields of the 2027 draft.
 fn league_with(draft: Str) -> Text {
   `{"teams": ["ATL", "BOS", "CHI", "DEN"], "drafts": [{"year": 2027, `
@@ -67,10 +240,6 @@ fn league_with(draft: Str) -> Text {
     + `}], `
     + `"agreements": [{"id": "owed", "date": "2025-01-03", "from": "CHI", "to": "DEN", `
     + `"terms": [{"year": 2027, "round": 1, "protected_top": 2}]}]}`
-}
-
-fn refused(message: Str) -> CommandResult {
-  CommandResult { exit_code: 1, stderr: "draft-picks: {message}\n" }
 }
 
 test "a team that's left out of a round doesn't move a pick into its protection" with scenarios {
