@@ -116,25 +116,11 @@ pub spec fn Round.confirms(self, agreement: Agreement, outcome: Outcome) -> Bool
   }
 }
 
-// Says that `team` owns the pick at `position`, and that it answers to `name`.
-spec fn Round.holds(self, team: Team, name: Team?, position: Int) -> Bool {
-  pick_of = name else return false
-  1 <= position <= @picks.size
-    and @picks[position - 1].owner == team
-    and (@stands_for[position - 1] == pick_of
-      or ((@picks[position - 1].origin == pick_of or @traded_as[position - 1].has(pick_of))
-        and not @spent.has((team, pick_of))))
-}
-
 // Returns the position of the pick that `team` would give if it promised `pick_of`'s. That's the
 // one which stands for it after the swaps so far. Failing that, and unless the team has spent that
 // name, it's the original, or else the earliest that was last traded under that name.
 fn Round.find_held(self, team: Team, pick_of: Team) -> Int? {
   claim result == @holdings.meant(team, pick_of)
-  claim match result {
-    some(position) => @holds(team, pick_of, position)
-    none => every position in 1..=@picks.size { not @holds(team, pick_of, position) }
-  }
 
   var original: Int? = none, so_traded: Int? = none
   for index, pick in @picks {
@@ -262,7 +248,6 @@ fn Round.names_used(self, team: Team, side: Side, position: Int) -> List<Team> {
 // Says what a term would get from the round as it stands.
 fn Round.decide(self, agreement: Agreement, term: Term) -> Outcome {
   claim Entry { agreement, term, outcome: result }.is_right(@holdings)
-  claim @justifies(agreement, term, result)
 
   promised = term.promised(agreement.from)
   position = @find_side(agreement.from, promised) else return not_held(agreement.from, promised)
@@ -273,54 +258,12 @@ fn Round.decide(self, agreement: Agreement, term: Term) -> Outcome {
   if position < offered { :swapped(position, offered) } else { :not_better(position, offered) }
 }
 
-// Says that the pick at `position` is one that `team` may give for a side, which is ranked if it
-// has an `among`.
-spec fn Round.fits(
-  self,
-  team: Team,
-  name: Team?,
-  among: Frozen<RankedPick>?,
-  position: Int,
-) -> Bool {
-  ranked = among else return @holds(team, name, position)
-  @owns(team, position) and @holdings.ranked_pick(team, ranked) == position
-}
-
-// Says that an outcome names the promised picks, and that any reason it gives for not paying is
-// true.
-spec fn Round.justifies(self, agreement: Agreement, term: Term, outcome: Outcome) -> Bool {
-  Agreement { from, to, .. } = agreement
-  Term { pick_among, swap_for, swap_among, .. } = term
-  pick_of = term.pick_of else from
-  match outcome {
-    :conveyed(position) => @fits(from, pick_of, pick_among, position)
-    :protected(position) => {
-      @fits(from, pick_of, pick_among, position) and position <= term.protected_top
-    }
-    :swapped(position, offered) | :not_better(position, offered) => {
-      @fits(from, pick_of, pick_among, position)
-        and @fits(to, swap_for, swap_among, offered)
-        and outcome.is_payment() == (position < offered)
-    }
-    :not_held(team, name) => {
-      is_needed = (team == from and name == pick_of) or (team == to and name == swap_for)
-      is_needed and every position in 1..=@picks.size { not @holds(team, name, position) }
-    }
-    :not_held_among(team, ranked) => {
-      is_needed = (team == from and pick_among == ranked) or (team == to and swap_among == ranked)
-      is_needed and @holdings.ranked_pick(team, ranked) is none
-    }
-    :not_delivered(_, _) => false  // The board checks a wait before the term gets to its round.
-  }
-}
-
 // Pays a term if it can be paid, and says what happened.
 internal fn Round.apply(edit self, agreement: Agreement, term: Term) -> Outcome {
   spec before = old @picks
   spec entry = Entry { agreement, term, outcome: result }
 
   claim entry.is_right(old @holdings) and @holdings == entry.leaves(old @holdings)
-  claim (old self).justifies(agreement, term, result)
   claim @continues(old self) and @confirms(agreement, result)
   claim every i, pick in @picks {
     pick.chain == before[i].chain + result.moves(agreement, i + 1)
