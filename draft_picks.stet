@@ -6,6 +6,7 @@ import ./src/agreement
 import ./src/board
 import ./src/league as input
 import ./src/obligation
+import ./src/outcome
 import ./src/pick
 import ./src/resolution
 import ./src/round
@@ -35,7 +36,7 @@ pub type Settlement = obligation.Settlement
 pub type Obligation = obligation.Obligation
 pub type Status = obligation.Status
 pub type Attempt = obligation.Attempt
-pub type Outcome = round.Outcome
+pub type Outcome = outcome.Outcome
 
 // Why a league is refused.
 pub type Invalid = input.Invalid

@@ -2,7 +2,8 @@
 import time
 import ./agreement { Agreement, Name, RoundNumber, Team, Term }
 import ./ledger { Entry, Ledger, delivery_year, only_its_round_changes, order_of, stays_right }
-import ./round { Outcome, Round }
+import ./outcome { Outcome }
+import ./round { Round }
 
 // Each round lists the teams that earned its picks, in order, before any trades.
 pub data Draft {

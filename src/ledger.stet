@@ -4,9 +4,10 @@ part proofs/payments
 
 import ./agreement { Agreement, Name, RankedPick, Team, Term, Wait }
 import ./board { Draft, RoundId }
+import ./outcome { Outcome }
 import ./pick { Move }
 import ./rank_history { Transfer }
-import ./round { Outcome, Round }
+import ./round { Round }
 
 pub data Entry { agreement: Agreement, term: Term, outcome: Outcome, is_replacement: Bool = false }
 

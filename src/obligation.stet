@@ -2,7 +2,7 @@
 import ./agreement { Agreement, Term }
 import ./board { Board }
 import ./ledger { Entry }
-import ./round { Outcome }
+import ./outcome { Outcome }
 
 pub type Status = delivered | converted | expired | carried_forward
 pub data Attempt { term: Term, outcome: Outcome }

@@ -3,9 +3,10 @@ import messages
 import unicode
 import ./agreement { Agreement, RankedPick, Term }
 import ./obligation { Obligation, Settlement, Status }
+import ./outcome { Outcome }
 import ./pick { Move, Pick }
 import ./resolution { Resolution }
-import ./round { Outcome, Round }
+import ./round { Round }
 
 pub fn report(resolution: Resolution) -> Text {
   var text = ""

@@ -11,9 +11,9 @@ import ./ledger {
 import ./obligation {
   Attempt, Obligation, Settlement, entries_of, entries_of_all, settle, settlement_stands,
 }
+import ./outcome { Outcome }
 import ./pick { Move }
 import ./rank_history { Transfer }
-import ./round { Outcome }
 
 // There's one settlement for each agreement, with the most senior first.
 pub data Resolution { board: Board, settlements: List<Settlement> }
