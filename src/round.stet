@@ -1,37 +1,22 @@
 // One round of one draft, and what a single term of an agreement does to it.
 import ./agreement { Agreement, RankedPick, Side, Team, Term }
 import ./ledger {
-  Entry, Holdings, Slot, conveying_hands_on, one_pick_per_rank, swapping_hands_on, untraded,
+  Entry, Holdings, conveying_hands_on, one_pick_per_rank, swapping_hands_on, untraded,
 }
+import ./name_history { NameHistory }
 import ./outcome { Outcome, not_held }
 import ./pick { Move, Pick }
 import ./rank_history { RankHistory, Transfer }
 
-// The picks are in draft order. `stands_for[i]` is the team whose pick agreements mean by
-// `picks[i]`. That's its origin until a swap, in which the two picks take each other's place.
-// `traded_as[i]` has the names in the term that last moved `picks[i]`.
-// `spent` has `(team, pick_of)` if the team has conveyed that pick, and hasn't been paid it since.
+// The picks are in draft order.
 pub type Round {
   pub readonly picks: List<Pick>,
-  stands_for: List<Team>,
-  traded_as: List<List<Team>>,
-  spent: Set<(Team, Team)>,
+  names: NameHistory,
   ranks: RankHistory,
   internal readonly holdings: ProofOnly<Holdings>,
 }
-  claim @stands_for.size == @picks.size and @traded_as.size == @picks.size
-  claim @stands_for.all_distinct(team => team)
-
   // `holdings` says the same as the other fields, in the ledger's terms.
-  claim @holdings.slots.size == @picks.size and every i, pick in @picks {
-    @holdings.slots[i] == Slot {
-      origin: pick.origin,
-      owner: pick.owner,
-      stands_for: @stands_for[i],
-      traded_as: @traded_as[i],
-    }
-  }
-  claim every pair: (Team, Team) { @holdings.spent.has(pair) == @spent.has(pair) }
+  claim @names.matches(@picks, @holdings)
   claim @holdings.transfers == @ranks.transfers
 
 internal fn Round.new(order: [Team]) -> Round {
@@ -40,9 +25,7 @@ internal fn Round.new(order: [Team]) -> Round {
 
   Round {
     picks: order.map(team => Pick(team)),
-    stands_for: order,
-    traded_as: List.filled(order.size, List<Team>()),
-    spent: Set(),
+    names: NameHistory(order),
     ranks: RankHistory(),
     holdings: proof_only(untraded(order)),
   }
@@ -77,33 +60,11 @@ pub spec fn Round.confirms(self, agreement: Agreement, outcome: Outcome) -> Bool
   }
 }
 
-// Returns the position of the pick that `team` would give if it promised `pick_of`'s. That's the
-// one which stands for it after the swaps so far. Failing that, and unless the team has spent that
-// name, it's the original, or else the earliest that was last traded under that name.
-fn Round.find_held(self, team: Team, pick_of: Team) -> Int? {
-  claim result == @holdings.meant(team, pick_of)
+// Returns the position of the pick that `team` would give if it promised `name`'s.
+fn Round.find_named(self, team: Team, name: Team) -> Int? {
+  claim result == @holdings.meant(team, name)
 
-  var original: Int? = none, so_traded: Int? = none
-  for index, pick in @picks {
-    invariant original
-      == @holdings.slots[..index].find_where(slot => slot.owner == team and slot.origin == pick_of)
-    invariant so_traded == @holdings.slots[..index].find_where(
-      slot => slot.owner == team and slot.traded_as.has(pick_of)
-    )
-
-    if pick.owner != team { continue }
-    if @stands_for[index] == pick_of { return index + 1 }
-    if original is none and pick.origin == pick_of { original = index }
-    if so_traded is none and @traded_as[index].has(pick_of) { so_traded = index }
-  }
-
-  prove @holdings.slots.find_where(slot => slot.owner == team and slot.stands_for == pick_of)
-    is none
-
-  // Any other would be a second pick under one name, so a repeated promise would take both.
-  if @spent.has((team, pick_of)) { return none }
-
-  (original else so_traded).map(index => index + 1)
+  @names.find(@picks, team, name, @holdings)
 }
 
 // Ranks the picks that `team` holds under a group's names or ranks, along with those that it has
@@ -122,7 +83,7 @@ fn Round.find_at_rank(self, team: Team, ranked: RankedPick) -> Int? {
     }
   }
 
-  found = ranked.teams.filter_map(name => @find_held(team, name))
+  found = ranked.teams.filter_map(name => @find_named(team, name))
     + @ranks.fixed_under(team, ranked).filter(position => @owns(team, position))
   prove every position: Int {
     found.has(position) == @holdings.is_found(team, ranked, position)
@@ -187,7 +148,7 @@ fn Round.find_ranked(self, team: Team, ranked: RankedPick) -> Int? {
 
 fn Round.find_side(self, team: Team, side: Side) -> Int? {
   match side {
-    :named(name) => @find_held(team, name)
+    :named(name) => @find_named(team, name)
     :ranked(ranked) => @find_ranked(team, ranked)
   }
 }
@@ -202,7 +163,7 @@ fn Round.names_used(self, team: Team, side: Side, position: Int) -> List<Team> {
 
   match side {
     :named(name) => [name]
-    :ranked(ranked) => ranked.teams.filter(name => @find_held(team, name) == position)
+    :ranked(ranked) => ranked.teams.filter(name => @find_named(team, name) == position)
   }
 }
 
@@ -321,9 +282,7 @@ fn Round.convey(edit self, agreement: Agreement, term: Term, position: Int) {
   Agreement { id, date, from, to, .. } = agreement
   names = @names_used(from, term.promised(from), position)
   @picks[position - 1].hand_over(Move { agreement: id, date, from, to })
-  spend(edit @spent, from, names)
-  restore(edit @spent, to, names)
-  @traded_as[position - 1] = names
+  @names.record_conveyance(agreement, position, names)
   @ranks.record(Transfer { position, from, to, among: term.pick_among })
   @holdings = proof_only(@holdings.after_conveying(agreement, term, position))
 }
@@ -340,11 +299,7 @@ fn Round.swap(edit self, agreement: Agreement, term: Term, better: Int, worse: I
   move = Move { agreement: id, date, from, to }
   @picks[better - 1].hand_over(Move { ..move, swapped_for: worse })
   @picks[worse - 1].hand_over(Move { ..move, from: to, to: from, swapped_for: better })
-  @stands_for.swap(better - 1, worse - 1)
-  @traded_as[better - 1] = pick_of + swap_for
-  @traded_as[worse - 1] = pick_of + swap_for
-  restore(edit @spent, to, pick_of)
-  restore(edit @spent, from, swap_for)
+  @names.record_swap(agreement, better, pick_of, worse, swap_for)
   @ranks.record(Transfer { position: better, from, to, among: term.pick_among, swapped_for: worse })
   @ranks.record(Transfer {
     position: worse,
@@ -355,20 +310,4 @@ fn Round.swap(edit self, agreement: Agreement, term: Term, better: Int, worse: I
   })
 
   @holdings = proof_only(@holdings.after_swapping(agreement, term, better, worse))
-}
-
-fn spend(edit spent: Set<(Team, Team)>, team: Team, names: [Team]) {
-  claim every pair: (Team, Team) {
-    spent.has(pair) == ((old spent).has(pair) or (pair.0 == team and names.has(pair.1)))
-  }
-
-  for name in names { spent.add((team, name)) }
-}
-
-fn restore(edit spent: Set<(Team, Team)>, team: Team, names: [Team]) {
-  claim every pair: (Team, Team) {
-    spent.has(pair) == ((old spent).has(pair) and not (pair.0 == team and names.has(pair.1)))
-  }
-
-  for name in names { _ = spent.swap_remove((team, name)) }
 }

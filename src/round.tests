@@ -6,11 +6,7 @@ fn Round.owners(self) -> Text { @picks.map(pick => pick.owner[..]).join("") }
 
 // A round has no `==`, since one of its fields is only for proofs. This compares all the others.
 pub fn is_same_round(a: Round, b: Round) -> Bool {
-  a.picks == b.picks
-    and a.stands_for == b.stands_for
-    and a.traded_as == b.traded_as
-    and a.spent == b.spent
-    and is_same_history(a.ranks, b.ranks)
+  a.picks == b.picks and a.names == b.names and is_same_history(a.ranks, b.ranks)
 }
 
 const own_pick = first_round(2027)
@@ -187,7 +183,7 @@ test "a pick that two names find counts once, and moves under both" {
   expect round.apply(trade("t", "C", "D"), among(second)) == :not_held_among("C", second)
   expect round.apply(trade("t", "C", "D"), among(best(1, group))) == :conveyed(2)
   expect round.apply(trade("on", "D", "E"), pick_of(each("A", "C"))) == :conveyed(2)
-  expect round.spent.has(("C", "A")) and round.spent.has(("C", "C"))
+  expect round.names.spent.has(("C", "A")) and round.names.spent.has(("C", "C"))
 }
 
 test "a pick that no name finds moves under none, and spends none" {
@@ -197,7 +193,7 @@ test "a pick that no name finds moves under none, and spends none" {
   expect round.apply(trade("bought", "A", "C"), own_pick) == :conveyed(2)
   expect round.apply(trade("won", "B", "C"), Term { ..term, swap_for: "C" }) == :swapped(1, 3)
   expect round.apply(trade("on", "C", "D"), term) == :conveyed(1)
-  expect round.traded_as[0].is_empty()
+  expect round.names.by_pick[0].traded_as.is_empty()
   expect round.apply(trade("other", "C", "D"), pick_of(each("A", "B"))) == :conveyed(2)
 }
 
