@@ -1,4 +1,6 @@
 // One round of one draft, and what a single term of an agreement does to it.
+part specs/payments
+
 import ./agreement { Agreement, RankedPick, Side, Team, Term }
 import ./ledger {
   Entry, Holdings, conveying_hands_on, one_pick_per_rank, swapping_hands_on, untraded,
@@ -199,64 +201,17 @@ internal fn Round.apply(edit self, agreement: Agreement, term: Term) -> Outcome 
     if i < term.protected_top { pick == before[i] }
   }
 
-  // A pick that's conveyed goes from the giver to the receiver, and no other pick moves.
-  claim if result is :conveyed(position) {
-    not term.is_swap()
-      and 1 <= position <= @picks.size
-      and before[position - 1].owner == agreement.from
-      and @picks[position - 1].owner == agreement.to
-      and every i, pick in @picks { i == position - 1 or pick == before[i] }
-  }
-
-  // Once a pick is conveyed, a second promise of it finds nothing to take, under any name that the
-  // term used, or under its group and rank.
-  claim if result is :conveyed(position) and agreement.from != agreement.to {
-    every name in (old @holdings).promised_names(agreement.from, term, position) {
-      @holdings.meant(agreement.from, name) is none
-    } and if term.pick_among is some(ranked) { @holdings.gives_under(agreement.from, ranked, none) }
-  }
-
-  // A team that's paid a pick, or gets one back in a swap, has a pick to give under each name that
-  // the term used.
-  claim if result is :conveyed(position) {
-    @holdings.has_each_name(
-      agreement.to,
-      (old @holdings).promised_names(agreement.from, term, position),
-    )
-  }
-
-  claim if result is :swapped(better, worse) {
-    names = (old @holdings).promised_names(agreement.from, term, better)
-      + (old @holdings).returned_names(agreement.to, term, worse)
-    @holdings.has_each_name(agreement.to, names) and @holdings.has_each_name(agreement.from, names)
-  }
-
-  // A team that's paid under a group and rank, on either side, has that very pick to give under
-  // them.
-  claim if result is :conveyed(position) and term.pick_among is some(ranked) {
-    @holdings.gives_under(agreement.to, ranked, position)
-  }
-
-  claim if result is :swapped(better, worse) and agreement.from != agreement.to {
-    (if term.pick_among is some(ranked) { @holdings.gives_under(agreement.to, ranked, better) })
-      and (if term.swap_among is some(ranked) {
-        @holdings.gives_under(agreement.from, ranked, worse)
-      })
-  }
-
-  // A swap gives the receiver the earlier pick and the giver the later one, and no other pick
-  // moves.
-  claim if result is :swapped(better, worse) {
-    term.is_swap()
-      and 1 <= better < worse <= @picks.size
-      and (before[better - 1].owner, @picks[better - 1].owner) == (agreement.from, agreement.to)
-      and (before[worse - 1].owner, @picks[worse - 1].owner) == (agreement.to, agreement.from)
-      and every i, pick in @picks { i == better - 1 or i == worse - 1 or pick == before[i] }
-  }
-
   // A team that's no party to the agreement never loses a pick to it.
   claim every i, pick in before {
     pick.owner == agreement.from or pick.owner == agreement.to or @picks[i] == pick
+  }
+
+  claim if result is :conveyed(position) {
+    is_conveyance(old self, self, agreement, term, position)
+  }
+
+  claim if result is :swapped(better, worse) {
+    is_exchange(old self, self, agreement, term, better, worse)
   }
 
   outcome = @decide(agreement, term)
