@@ -35,6 +35,11 @@ pub data RankedPick { teams: List<Team>, best: Int? = none, worst: Int? = none }
 // How a term says which pick a team gives.
 internal type Side = named(Team) | ranked(Frozen<RankedPick>)
 
+// The side's group and rank, if it has them.
+internal fn Side.among(self) -> Frozen<RankedPick>? {
+  if self is :ranked(ranked) { ranked } else { none }
+}
+
 pub spec fn Term.is_swap(self) -> Bool { @swap_for is not none or @swap_among is not none }
 
 // Says that counting a wait back from the term's year can't overflow.

@@ -115,8 +115,9 @@ pub spec fn Holdings.after_swapping(
 
   Agreement { from, to, .. } = agreement
   (given, returned) = (@slots[better - 1], @slots[worse - 1])
-  (pick_of, swap_for) = (@promised_names(from, term, better), @returned_names(to, term, worse))
-  traded_as = pick_of + swap_for
+  better_names = @promised_names(from, term, better)
+  worse_names = @returned_names(to, term, worse)
+  traded_as = better_names + worse_names
   Holdings {
     slots: @slots
       .with_item_at(better - 1, Slot {
@@ -132,7 +133,7 @@ pub spec fn Holdings.after_swapping(
         traded_as,
       }),
     spent: @spent.filter(((team, name)) => {
-      not (team == to and pick_of.has(name)) and not (team == from and swap_for.has(name))
+      not (team == to and better_names.has(name)) and not (team == from and worse_names.has(name))
     }),
     transfers: @transfers
       + [Transfer { position: better, from, to, among: term.pick_among, swapped_for: worse }]

@@ -155,31 +155,52 @@ fn Round.find_side(self, team: Team, side: Side) -> Int? {
   }
 }
 
-// Returns the names that a side uses if `team` gives the pick at `position` for it. A ranked side
-// uses all that find the pick, so that the order of its group doesn't matter. That may be none.
-fn Round.names_used(self, team: Team, side: Side, position: Int) -> List<Team> {
-  claim result == match side {
+// Returns the names that an offer of `team`'s uses. A ranked side uses all that find the pick, so
+// that the order of its group doesn't matter. That may be none.
+fn Round.names_used(self, team: Team, offer: Offer) -> List<Team> {
+  claim result == match offer.side {
     :named(name) => [name]
-    :ranked(ranked) => @holdings.group_names(team, ranked, position)
+    :ranked(ranked) => @holdings.group_names(team, ranked, offer.position)
   }
 
-  match side {
+  match offer.side {
     :named(name) => [name]
-    :ranked(ranked) => ranked.teams.filter(name => @find_named(team, name) == position)
+    :ranked(ranked) => ranked.teams.filter(name => @find_named(team, name) == offer.position)
+  }
+}
+
+// One side of a term, and the position of the pick that its team would give for it.
+data Offer { side: Side, position: Int }
+
+fn Offer.transfer(self, from: Team, to: Team, swapped_for: Int? = none) -> Transfer {
+  Transfer { position: @position, from, to, among: @side.among(), swapped_for }
+}
+
+type Decision = convey(Offer) | swap(better: Offer, worse: Offer) | unpaid(reason: Outcome)
+
+fn Decision.outcome(self) -> Outcome {
+  match self {
+    :convey(given) => :conveyed(given.position)
+    :swap(better, worse) => :swapped(better.position, worse.position)
+    :unpaid(reason) => reason
   }
 }
 
 // Says what a term would get from the round as it stands.
-fn Round.decide(self, agreement: Agreement, term: Term) -> Outcome {
-  claim Entry { agreement, term, outcome: result }.is_right(@holdings)
+fn Round.decide(self, agreement: Agreement, term: Term) -> Decision {
+  claim Entry { agreement, term, outcome: result.outcome() }.is_right(@holdings)
 
-  promised = term.promised(agreement.from)
-  position = @find_side(agreement.from, promised) else return not_held(agreement.from, promised)
-  if position <= term.protected_top { return :protected(position) }
+  Agreement { from, to, .. } = agreement
+  promised = term.promised(from)
+  position = @find_side(from, promised) else return :unpaid(not_held(from, promised))
+  if position <= term.protected_top { return :unpaid(:protected(position)) }
 
-  returned = term.returned() else return :conveyed(position)
-  offered = @find_side(agreement.to, returned) else return not_held(agreement.to, returned)
-  if position < offered { :swapped(position, offered) } else { :not_better(position, offered) }
+  given = Offer { side: promised, position }
+  returned = term.returned() else return :convey(given)
+  offered = @find_side(to, returned) else return :unpaid(not_held(to, returned))
+  if position >= offered { return :unpaid(:not_better(position, offered)) }
+
+  :swap(given, Offer { side: returned, position: offered })
 }
 
 // Pays a term if it can be paid, and says what happened.
@@ -214,55 +235,54 @@ internal fn Round.apply(edit self, agreement: Agreement, term: Term) -> Outcome 
     is_exchange(old self, self, agreement, term, better, worse)
   }
 
-  outcome = @decide(agreement, term)
-  match outcome {
-    :conveyed(position) => {
-      proof conveying_hands_on(@holdings, agreement, term, position)
-      @convey(agreement, term, position)
+  decision = @decide(agreement, term)
+  match decision {
+    :convey(given) => {
+      proof conveying_hands_on(@holdings, agreement, term, given.position)
+      @convey(agreement, term, given)
     }
-    :swapped(better, worse) => {
-      proof swapping_hands_on(@holdings, agreement, term, better, worse)
+    :swap(better, worse) => {
+      proof swapping_hands_on(@holdings, agreement, term, better.position, worse.position)
       @swap(agreement, term, better, worse)
     }
-    else => {}
+    :unpaid(_) => {}
   }
 
-  outcome
+  decision.outcome()
 }
 
-fn Round.convey(edit self, agreement: Agreement, term: Term, position: Int) {
-  proved require @owns(agreement.from, position)
-  claim @holdings == (old @holdings).after_conveying(agreement, term, position)
+fn Round.convey(edit self, agreement: Agreement, term: Term, given: Offer) {
+  proved require given.side == term.promised(agreement.from)
+  proved require @owns(agreement.from, given.position)
+  claim @holdings == (old @holdings).after_conveying(agreement, term, given.position)
 
-  Agreement { id, date, from, to, .. } = agreement
-  names = @names_used(from, term.promised(from), position)
-  @picks[position - 1].hand_over(Move { agreement: id, date, from, to })
-  @names.record_conveyance(agreement, position, names)
-  @ranks.record(Transfer { position, from, to, among: term.pick_among })
-  @holdings = proof_only(@holdings.after_conveying(agreement, term, position))
+  Agreement { from, to, .. } = agreement
+  @names.record_conveyance(agreement, given.position, @names_used(from, given))
+  pay(edit @picks, edit @ranks, agreement, given.transfer(from, to))
+  @holdings = proof_only(@holdings.after_conveying(agreement, term, given.position))
 }
 
-fn Round.swap(edit self, agreement: Agreement, term: Term, better: Int, worse: Int) {
-  proved require term.is_swap() and better < worse
-  proved require @owns(agreement.from, better) and @owns(agreement.to, worse)
-  claim @holdings == (old @holdings).after_swapping(agreement, term, better, worse)
+fn Round.swap(edit self, agreement: Agreement, term: Term, better: Offer, worse: Offer) {
+  proved require better.side == term.promised(agreement.from) and worse.side == term.returned()
+  proved require @owns(agreement.from, better.position) and @owns(agreement.to, worse.position)
+  proved require better.position < worse.position
+  claim @holdings
+    == (old @holdings).after_swapping(agreement, term, better.position, worse.position)
 
-  Agreement { id, date, from, to, .. } = agreement
-  returned = term.returned() else panic("a swap has a side to give back")
-  pick_of = @names_used(from, term.promised(from), better)
-  swap_for = @names_used(to, returned, worse)
-  move = Move { agreement: id, date, from, to }
-  @picks[better - 1].hand_over(Move { ..move, swapped_for: worse })
-  @picks[worse - 1].hand_over(Move { ..move, from: to, to: from, swapped_for: better })
-  @names.record_swap(agreement, better, pick_of, worse, swap_for)
-  @ranks.record(Transfer { position: better, from, to, among: term.pick_among, swapped_for: worse })
-  @ranks.record(Transfer {
-    position: worse,
-    from: to,
-    to: from,
-    among: term.swap_among,
-    swapped_for: better,
-  })
+  Agreement { from, to, .. } = agreement
+  (better_names, worse_names) = (@names_used(from, better), @names_used(to, worse))
+  @names.record_swap(agreement, better.position, better_names, worse.position, worse_names)
+  pay(edit @picks, edit @ranks, agreement, better.transfer(from, to, swapped_for: worse.position))
+  pay(edit @picks, edit @ranks, agreement, worse.transfer(to, from, swapped_for: better.position))
+  @holdings = proof_only(@holdings.after_swapping(agreement, term, better.position, worse.position))
+}
 
-  @holdings = proof_only(@holdings.after_swapping(agreement, term, better, worse))
+// Hands over one side of a payment.
+fn pay(edit picks: List<Pick>, edit ranks: RankHistory, agreement: Agreement, transfer: Transfer) {
+  proved require picks.get(transfer.position - 1)?.owner == transfer.from
+
+  Transfer { position, from, to, swapped_for, .. } = transfer
+  move = Move { agreement: agreement.id, date: agreement.date, from, to, swapped_for }
+  picks[position - 1].hand_over(move)
+  ranks.record(transfer)
 }

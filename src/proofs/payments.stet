@@ -32,16 +32,16 @@ pub proof fn swapping_hands_on(
   require before.returned_pick(agreement.to, term) == worse
   require before.owns(agreement.from, better), before.owns(agreement.to, worse), better < worse
 
-  spec pick_of = before.promised_names(agreement.from, term, better)
-  spec swap_for = before.returned_names(agreement.to, term, worse)
+  spec better_names = before.promised_names(agreement.from, term, better)
+  spec worse_names = before.returned_names(agreement.to, term, worse)
   spec after = before.after_swapping(agreement, term, better, worse)
-  claim after.has_each_name(agreement.to, pick_of + swap_for)
-  claim after.has_each_name(agreement.from, pick_of + swap_for)
+  claim after.has_each_name(agreement.to, better_names + worse_names)
+  claim after.has_each_name(agreement.from, better_names + worse_names)
   claim if agreement.from != agreement.to {
     (if term.pick_among is some(ranked) { after.gives_under(agreement.to, ranked, better) })
       and (if term.swap_among is some(ranked) { after.gives_under(agreement.from, ranked, worse) })
   }
 
-  prove every name in pick_of { before.meant(agreement.from, name) == better }
-  prove every name in swap_for { before.meant(agreement.to, name) == worse }
+  prove every name in better_names { before.meant(agreement.from, name) == better }
+  prove every name in worse_names { before.meant(agreement.to, name) == worse }
 }
