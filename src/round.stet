@@ -92,35 +92,27 @@ fn Round.find_at_rank(self, team: Team, ranked: RankedPick) -> Int? {
   }
 
   conveyed = @ranks.conveyed_under(team, ranked)
+  rank = ranked.best else ranked.worst
   var count = 0
   for passed in 0..@picks.size {
-    invariant count
-      == if ranked.best is none {
-        @holdings.places(team, ranked, @picks.size - passed + 1, @picks.size + 1)
-      } else {
-        @holdings.places(team, ranked, 1, passed + 1)
-      }
-
+    // `count` is how many of the picks that were passed take a place, and none that was found has
+    // the rank.
+    invariant count == @places_passed(team, ranked, passed)
     invariant every other in 1..=@picks.size {
-      is_passed = if ranked.best is none { other > @picks.size - passed } else { other <= passed }
-      if is_passed and found.has(other) { not @holdings.has_rank(team, ranked, other) }
-    }
-
-    invariant if count == 0 {
-      every other in 1..=@picks.size {
-        is_passed = if ranked.best is none { other > @picks.size - passed } else { other <= passed }
-        if is_passed { not @holdings.takes_place(team, ranked, other) }
+      if @renumber(ranked, other) <= passed {
+        (if found.has(other) { not @holdings.has_rank(team, ranked, other) })
+          and (if count == 0 { not @holdings.takes_place(team, ranked, other) })
       }
     }
 
-    position = if ranked.best is none { @picks.size - passed } else { passed + 1 }
+    position = @renumber(ranked, passed + 1)
     prove (found.has(position) or conveyed.has(position))
       == @holdings.takes_place(team, ranked, position)
     if not found.has(position) and not conveyed.has(position) { continue }
 
     count += 1
-    prove (count == (ranked.best else ranked.worst)) == @holdings.has_rank(team, ranked, position)
-    if count == (ranked.best else ranked.worst) {
+    prove (count == rank) == @holdings.has_rank(team, ranked, position)
+    if count == rank {
       prove every other in 1..=@picks.size {
         if found.has(other) and @holdings.has_rank(team, ranked, other) { other == position }
       } by {
@@ -132,6 +124,20 @@ fn Round.find_at_rank(self, team: Team, ranked: RankedPick) -> Int? {
   }
 
   none
+}
+
+// Numbers the picks from the end that a rank counts from. That turns a position into such a number,
+// and the number back into the position.
+fn Round.renumber(self, ranked: RankedPick, number: Int) -> Int {
+  proved require 1 <= number <= @picks.size
+
+  if ranked.best is none { @picks.size + 1 - number } else { number }
+}
+
+// How many of the first `passed` picks from that end take a place in `team`'s ranking.
+spec fn Round.places_passed(self, team: Team, ranked: RankedPick, passed: Int) -> Int {
+  start = if ranked.best is none { @picks.size + 1 - passed } else { 1 }
+  @holdings.places(team, ranked, start, start + passed)
 }
 
 fn Round.owns(self, team: Team, position: Int) -> Bool {
