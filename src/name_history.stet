@@ -75,6 +75,16 @@ internal fn NameHistory.record_conveyance(
   take names: List<Team>,
 ) {
   proved require 1 <= position <= @by_pick.size
+  claim @by_pick == (old @by_pick).with_item_at(position - 1, PickNames {
+    stands_for: (old @by_pick)[position - 1].stands_for,
+    traded_as: old names,
+  })
+
+  claim every pair: (Team, Team) {
+    (team, name) = pair
+    is_spent = (old @spent).has(pair) or (team == agreement.from and (old names).has(name))
+    @spent.has(pair) == (is_spent and not (team == agreement.to and (old names).has(name)))
+  }
 
   @spend(agreement.from, names)
   @restore(agreement.to, names)
@@ -91,6 +101,19 @@ internal fn NameHistory.record_swap(
   worse_names: [Team],
 ) {
   proved require 1 <= better < worse <= @by_pick.size
+
+  spec before = old @by_pick
+  spec traded_as = better_names + worse_names
+  claim @by_pick
+    == before
+      .with_item_at(better - 1, PickNames { stands_for: before[worse - 1].stands_for, traded_as })
+      .with_item_at(worse - 1, PickNames { stands_for: before[better - 1].stands_for, traded_as })
+  claim every pair: (Team, Team) {
+    (team, name) = pair
+    is_restored = (team == agreement.to and better_names.has(name))
+      or (team == agreement.from and worse_names.has(name))
+    @spent.has(pair) == ((old @spent).has(pair) and not is_restored)
+  }
 
   @restore(agreement.to, better_names)
   @restore(agreement.from, worse_names)

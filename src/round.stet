@@ -263,9 +263,12 @@ fn Round.convey(edit self, agreement: Agreement, term: Term, given: Offer) {
   claim @holdings == (old @holdings).after_conveying(agreement, term, given.position)
 
   Agreement { from, to, .. } = agreement
-  @names.record_conveyance(agreement, given.position, @names_used(from, given))
+  names = @names_used(from, given)
+  prove names == @holdings.promised_names(from, term, given.position)
+  @names.record_conveyance(agreement, given.position, names)
   pay(edit @picks, edit @ranks, agreement, given.transfer(from, to))
   @holdings = proof_only(@holdings.after_conveying(agreement, term, given.position))
+  prove every pair: (Team, Team) { @holdings.spent.has(pair) == @names.spent.has(pair) }
 }
 
 fn Round.swap(edit self, agreement: Agreement, term: Term, better: Offer, worse: Offer) {
@@ -286,6 +289,10 @@ fn Round.swap(edit self, agreement: Agreement, term: Term, better: Offer, worse:
 // Hands over one side of a payment.
 fn pay(edit picks: List<Pick>, edit ranks: RankHistory, agreement: Agreement, transfer: Transfer) {
   proved require picks.get(transfer.position - 1)?.owner == transfer.from
+  claim picks.size == (old picks).size and every i, pick in old picks {
+    picks[i].origin == pick.origin
+      and picks[i].owner == if i == transfer.position - 1 { transfer.to } else { pick.owner }
+  }
 
   Transfer { position, from, to, swapped_for, .. } = transfer
   move = Move { agreement: agreement.id, date: agreement.date, from, to, swapped_for }

@@ -1,7 +1,12 @@
 // What a single payment leaves each team to give. These are the lemmas behind `Round.apply`.
 part of ledger
 
-pub proof fn conveying_hands_on(before: Holdings, agreement: Agreement, term: Term, position: Int) {
+pub proof fn conveying_hands_on(
+  before: Holdings,
+  agreement: Agreement,
+  term: Term,
+  position: Size,
+) {
   require before.slots.all_distinct(slot => slot.stands_for)
   require before.promised_pick(agreement.from, term) == position
   require before.owns(agreement.from, position)
@@ -25,8 +30,8 @@ pub proof fn swapping_hands_on(
   before: Holdings,
   agreement: Agreement,
   term: Term,
-  better: Int,
-  worse: Int,
+  better: Size,
+  worse: Size,
 ) {
   require before.promised_pick(agreement.from, term) == better
   require before.returned_pick(agreement.to, term) == worse
