@@ -303,16 +303,8 @@ fn Known.check_term(self, agreement: Agreement, term: Term) {
 
   pick_of = term.pick_of else agreement.from
   @check_team(pick_of)
-  if term.pick_among is some(ranked) {
-    if term.pick_of is not none { fail Problem.named_and_ranked }
-    @check_ranked(ranked)
-  }
-
-  if term.swap_among is some(ranked) {
-    if term.swap_for is not none { fail Problem.named_and_ranked }
-    @check_ranked(ranked)
-  }
-
+  @check_ranked(term.pick_among, is_named: term.pick_of is not none)
+  @check_ranked(term.swap_among, is_named: term.swap_for is not none)
   if term.swap_for is some(team) {
     @check_team(team)
     if team == pick_of and term.pick_among is none { fail Problem.swap_for_same_pick }
@@ -328,8 +320,12 @@ fn Known.check_term(self, agreement: Agreement, term: Term) {
   if is_due and not has_order { fail Problem.missing_order(term.year, term.round) }
 }
 
-fn Known.check_ranked(self, ranked: RankedPick) {
-  claim succeeds == @league.allows_ranked(ranked)
+// Checks the group and rank of one side of a term, if it has them.
+fn Known.check_ranked(self, among: Frozen<RankedPick>?, is_named: Bool) {
+  claim succeeds == if among is some(ranked) { not is_named and @league.allows_ranked(ranked) }
+
+  ranked = among else return
+  if is_named { fail Problem.named_and_ranked }
 
   size = ranked.teams.size
   if size < 2 { fail Problem.group_too_small }
