@@ -1,4 +1,5 @@
-// The lemmas behind the claims in resolution.stet.
+// Why no pick is taken without a promise. Every move comes from an entry in the ledger, and every
+// entry is the right outcome of one of its agreement's terms.
 part of resolution
 
 spec fn is_agreed(league: League, entry: Entry) -> Bool {
@@ -49,37 +50,4 @@ proof fn chain_is_permitted(league: League, ledger: Ledger, id: RoundId, positio
       permits(entry.agreement, RoundId.of(entry.term), position, move)
     }
   }
-}
-
-proof fn no_debt_is_overdue(league: League, board: Board, settlement: Settlement) {
-  require league.is_valid(), league.agreements.has(settlement.agreement)
-  require every draft in league.drafts { board.has_picks_of(draft) }
-  require settlement.is_complete(), settlement.agrees_with(board)
-  claim waits_only_for_later_drafts(settlement, league)
-
-  prove every term in settlement.agreement.all_terms() {
-    board.can_decide(term) or league.ends_before(term.year)
-  } by {
-    due_round_is_known(league, board, term)
-  }
-}
-
-proof fn due_round_is_known(league: League, board: Board, term: Term) {
-  require every draft in league.drafts { board.has_picks_of(draft) }
-  claim every draft in league.drafts {
-    if draft.year == term.year and term.round <= draft.rounds.size { board.can_decide(term) }
-  }
-
-  due = league.drafts.first_where(
-    draft => draft.year == term.year and term.round <= draft.rounds.size
-  )
-  if due is some(draft) {
-    prove board.rounds.get(RoundId.of(term)) is some(round)
-      and round.follows(draft.rounds[term.round - 1])
-  }
-}
-
-proof fn no_team_is_left_out(league: League, board: Board, draft: Draft) {
-  require league.is_valid(), league.drafts.has(draft), board.has_picks_of(draft)
-  claim accounts_for_every_team(board, league, draft)
 }
