@@ -1,6 +1,7 @@
 // The record of every term that was tried, and what the board has to look like as a result. Only
 // proofs use it. It states the rules apart from the code that follows them, so keep the two apart.
-part proofs/payments
+part specs/groups
+part proofs/entries, proofs/groups, proofs/payments
 
 import ./agreement { Agreement, Name, RankedPick, Team, Term, Wait }
 import ./board { Draft, RoundId }
@@ -372,79 +373,4 @@ pub spec fn Ledger.calls_for(self, entry: Entry) -> Bool {
 // Says that every term was decided rightly, on just what the entries before it had left.
 pub spec fn Ledger.is_right(self) -> Bool {
   every at, entry in @entries { @before(at).calls_for(entry) }
-}
-
-pub proof fn stays_right(ledger: Ledger, entry: Entry) {
-  require ledger.is_right(), ledger.calls_for(entry)
-  claim ledger.plus([entry]).is_right()
-}
-
-// A new entry changes only its own round.
-pub proof fn only_its_round_changes(ledger: Ledger, entry: Entry, id: RoundId) {
-  spec before = ledger.holdings(id)
-
-  claim ledger.plus([entry]).holdings(id)
-    == if RoundId.of(entry.term) == id { entry.leaves(before) } else { before }
-}
-
-// No two picks that take places in a ranking have the same rank.
-pub proof fn one_pick_per_rank(holdings: Holdings, team: Team, ranked: RankedPick, a: Int, b: Int) {
-  require 1 <= a <= holdings.slots.size, 1 <= b <= holdings.slots.size
-  claim if holdings.takes_place(team, ranked, a)
-      and holdings.has_rank(team, ranked, a)
-      and holdings.takes_place(team, ranked, b)
-      and holdings.has_rank(team, ranked, b) {
-    a == b
-  }
-}
-
-// However a side lists its group, it gives the same pick, under the same names.
-pub proof fn listing_changes_no_side(holdings: Holdings, team: Team, a: RankedPick, b: RankedPick) {
-  require is_same_words(a, b)
-  claim holdings.ranked_pick(team, a) == holdings.ranked_pick(team, b)
-  claim every position: Int {
-    is_permutation(holdings.group_names(team, a, position), holdings.group_names(team, b, position))
-  }
-
-  fixed_alike(holdings.transfers, team, a, b)
-  prove every position: Int {
-    holdings.is_found(team, a, position) == holdings.is_found(team, b, position)
-      and holdings.takes_place(team, a, position) == holdings.takes_place(team, b, position)
-  }
-
-  prove every position in 1..=holdings.slots.size {
-    holdings.has_rank(team, a, position) == holdings.has_rank(team, b, position)
-  } by {
-    places_alike(holdings, team, a, b, 1, position)
-    places_alike(holdings, team, a, b, position + 1, holdings.slots.size + 1)
-  }
-
-  if holdings.pick_at_rank(team, a) is some(first)
-      and holdings.pick_at_rank(team, b) is some(second) {
-    one_pick_per_rank(holdings, team, a, first, second)
-  }
-}
-
-proof fn places_alike(
-  holdings: Holdings,
-  team: Team,
-  a: RankedPick,
-  b: RankedPick,
-  start: Int,
-  end: Int,
-) {
-  require every position in start..end {
-    holdings.takes_place(team, a, position) == holdings.takes_place(team, b, position)
-  }
-
-  claim holdings.places(team, a, start, end) == holdings.places(team, b, start, end)
-  decreases end - start
-
-  if start < end { places_alike(holdings, team, a, b, start, end - 1) }
-}
-
-proof fn fixed_alike(transfers: [Transfer], team: Team, a: RankedPick, b: RankedPick) {
-  claim if is_same_words(a, b) {
-    fixed_pick(transfers, team, a) == fixed_pick(transfers, team, b)
-  }
 }
