@@ -70,7 +70,7 @@ pub data Agreement {
 pub spec fn Agreement.all_terms(self) -> [Term] { @terms + @converts_to }
 
 // Says that `senior` has an earlier date than `junior`, or the same date and is listed first.
-pub spec fn outranks(listed: [Agreement], senior: Agreement, junior: Agreement) -> Bool {
+pub spec fn is_senior(listed: [Agreement], senior: Agreement, junior: Agreement) -> Bool {
   senior.date < junior.date
     or (senior.date == junior.date and appears_before(listed, senior, junior))
 }
@@ -80,7 +80,7 @@ pub fn by_seniority(agreements: [Agreement]) -> List<Agreement> {
   claim is_permutation(result, agreements)
   claim every i in 1..result.size { result[i - 1].date <= result[i].date }
   claim every j, junior in result {
-    every i in 0..j { outranks(agreements, result[i], junior) }
+    every i in 0..j { is_senior(agreements, result[i], junior) }
   }
 
   agreements.sorted_by(agreement => agreement.date)

@@ -1,7 +1,7 @@
 // Everything that a caller provides, and the mistakes in it that are refused.
 import json { Json }
 import time
-import ./agreement { Agreement, Name, RankedPick, RoundNumber, Team, Term, Wait, outranks }
+import ./agreement { Agreement, Name, RankedPick, RoundNumber, Team, Term, Wait, is_senior }
 import ./board { Draft, Forfeit, has_one_per_year }
 
 const max_wait_years = 10
@@ -147,7 +147,7 @@ spec fn League.allows_waits(self, agreement: Agreement) -> Bool {
 
 spec fn League.allows_wait(self, agreement: Agreement, wait: Wait) -> Bool {
   1 <= wait.years <= 10 and any awaited in @agreements {
-    awaited.id == wait.agreement and outranks(@agreements, awaited, agreement)
+    awaited.id == wait.agreement and is_senior(@agreements, awaited, agreement)
   }
 }
 

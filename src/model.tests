@@ -53,9 +53,9 @@ type Model {
 fn Model.new(league: League) -> Model {
   var model = Model {}
   for index, agreement in league.agreements {
-    rank = league.agreements.count(other => other.date < agreement.date)
+    turn = league.agreements.count(other => other.date < agreement.date)
       + league.agreements[..index].count(other => other.date == agreement.date)
-    model.debts.push(Debt { path: [rank], agreement, terms: agreement.terms })
+    model.debts.push(Debt { path: [turn], agreement, terms: agreement.terms })
   }
 
   model.debts.sort_by(debt => debt.path)

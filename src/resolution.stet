@@ -3,7 +3,7 @@
 part specs/drafts, specs/moves, specs/ranks, specs/seniority, specs/waits
 part proofs/drafts, proofs/moves, proofs/ranks, proofs/seniority, proofs/waits
 
-import ./agreement { Agreement, Name, RankedPick, Team, Term, by_seniority, outranks }
+import ./agreement { Agreement, Name, RankedPick, Team, Term, by_seniority, is_senior }
 import ./board { Board, Draft, RoundId }
 import ./league { League }
 import ./ledger {

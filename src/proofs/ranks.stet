@@ -14,12 +14,12 @@ proof fn ranks_are_kept(league: League, ledger: Ledger, settlements: [Settlement
   prove every id: RoundId { keeps_ranks(ledger.entries, id) } by { round_keeps_ranks(ledger, id) }
 }
 
-spec fn is_sound(ledger: Ledger) -> Bool {
+spec fn is_right_without_self_trades(ledger: Ledger) -> Bool {
   ledger.is_right() and every entry in ledger.entries { entry.agreement.from != entry.agreement.to }
 }
 
 proof fn round_keeps_ranks(ledger: Ledger, id: RoundId) {
-  require is_sound(ledger)
+  require is_right_without_self_trades(ledger)
   claim keeps_ranks(ledger.entries, id)
 
   prove every j in 0..ledger.entries.size {
@@ -30,7 +30,7 @@ proof fn round_keeps_ranks(ledger: Ledger, id: RoundId) {
 }
 
 proof fn turns_keep_ranks(ledger: Ledger, id: RoundId, i: Int, j: Int) {
-  require is_sound(ledger), 0 <= i < j < ledger.entries.size
+  require is_right_without_self_trades(ledger), 0 <= i < j < ledger.entries.size
   claim keeps_ranks_between(ledger.entries, id, i, j)
 
   prove every earlier in transfers_of(ledger.entries[i], id) {
@@ -50,7 +50,7 @@ proof fn transfer_keeps_rank(
   earlier: Transfer,
   later: Transfer,
 ) {
-  require is_sound(ledger), 0 <= i < j < ledger.entries.size
+  require is_right_without_self_trades(ledger), 0 <= i < j < ledger.entries.size
   require transfers_of(ledger.entries[i], id).has(earlier)
   require transfers_of(ledger.entries[j], id).has(later)
 

@@ -3,38 +3,44 @@
 part of resolution
 
 // The first `count` agreements by seniority are the same in both leagues.
-proof fn same_ranking(league: League, longer: League, a: [Agreement], b: [Agreement], count: Int) {
+proof fn same_senior_agreements(
+  league: League,
+  longer: League,
+  a: [Agreement],
+  b: [Agreement],
+  count: Int,
+) {
   require league.is_valid(), longer.is_valid(), adds_only_juniors(league, longer)
-  require is_ranked(a, league.agreements), is_ranked(b, longer.agreements)
+  require is_by_seniority(a, league.agreements), is_by_seniority(b, longer.agreements)
   require 0 <= count <= a.size
   claim count <= b.size and a[..count] == b[..count]
 
   if count > 0 {
     at = count - 1
-    same_ranking(league, longer, a, b, at)
-    rank_is_order(a, league.agreements)
+    same_senior_agreements(league, longer, a, b, at)
+    seniors_come_first(a, league.agreements)
     if b.find(a[at]) is some(found) {
       if found > at {
         // Then `b[at]` would be among the first `at` of `a`, and so be in `b` twice.
-        prove league.agreements.has(b[at]) and outranks(league.agreements, b[at], a[at])
+        prove league.agreements.has(b[at]) and is_senior(league.agreements, b[at], a[at])
       }
     }
   }
 }
 
-spec fn is_ranked(ranked: [Agreement], listed: [Agreement]) -> Bool {
-  is_permutation(ranked, listed) and every j, junior in ranked {
-    every i in 0..j { outranks(listed, ranked[i], junior) }
+spec fn is_by_seniority(ordered: [Agreement], listed: [Agreement]) -> Bool {
+  is_permutation(ordered, listed) and every j, junior in ordered {
+    every i in 0..j { is_senior(listed, ordered[i], junior) }
   }
 }
 
-// With unique ids, no two agreements outrank each other, so the senior one always comes first.
-proof fn rank_is_order(ranked: [Agreement], listed: [Agreement]) {
-  require is_ranked(ranked, listed), listed.all_distinct(agreement => agreement.id)
-  claim ranked.all_distinct(agreement => agreement.id)
-  claim every j, junior in ranked {
-    every i, senior in ranked {
-      if outranks(listed, senior, junior) { i < j }
+// With unique ids, no two agreements are senior to each other, so the senior one comes first.
+proof fn seniors_come_first(ordered: [Agreement], listed: [Agreement]) {
+  require is_by_seniority(ordered, listed), listed.all_distinct(agreement => agreement.id)
+  claim ordered.all_distinct(agreement => agreement.id)
+  claim every j, junior in ordered {
+    every i, senior in ordered {
+      if is_senior(listed, senior, junior) { i < j }
     }
   }
 }
@@ -196,7 +202,7 @@ proof fn same_settlements(past: Ledger, a: [Settlement], b: [Settlement]) {
 spec fn answers(resolution: Resolution, league: League) -> Bool {
   Resolution { board, settlements } = resolution
   league.is_valid()
-    and is_ranked(settlements.map(settlement => settlement.agreement), league.agreements)
+    and is_by_seniority(settlements.map(settlement => settlement.agreement), league.agreements)
     and board.ledger == Ledger { drafts: league.drafts, entries: entries_in(settlements) }
     and every settlement in settlements {
       settlement.is_complete() and settlement.agrees_with(board)
@@ -207,13 +213,13 @@ proof fn same_seniors(league: League, longer: League, a: Resolution, b: Resoluti
   require adds_only_juniors(league, longer), answers(a, league), answers(b, longer)
   claim a.settlements.is_prefix_of(b.settlements)
 
-  ranked = a.settlements.map(settlement => settlement.agreement)
-  same_ranking(
+  ordered = a.settlements.map(settlement => settlement.agreement)
+  same_senior_agreements(
     league,
     longer,
-    ranked,
+    ordered,
     b.settlements.map(settlement => settlement.agreement),
-    ranked.size,
+    ordered.size,
   )
   start = Ledger { drafts: league.drafts, entries: [] }
   prove start.plus(entries_in(a.settlements)) == a.board.ledger

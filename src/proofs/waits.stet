@@ -4,7 +4,7 @@ part of resolution
 
 proof fn waits_are_kept(league: League, ledger: Ledger, settlements: [Settlement]) {
   require league.is_valid(), ledger.is_right(), ledger.entries == entries_in(settlements)
-  require is_ranked(settlements.map(settlement => settlement.agreement), league.agreements)
+  require is_by_seniority(settlements.map(settlement => settlement.agreement), league.agreements)
   require every settlement in settlements { settlement.is_complete() }
   claim every settlement in settlements { keeps_its_waits(settlement, settlements) }
 
@@ -27,22 +27,22 @@ spec fn waits_for_seniors(settlements: [Settlement], turn: Int) -> Bool {
 
 proof fn awaited_come_first(league: League, settlements: [Settlement], turn: Int) {
   require league.is_valid(), 0 <= turn < settlements.size
-  require is_ranked(settlements.map(settlement => settlement.agreement), league.agreements)
+  require is_by_seniority(settlements.map(settlement => settlement.agreement), league.agreements)
   claim waits_for_seniors(settlements, turn)
 
-  ranked = settlements.map(settlement => settlement.agreement)
-  rank_is_order(ranked, league.agreements)
-  prove league.agreements.has(ranked[turn])
+  ordered = settlements.map(settlement => settlement.agreement)
+  seniors_come_first(ordered, league.agreements)
+  prove league.agreements.has(ordered[turn])
 }
 
-spec fn are_sound(settlements: [Settlement]) -> Bool {
+spec fn are_distinct_and_complete(settlements: [Settlement]) -> Bool {
   settlements.all_distinct(settlement => settlement.agreement.id)
     and every settlement in settlements { settlement.is_complete() }
 }
 
 proof fn turn_keeps_waits(ledger: Ledger, settlements: [Settlement], turn: Int) {
   require ledger.is_right(), ledger.entries == entries_in(settlements)
-  require are_sound(settlements), waits_for_seniors(settlements, turn)
+  require are_distinct_and_complete(settlements), waits_for_seniors(settlements, turn)
   claim keeps_its_waits(settlements[turn], settlements)
 
   own = settlements[turn].entries()
@@ -53,7 +53,7 @@ proof fn turn_keeps_waits(ledger: Ledger, settlements: [Settlement], turn: Int) 
 
 proof fn entry_keeps_wait(ledger: Ledger, settlements: [Settlement], turn: Int, at: Int) {
   require ledger.is_right(), ledger.entries == entries_in(settlements)
-  require are_sound(settlements), waits_for_seniors(settlements, turn)
+  require are_distinct_and_complete(settlements), waits_for_seniors(settlements, turn)
   require 0 <= at < settlements[turn].entries().size
 
   spec entry = settlements[turn].entries()[at]
@@ -95,7 +95,7 @@ proof fn others_change_no_delivery(first: [Entry], rest: [Entry], id: Name) {
 
 // The ledger's deliveries are just those that the settlements report.
 proof fn deliveries_are_reported(settlements: [Settlement], id: Name, year: Int) {
-  require are_sound(settlements)
+  require are_distinct_and_complete(settlements)
   claim was_delivered_by(settlements, id, year)
     == (delivery_year(entries_in(settlements), id) is some(delivery) and delivery <= year)
   decreases settlements.size

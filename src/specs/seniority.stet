@@ -2,13 +2,13 @@
 // not on that function, and proofs/seniority.stet says why.
 part of resolution
 
-// Says that `longer` has the drafts and agreements of `league`, ranked the same way, and that any
+// Says that `longer` has the drafts and agreements of `league`, ordered the same way, and that any
 // others are junior to them all. Those may be listed anywhere.
 pub spec fn adds_only_juniors(league: League, longer: League) -> Bool {
   longer.drafts == league.drafts and every agreement in league.agreements {
     longer.agreements.has(agreement) and every other in longer.agreements {
-      if outranks(longer.agreements, other, agreement) {
-        league.agreements.has(other) and outranks(league.agreements, other, agreement)
+      if is_senior(longer.agreements, other, agreement) {
+        league.agreements.has(other) and is_senior(league.agreements, other, agreement)
       }
     }
   }
