@@ -1,5 +1,6 @@
 // The pick that a group and rank come to mean for a team that has traded under them.
 import ./agreement { Agreement, RankedPick, Team, Term }
+import ./answers { debts_of }
 import ./board { Draft }
 import ./league { League }
 import ./obligation { Attempt }
@@ -264,7 +265,7 @@ fn offers_in(agreement: Agreement, attempt: Attempt) -> List<Offer> {
 // The offers of each term that was tried, in order.
 fn turns_of(league: League) -> List<List<Offer>> {
   resolve(league).settlements.flat_map(settlement => {
-    debts = [settlement.original] + settlement.replacements
+    debts = debts_of(settlement)
     debts.flat_map(debt => debt.attempts.map(attempt => offers_in(settlement.agreement, attempt)))
   })
 }

@@ -2,6 +2,7 @@
 // through all the years. The model lives through one draft at a time, as a league office does, with
 // a queue of open debts.
 import ./agreement { Agreement, RankedPick, Team, Term, Wait }
+import ./answers { debts_of }
 import ./board { Draft }
 import ./league { League }
 import ./resolution { Resolution, resolve }
@@ -256,7 +257,7 @@ fn summary(result: Resolution) -> List<Text> {
   }
 
   for settlement in result.settlements {
-    for debt in [settlement.original] + settlement.replacements {
+    for debt in debts_of(settlement) {
       lines.push("{settlement.agreement.id} {debt.status.name} {debt.remaining.size}")
     }
   }
@@ -297,8 +298,8 @@ test "holding another draft changes only the debts that were carried forward" (s
   league = small.each_league()
   settlements = resolve(league).settlements
   for index, earlier in resolve(League { ..league, drafts: league.drafts[..1] }).settlements {
-    debts = [settlements[index].original] + settlements[index].replacements
-    for at, debt in [earlier.original] + earlier.replacements {
+    debts = debts_of(settlements[index])
+    for at, debt in debts_of(earlier) {
       if debt.status == :carried_forward {
         expect debts[at].attempts.first_items(debt.attempts.size) == debt.attempts
       } else {

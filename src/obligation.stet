@@ -14,6 +14,9 @@ pub data Obligation { status: Status, attempts: List<Attempt>, remaining: List<T
 // `converts_to`.
 pub data Settlement { agreement: Agreement, original: Obligation, replacements: List<Obligation> }
 
+// The original debt, and then its replacements.
+internal spec fn Settlement.debts(self) -> [Obligation] { [@original] + @replacements }
+
 // Says that an obligation's record leaves none of its terms unexplained.
 pub spec fn Obligation.accounts_for(self, terms: [Term]) -> Bool {
   tried = @attempts.size

@@ -1,5 +1,6 @@
 // The names under which a team can give a pick that it got by trade.
 import ./agreement { Agreement, Name, Team, Term }
+import ./answers { debts_of }
 import ./board { Draft }
 import ./league { League }
 import ./report { report }
@@ -131,7 +132,7 @@ test "a team that's just been paid has a pick under each of the term's names" (s
   var league = League { ..whole, agreements: [] }
   for settlement in resolve(whole).settlements {
     league.agreements.push(settlement.agreement)
-    debts = [settlement.original] + settlement.replacements
+    debts = debts_of(settlement)
     paid = debts.last_where(debt => debt.status == :delivered) else continue
     term = paid.attempts[paid.attempts.size - 1].term
     Agreement { from, to, .. } = settlement.agreement

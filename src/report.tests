@@ -1,4 +1,5 @@
 import ./agreement { Team }
+import ./answers { debts_of }
 import ./board { Draft }
 import ./league { League }
 import ./resolution { resolve }
@@ -137,7 +138,7 @@ test "a report has each debt's status, and a line for each of its terms" (small:
   var lines = (section else "").lines()
   for settlement in resolution.settlements {
     expect lines[0].starts_with("  {settlement.agreement.id} (")
-    for debt in [settlement.original] + settlement.replacements {
+    for debt in debts_of(settlement) {
       expect lines.remove(0).ends_with(": " + debt.status.name.replace("_", " "))
       for term in debt.attempts.map(attempt => attempt.term) + debt.remaining {
         pick_of = term.pick_of else settlement.agreement.from

@@ -1,4 +1,5 @@
 import ./agreement { Agreement, Name, Team, Term }
+import ./answers { debts_of }
 import ./board { Draft, RoundId }
 import ./samples { first_round, trade }
 import ./small_league { SmallLeague }
@@ -108,7 +109,7 @@ fn expect_each_pick_spent_once(result: Resolution, id: RoundId) {
   var spent = List<(Team, Team)>()
   for settlement in result.settlements {
     Agreement { from, to, .. } = settlement.agreement
-    for debt in [settlement.original] + settlement.replacements {
+    for debt in debts_of(settlement) {
       Attempt { term, outcome } = debt.attempts.last() else continue
       if RoundId.of(term) != id or not outcome.is_payment() { continue }
 

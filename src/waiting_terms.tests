@@ -1,5 +1,6 @@
 // Leagues in which a term waits for another agreement to be delivered.
 import ./agreement { Agreement, Term }
+import ./answers { debts_of }
 import ./board { Draft }
 import ./league { League }
 import ./report { report }
@@ -254,7 +255,7 @@ test "the report blames a wait exactly when it isn't met, by the right year" (sm
   }
 
   for settlement in result.settlements {
-    for debt in [settlement.original] + settlement.replacements {
+    for debt in debts_of(settlement) {
       for attempt in debt.attempts {
         wait = attempt.term.after else continue
         by_year = attempt.term.year - wait.years

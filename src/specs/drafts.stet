@@ -3,7 +3,7 @@
 part of resolution
 
 spec fn waits_only_for_later_drafts(settlement: Settlement, league: League) -> Bool {
-  every debt in [settlement.original] + settlement.replacements {
+  every debt in settlement.debts() {
     every term in debt.remaining { league.ends_before(term.year) }
   }
 }

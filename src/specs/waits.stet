@@ -27,7 +27,7 @@ spec fn is_true_to_wait(settlements: [Settlement], term: Term, outcome: Outcome)
 }
 
 spec fn keeps_its_waits(settlement: Settlement, settlements: [Settlement]) -> Bool {
-  every debt in [settlement.original] + settlement.replacements {
+  every debt in settlement.debts() {
     every attempt in debt.attempts { is_true_to_wait(settlements, attempt.term, attempt.outcome) }
   }
 }
