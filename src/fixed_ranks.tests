@@ -6,14 +6,13 @@ import ./league { League }
 import ./obligation { Attempt }
 import ./ranked_picks { report_on }
 import ./resolution { resolve }
-import ./samples { among, best, first_round, trade, worst }
+import ./samples { among, best, own_pick, pick_of, swap_for, trade, worst }
 import ./small_league { SmallLeague }
 
 const drafts: List<Draft> = [Draft { year: 2027, rounds: [["ATL", "BOS", "CHI", "DEN", "MIA"]] }]
-const own_pick = first_round(2027)
 
 // BOS takes ATL's #1 for its own #2.
-const the_swap = trade("swap", "ATL", "BOS", [Term { ..own_pick, swap_for: "BOS" }])
+const the_swap = trade("swap", "ATL", "BOS", [swap_for("BOS")])
 
 fn the_best() -> Term { among(best(1, "ATL/BOS")) }
 fn the_worst() -> Term { among(worst(1, "ATL/BOS")) }
@@ -56,7 +55,7 @@ test "the best means the pick that a swap won under it, and then the one that co
     trade("buy", "ATL", "CHI", [own_pick]),
     trade("win-best", "BOS", "CHI", [Term { ..the_best(), swap_for: "CHI" }]),
     trade("guarded", "CHI", "DEN", [Term { ..among(best(1, "BOS/ATL")), protected_top: 1 }]),
-    trade("lose-it", "CHI", "MIA", [Term { ..own_pick, swap_for: "MIA" }]),
+    trade("lose-it", "CHI", "MIA", [swap_for("MIA")]),
     trade("sell-best", "CHI", "DEN", [the_best()]),
   ])
 
@@ -91,7 +90,7 @@ test "the best that's promised again pays only once the team has that very pick 
     trade("sell-best", "BOS", "DEN", [the_best()]),
     trade("buy", "ATL", "BOS", [own_pick]),
     trade("again", "BOS", "MIA", [the_best()]),
-    trade("buy-back", "DEN", "BOS", [Term { ..own_pick, pick_of: "BOS" }]),
+    trade("buy-back", "DEN", "BOS", [pick_of("BOS")]),
     trade("third-time", "BOS", "CHI", [among(best(1, "BOS/ATL"))]),
   ])
 
@@ -190,13 +189,13 @@ test "a pick that one rank means is counted for the others, even if no name find
 test "the worst finds nothing once the group's only pick is sold, however it's listed" {
   group = each("ATL/BOS", "BOS/ATL")
   text = report_on(drafts, [
-    trade("first-swap", "BOS", "CHI", [Term { ..own_pick, swap_for: "CHI" }]),
+    trade("first-swap", "BOS", "CHI", [swap_for("CHI")]),
     trade("buy", "CHI", "BOS", [own_pick]),
-    trade("second-swap", "ATL", "BOS", [Term { ..own_pick, swap_for: "BOS" }]),
+    trade("second-swap", "ATL", "BOS", [swap_for("BOS")]),
     trade("sell-best", "BOS", "DEN", [among(best(1, group))]),
     trade("sell-worst", "BOS", "MIA", [among(worst(1, group))]),
     trade("sell-own", "BOS", "ATL", [own_pick]),
-    trade("sell-chi", "BOS", "CHI", [Term { ..own_pick, pick_of: "CHI" }]),
+    trade("sell-chi", "BOS", "CHI", [pick_of("CHI")]),
   ])
 
   expect text.replace(group, "ATL/BOS") == """

@@ -1,4 +1,4 @@
-import ./samples { best, day, first_round, trade, waiting, worst }
+import ./samples { best, day, first_round, own_pick, pick_of, swap_for, trade, waiting, worst }
 
 fn valid_league() -> League {
   League {
@@ -78,16 +78,15 @@ test "mistakes in an agreement" {
   expect verdict(league => league.agreements[0].to = "A")
     == "agreement t: a team can't trade with itself"
   expect verdict(league => league.agreements[0].terms.clear()) == "agreement t: it has no terms"
-  expect verdict_on(Term { ..first_round(2027), swap_for: "A" })
-    == "agreement t: a pick can't be swapped for itself"
+  expect verdict_on(swap_for("A")) == "agreement t: a pick can't be swapped for itself"
 }
 
 test "every team that an agreement names has to exist" {
   unknown = "agreement t: X isn't one of the teams"
   expect verdict(league => league.agreements[0].from = "X") == unknown
   expect verdict(league => league.agreements[0].to = "X") == unknown
-  expect verdict_on(Term { ..first_round(2027), pick_of: "X" }) == unknown
-  expect verdict_on(Term { ..first_round(2027), swap_for: "X" }) == unknown
+  expect verdict_on(pick_of("X")) == unknown
+  expect verdict_on(swap_for("X")) == unknown
 }
 
 test "a debt never goes back in time" {
@@ -149,8 +148,7 @@ test "a protection counts within its round" {
 
 // Tries it on each side of a term.
 fn verdict_on_rank(ranked: Frozen<RankedPick>) -> Text {
-  own = first_round(2027)
-  verdict_on(each(Term { ..own, pick_among: ranked }, Term { ..own, swap_among: ranked }))
+  verdict_on(each(Term { ..own_pick, pick_among: ranked }, Term { ..own_pick, swap_among: ranked }))
 }
 
 test "a group has two or more of the teams, once each" {

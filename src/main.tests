@@ -2,7 +2,7 @@
 import server/scenarios { CommandResult, run_command, start_command }
 import ./agreement { Agreement, Team, Term }
 import ./board { Draft }
-import ./samples { first_round, trade, waiting }
+import ./samples { first_round, pick_of, swap_for, trade, waiting }
 
 const example: Str = embed "../examples/league.json"
 const example_report: Str = embed "../examples/report.txt"
@@ -80,7 +80,7 @@ test "agreements take their turns by date, and then as they're listed" with scen
   league = league_of([
     trade("zeta", "ATL", "BOS", [first_round(2027)], "2026-02-05"),
     trade("alpha", "ATL", "CHI", [first_round(2027)], "2026-02-05"),
-    trade("too-soon", "BOS", "DEN", [Term { ..first_round(2027), pick_of: "ATL" }], "2025-07-01"),
+    trade("too-soon", "BOS", "DEN", [pick_of("ATL")], "2025-07-01"),
   ])
 
   stdout = """
@@ -148,7 +148,7 @@ test "columns line up, whatever the width of a position or a name" with scenario
 
 test "a swap right with nothing to give back converts, ahead of a junior" with scenarios {
   second = Term { year: 2027, round: 2 }
-  swap_right = Term { ..first_round(2027), swap_for: "BOS" }
+  swap_right = swap_for("BOS")
   agreements: List<Agreement> = [
     trade("sold", "BOS", "CHI", [first_round(2027)], "2025-01-01"),
     Agreement { ..trade("right", "ATL", "BOS", [swap_right], "2025-02-01"), converts_to: [second] },
@@ -186,10 +186,10 @@ test "a swap right with nothing to give back converts, ahead of a junior" with s
 
 test "a name gives the pick in its place, and not the one bought under it" with scenarios {
   league = league_of([
-    trade("swap", "ATL", "BOS", [Term { ..first_round(2027), swap_for: "BOS" }], "2025-01-01"),
-    trade("as-atl", "BOS", "CHI", [Term { ..first_round(2027), pick_of: "ATL" }], "2025-02-01"),
-    trade("as-bos", "ATL", "CHI", [Term { ..first_round(2027), pick_of: "BOS" }], "2025-03-01"),
-    trade("onward", "CHI", "DEN", [Term { ..first_round(2027), pick_of: "ATL" }], "2025-04-01"),
+    trade("swap", "ATL", "BOS", [swap_for("BOS")], "2025-01-01"),
+    trade("as-atl", "BOS", "CHI", [pick_of("ATL")], "2025-02-01"),
+    trade("as-bos", "ATL", "CHI", [pick_of("BOS")], "2025-03-01"),
+    trade("onward", "CHI", "DEN", [pick_of("ATL")], "2025-04-01"),
   ])
 
   stdout = """

@@ -5,7 +5,7 @@ import ./board { Draft }
 import ./league { League }
 import ./report { report }
 import ./resolution { resolve }
-import ./samples { first_round, trade }
+import ./samples { pick_of, trade }
 import ./small_league { SmallLeague }
 
 const four_teams: List<Team> = ["ATL", "BOS", "CHI", "DEN"]
@@ -17,21 +17,17 @@ fn report_on(teams: List<Team>, take agreements: List<Agreement>) -> Text {
   report(resolve(League { teams, drafts: [Draft { year: 2027, rounds: [teams] }], agreements }))
 }
 
-fn promise(id: Name, from: Team, to: Team, protected_top: Size = 0) -> Agreement {
-  trade(id, from, to, [Term { ..first_round(2027, protected_top), pick_of: "ATL" }])
-}
-
 fn swap_right(id: Name, from: Team, to: Team) -> Agreement {
-  trade(id, from, to, [Term { ..first_round(2027), pick_of: "ATL", swap_for: to }])
+  trade(id, from, to, [Term { ..pick_of("ATL"), swap_for: to }])
 }
 
 test "the winner of a second swap passes the pick on, once, under the name that it won it by" {
   text = report_on(four_teams, [
     swap_right("first-swap", "ATL", "BOS"),
     swap_right("second-swap", "ATL", "CHI"),
-    promise("passed-on", "CHI", "DEN"),
-    promise("again", "CHI", "BOS"),
-    promise("onward", "DEN", "BOS"),
+    trade("passed-on", "CHI", "DEN", [pick_of("ATL")]),
+    trade("again", "CHI", "BOS", [pick_of("ATL")]),
+    trade("onward", "DEN", "BOS", [pick_of("ATL")]),
   ])
 
   expect text == """
@@ -60,8 +56,8 @@ test "the loser of a swap passes on the pick that came back, and protections go 
   text = report_on(four_teams, [
     swap_right("first-swap", "ATL", "BOS"),
     swap_right("second-swap", "BOS", "CHI"),
-    promise("guarded", "BOS", "DEN", protected_top: 3),
-    promise("passed-on", "BOS", "DEN", protected_top: 2),
+    trade("guarded", "BOS", "DEN", [Term { ..pick_of("ATL"), protected_top: 3 }]),
+    trade("passed-on", "BOS", "DEN", [Term { ..pick_of("ATL"), protected_top: 2 }]),
   ])
 
   expect text == """
@@ -89,9 +85,9 @@ test "a team with two picks that it got under one name gives the earlier, and on
     swap_right("first-swap", "ATL", "BOS"),
     swap_right("second-swap", "ATL", "CHI"),
     swap_right("third-swap", "ATL", "DEN"),
-    promise("sold", "DEN", "CHI"),
-    promise("passed-on", "CHI", "LAC"),
-    promise("again", "CHI", "BOS"),
+    trade("sold", "DEN", "CHI", [pick_of("ATL")]),
+    trade("passed-on", "CHI", "LAC", [pick_of("ATL")]),
+    trade("again", "CHI", "BOS", [pick_of("ATL")]),
   ])
 
   expect text == """
@@ -119,10 +115,10 @@ test "a team with two picks that it got under one name gives the earlier, and on
     """
 }
 
-// Adds a promise of `pick_of`'s pick that's junior to all the others, and says whether it's paid.
-fn can_give(league: League, team: Team, pick_of: Team) -> Bool {
+// Adds a promise of `name`'s pick that's junior to all the others, and says whether it's paid.
+fn can_give(league: League, team: Team, name: Team) -> Bool {
   other = league.teams.first_where(each => each != team) else panic("a trade has two teams")
-  probe = trade("probe", team, other, [Term { ..first_round(2027), pick_of }], date: "2026-12-31")
+  probe = trade("probe", team, other, [pick_of(name)], date: "2026-12-31")
   settlements = resolve(League { ..league, agreements: league.agreements + [probe] }).settlements
   settlements.last()?.original.status == :delivered
 }
@@ -136,11 +132,11 @@ test "a team that's just been paid has a pick under each of the term's names" (s
     paid = debts.last_where(debt => debt.status == :delivered) else continue
     term = paid.attempts[paid.attempts.size - 1].term
     Agreement { from, to, .. } = settlement.agreement
-    pick_of = term.pick_of else from
-    expect can_give(league, to, pick_of)
-    if term.swap_for is some(swap_for) {
-      expect can_give(league, to, swap_for)
-      expect can_give(league, from, pick_of) and can_give(league, from, swap_for)
+    promised = term.pick_of else from
+    expect can_give(league, to, promised)
+    if term.swap_for is some(returned) {
+      expect can_give(league, to, returned)
+      expect can_give(league, from, promised) and can_give(league, from, returned)
     }
   }
 }

@@ -4,9 +4,7 @@ import ./board { Draft }
 import ./league { League }
 import ./report { report }
 import ./resolution { resolve }
-import ./samples { among, best, day, first_round, trade, worst }
-
-const own_pick = first_round(2027)
+import ./samples { among, best, day, first_round, own_pick, swap_for, trade, worst }
 
 // The agreements are a month apart.
 pub fn report_on(drafts: List<Draft>, take agreements: List<Agreement>) -> Text {
@@ -68,7 +66,7 @@ test "a pick that's protected at home or sold by name is left out of the ranking
 test "after a swap, each team ranks only the one pick that it holds" {
   drafts: List<Draft> = [Draft { year: 2027, rounds: [["ATL", "CHI", "BOS", "DEN", "MIA"]] }]
   text = report_on(drafts, [
-    trade("swap", "ATL", "BOS", [Term { ..own_pick, swap_for: "BOS" }]),
+    trade("swap", "ATL", "BOS", [swap_for("BOS")]),
     trade("counted-once", "BOS", "MIA", [among(best(2, "ATL/BOS"))]),
     trade("worse-half", "ATL", "CHI", [among(worst(1, "ATL/BOS"))]),
     trade("better-half", "BOS", "DEN", [among(best(1, "ATL/BOS"))]),

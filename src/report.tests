@@ -3,7 +3,7 @@ import ./answers { debts_of }
 import ./board { Draft }
 import ./league { League }
 import ./resolution { resolve }
-import ./samples { first_round, trade, waiting, worst }
+import ./samples { first_round, own_pick, pick_of, swap_for, trade, waiting, worst }
 import ./small_league { SmallLeague }
 
 fn report_on(agreements: List<Agreement>) -> Text {
@@ -16,12 +16,11 @@ test "an empty league" {
 }
 
 test "a report with every outcome and every status" {
-  own = first_round(2027)
   text = report_on([
-    trade("t1", "A", "B", [Term { ..own, swap_for: "B" }]),
-    trade("t2", "A", "C", [own]),
-    trade("t3", "A", "D", [own, Term { ..own, pick_of: "C" }]),
-    trade("t4", "D", "C", [Term { ..own, swap_for: "C" }, first_round(2028, 1), first_round(2029)]),
+    trade("t1", "A", "B", [swap_for("B")]),
+    trade("t2", "A", "C", [own_pick]),
+    trade("t3", "A", "D", [own_pick, pick_of("C")]),
+    trade("t4", "D", "C", [swap_for("C"), first_round(2028, 1), first_round(2029)]),
     Agreement { ..trade("t5", "C", "D", [first_round(2027, 3)]), converts_to: [first_round(2028)] },
   ])
 

@@ -1,7 +1,7 @@
-import ./agreement { Agreement, Name, Team, Term }
+import ./agreement { Agreement, Team, Term }
 import ./answers { debts_of }
 import ./board { Draft, RoundId }
-import ./samples { first_round, trade }
+import ./samples { first_round, pick_of, swap_for, trade }
 import ./small_league { SmallLeague }
 
 // Resolves the drafts of 2027 and 2028, in which the order of both rounds is always A, B, C.
@@ -59,19 +59,15 @@ test "a debt that's due in a draft with no order is refused, and not carried pas
 }
 
 // B swaps its #2 for A's #1.
-const swap_up = trade("swap", "A", "B", [Term { ..first_round(2027), swap_for: "B" }])
-
-fn first_of(pick_of: Team, id: Name, from: Team, to: Team) -> Agreement {
-  trade(id, from, to, [Term { ..first_round(2027), pick_of }])
-}
+const swap_up = trade("swap", "A", "B", [swap_for("B")])
 
 test "a pick that's promised twice is paid once, even by a team that holds both swapped picks" {
   result = resolved([
     swap_up,
-    first_of("A", "bought", "A", "B"),
-    first_of("A", "senior", "B", "C"),
-    first_of("A", "junior", "B", "C"),
-    first_of("B", "own", "B", "A"),
+    trade("bought", "A", "B", [pick_of("A")]),
+    trade("senior", "B", "C", [pick_of("A")]),
+    trade("junior", "B", "C", [pick_of("A")]),
+    trade("own", "B", "A", [pick_of("B")]),
   ])
 
   expect result.settlements[3].original.attempts[0].outcome == :not_held("B", "A")
@@ -82,9 +78,9 @@ test "a pick that's promised twice is paid once, even by a team that holds both 
 test "a pick that's promised twice is paid once, even if the other swapped pick arrives between" {
   result = resolved([
     swap_up,
-    first_of("A", "senior", "A", "C"),
-    first_of("B", "bought", "B", "A"),
-    first_of("A", "junior", "A", "C"),
+    trade("senior", "A", "C", [pick_of("A")]),
+    trade("bought", "B", "A", [pick_of("B")]),
+    trade("junior", "A", "C", [pick_of("A")]),
   ])
 
   expect result.settlements[3].original.attempts[0].outcome == :not_held("A", "A")
@@ -94,9 +90,9 @@ test "a pick that's promised twice is paid once, even if the other swapped pick 
 test "a team that's paid a swapped pick again can pass it on again" {
   result = resolved([
     swap_up,
-    first_of("A", "out", "B", "C"),
-    first_of("A", "back", "C", "B"),
-    first_of("A", "out again", "B", "C"),
+    trade("out", "B", "C", [pick_of("A")]),
+    trade("back", "C", "B", [pick_of("A")]),
+    trade("out again", "B", "C", [pick_of("A")]),
   ])
 
   expect result.owners() == "CAC ABC ABC ABC"
@@ -113,15 +109,15 @@ fn expect_each_pick_spent_once(result: Resolution, id: RoundId) {
       Attempt { term, outcome } = debt.attempts.last() else continue
       if RoundId.of(term) != id or not outcome.is_payment() { continue }
 
-      pick_of = term.pick_of else from
-      expect not spent.has((from, pick_of))
-      spent.retain(each => each != (to, pick_of))
+      promised = term.pick_of else from
+      expect not spent.has((from, promised))
+      spent.retain(each => each != (to, promised))
       if outcome is :conveyed(position) {
         spent.retain(each => each != (to, names[position - 1]))
-        spent.push((from, pick_of))
-      } else if outcome is :swapped(position, offered) and term.swap_for is some(swap_for) {
-        expect not spent.has((to, swap_for))
-        spent.retain(each => each != (from, swap_for))
+        spent.push((from, promised))
+      } else if outcome is :swapped(position, offered) and term.swap_for is some(returned) {
+        expect not spent.has((to, returned))
+        spent.retain(each => each != (from, returned))
         names.swap(position - 1, offered - 1)
       }
     }
@@ -135,7 +131,8 @@ test "no team pays twice with a pick that it got once" (small: SmallLeague) {
 
 test "a swap right converts if its holder has traded away the pick that it would give back" {
   convertible = Agreement { ..swap_up, converts_to: [Term { year: 2028, round: 2 }] }
-  expect resolved([first_of("B", "sold", "B", "C"), convertible]).owners() == "ACC ABC ABC BBC"
+  expect resolved([trade("sold", "B", "C", [pick_of("B")]), convertible]).owners()
+    == "ACC ABC ABC BBC"
 }
 
 test "an agreement from the last day of a year can claim that year's draft, if that's undated" {

@@ -1,5 +1,5 @@
 import ./rank_history { is_same_history }
-import ./samples { among, best, first_round, trade, worst }
+import ./samples { among, best, first_round, own_pick, pick_of, swap_for, trade, worst }
 
 fn abcd() -> Round { Round(["A", "B", "C", "D"]) }
 fn Round.owners(self) -> Text { @picks.map(pick => pick.owner[..]).join("") }
@@ -8,8 +8,6 @@ fn Round.owners(self) -> Text { @picks.map(pick => pick.owner[..]).join("") }
 pub fn is_same_round(a: Round, b: Round) -> Bool {
   a.picks == b.picks and a.names == b.names and is_same_history(a.ranks, b.ranks)
 }
-
-const own_pick = first_round(2027)
 
 test "a pick at or above the protection's edge stays home" {
   var round = abcd()
@@ -39,10 +37,9 @@ test "a second claim gets what the first one's protection leaves" {
 
 test "a team can pass on another's pick only once it holds it" {
   var round = abcd()
-  pick_of_a = Term { ..own_pick, pick_of: "A" }
-  expect round.apply(trade("too soon", "B", "D"), pick_of_a) == :not_held("B", "A")
+  expect round.apply(trade("too soon", "B", "D"), pick_of("A")) == :not_held("B", "A")
   expect round.apply(trade("first", "A", "B"), own_pick) == :conveyed(1)
-  expect round.apply(trade("second", "B", "C"), pick_of_a) == :conveyed(1)
+  expect round.apply(trade("second", "B", "C"), pick_of("A")) == :conveyed(1)
   expect round.owners() == "CBCD"
   expect round.picks[0].chain.map(move => move.agreement) == ["first", "second"]
 }
@@ -51,8 +48,6 @@ test "a team with no pick in the round has nothing to give" {
   var round = Round(["B", "C"])
   expect round.apply(trade("t", "A", "B"), own_pick) == :not_held("A", "A")
 }
-
-fn swap_for(team: Team) -> Term { Term { ..own_pick, swap_for: team } }
 
 test "a swap is used only if it gets the better pick" {
   var round = abcd()
@@ -85,7 +80,7 @@ test "later claims get the pick that a swap leaves, and protections go by that p
 test "the winner of a swap can pass the pick on under either name" {
   var round = abcd()
   expect round.apply(trade("swap", "A", "B"), swap_for("B")) == :swapped(1, 2)
-  term = Term { ..own_pick, pick_of: each("A", "B") }
+  term = pick_of(each("A", "B"))
   expect round.apply(trade("on", "B", "C"), term) == :conveyed(1)
 }
 
@@ -102,7 +97,7 @@ test "a team that holds both swapped picks passes on the one that it got under t
   expect round.apply(trade("swap", "A", "B"), swap_for("B")) == :swapped(1, 2)
   expect round.apply(trade("from A", "A", "C"), own_pick) == :conveyed(2)
   expect round.apply(trade("from B", "B", "C"), own_pick) == :conveyed(1)
-  expect round.apply(trade("on", "C", "D"), Term { ..own_pick, pick_of: "A" }) == :conveyed(2)
+  expect round.apply(trade("on", "C", "D"), pick_of("A")) == :conveyed(2)
 }
 
 // Leaves C with #2, which is B's by origin, stands for C's, and was last traded as A's and C's.
@@ -121,25 +116,21 @@ test "a swap's holder can give back a pick under the name that it was last trade
 test "a pick keeps only the names in the term that last moved it" {
   var round = after_two_swaps()
   expect round.apply(trade("as C's", "C", "D"), own_pick) == :conveyed(2)
-  expect round.apply(trade("as A's", "D", "E"), Term { ..own_pick, pick_of: "A" })
-    == :not_held("D", "A")
+  expect round.apply(trade("as A's", "D", "E"), pick_of("A")) == :not_held("D", "A")
 }
 
 test "a name from a trade gives way to the pick that stands for it, even if that's later" {
   var round = after_two_swaps()
   expect round.apply(trade("bought", "A", "C"), own_pick) == :conveyed(3)
-  expect round.apply(trade("on", "C", "D"), Term { ..own_pick, pick_of: "A" }) == :conveyed(3)
+  expect round.apply(trade("on", "C", "D"), pick_of("A")) == :conveyed(3)
 }
 
 test "a name from a trade gives way to the original, even if that's later" {
   var round = after_two_swaps()
-  pick_of_b = Term { ..own_pick, pick_of: "B" }
   expect round.apply(trade("third", "B", "D"), swap_for("D")) == :swapped(1, 4)
   expect round.apply(trade("bought", "C", "D"), own_pick) == :conveyed(2)
-  expect round.apply(trade("on", "D", "E"), pick_of_b) == :conveyed(2)
+  expect round.apply(trade("on", "D", "E"), pick_of("B")) == :conveyed(2)
 }
-
-fn pick_of(team: Team) -> Term { Term { ..own_pick, pick_of: team } }
 
 // Leaves A with its own #1, B's #2 and C's #3.
 fn a_holds_three() -> Round {

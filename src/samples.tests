@@ -8,6 +8,13 @@ pub fn first_round(year: Int, protected_top: Size = 0) -> Term {
   Term { year, round: 1, protected_top }
 }
 
+// These four terms are for the first round of 2027.
+pub const own_pick = first_round(2027)
+
+pub fn pick_of(team: Team) -> Term { Term { ..own_pick, pick_of: team } }
+pub fn swap_for(team: Team) -> Term { Term { ..own_pick, swap_for: team } }
+pub fn among(ranked: Frozen<RankedPick>) -> Term { Term { ..own_pick, pick_among: ranked } }
+
 pub fn trade(
   id: Name,
   from: Team,
@@ -25,10 +32,6 @@ pub fn best(rank: Int, group: Str) -> Frozen<RankedPick> {
 
 pub fn worst(rank: Int, group: Str) -> Frozen<RankedPick> {
   Frozen.of(RankedPick { teams: group.split('/').map(team => team), worst: rank })
-}
-
-pub fn among(ranked: Frozen<RankedPick>) -> Term {
-  Term { ..first_round(2027), pick_among: ranked }
 }
 
 pub fn waiting(term: Term, years: Int, agreement: Name) -> Term {

@@ -5,7 +5,7 @@ import ./board { Draft }
 import ./league { League }
 import ./report { report }
 import ./resolution { resolve }
-import ./samples { first_round, trade, waiting, worst }
+import ./samples { first_round, swap_for, trade, waiting, worst }
 import ./small_league { SmallLeague }
 
 // There's a draft for each order, from 2027 on, as in "ATL BOS CHI". A slash begins another round.
@@ -149,7 +149,7 @@ test "a swap that was used is a delivery, between any teams and wherever it's li
     ["BOS ATL CHI", "ATL BOS CHI"],
     [
       trade("tanaka", "ATL", "BOS", [waiting(swap_right, 1, "reyes")], "2026-02-05"),
-      trade("reyes", "BOS", "CHI", [Term { ..first_round(2027), swap_for: "CHI" }], "2025-07-01"),
+      trade("reyes", "BOS", "CHI", [swap_for("CHI")], "2025-07-01"),
     ],
   )
 
@@ -236,7 +236,7 @@ test "a swap that wasn't used is no delivery" {
   text = report_on(
     ["CHI BOS ATL", "ATL BOS CHI"],
     [
-      trade("reyes", "BOS", "CHI", [Term { ..first_round(2027), swap_for: "CHI" }]),
+      trade("reyes", "BOS", "CHI", [swap_for("CHI")]),
       tanaka([waiting(first_round(2028), 1, "reyes")]),
     ],
   )
