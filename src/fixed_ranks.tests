@@ -1,15 +1,13 @@
 // The pick that a group and rank come to mean for a team that has traded under them.
 import ./agreement { Agreement, RankedPick, Team, Term }
-import ./answers { debts_of }
-import ./board { Draft }
+import ./answers { debts_of, report_on }
 import ./league { League }
 import ./obligation { Attempt }
-import ./ranked_picks { report_on }
 import ./resolution { resolve }
-import ./samples { among, best, own_pick, pick_of, swap_for, trade, worst }
+import ./samples { among, best, monthly, own_pick, pick_of, swap_for, trade, worst }
 import ./small_league { SmallLeague }
 
-const drafts: List<Draft> = [Draft { year: 2027, rounds: [["ATL", "BOS", "CHI", "DEN", "MIA"]] }]
+const order: Str = "ATL BOS CHI DEN MIA"
 
 // BOS takes ATL's #1 for its own #2.
 const the_swap = trade("swap", "ATL", "BOS", [swap_for("BOS")])
@@ -18,7 +16,7 @@ fn the_best() -> Term { among(best(1, "ATL/BOS")) }
 fn the_worst() -> Term { among(worst(1, "ATL/BOS")) }
 
 test "a team that buys the best and the worst of a swap's picks passes each on in those words" {
-  text = report_on(drafts, [
+  agreements = monthly([
     the_swap,
     trade("buy-best", "BOS", "CHI", [the_best()]),
     trade("buy-worst", "ATL", "CHI", [the_worst()]),
@@ -26,7 +24,7 @@ test "a team that buys the best and the worst of a swap's picks passes each on i
     trade("sell-worst", "CHI", "MIA", [the_worst()]),
   ])
 
-  expect text == """
+  expect report_on([order], agreements) == """
     2027 round 1
       #1  DEN  ATL -> BOS (swap, swap for #2) -> CHI (buy-best) -> DEN (sell-best)
       #2  MIA  BOS -> ATL (swap, swap for #1) -> CHI (buy-worst) -> MIA (sell-worst)
@@ -50,7 +48,7 @@ test "a team that buys the best and the worst of a swap's picks passes each on i
 }
 
 test "the best means the pick that a swap won under it, and then the one that comes back for that" {
-  text = report_on(drafts, [
+  agreements = monthly([
     the_swap,
     trade("buy", "ATL", "CHI", [own_pick]),
     trade("win-best", "BOS", "CHI", [Term { ..the_best(), swap_for: "CHI" }]),
@@ -59,7 +57,7 @@ test "the best means the pick that a swap won under it, and then the one that co
     trade("sell-best", "CHI", "DEN", [the_best()]),
   ])
 
-  expect text == """
+  expect report_on([order], agreements) == """
     2027 round 1
       #1  MIA  ATL -> BOS (swap, swap for #2) -> CHI (win-best, swap for #3) -> MIA (lose-it, swap for #5)
       #2  CHI  BOS -> ATL (swap, swap for #1) -> CHI (buy)
@@ -85,7 +83,7 @@ test "the best means the pick that a swap won under it, and then the one that co
 }
 
 test "the best that's promised again pays only once the team has that very pick back" {
-  text = report_on(drafts, [
+  agreements = monthly([
     the_swap,
     trade("sell-best", "BOS", "DEN", [the_best()]),
     trade("buy", "ATL", "BOS", [own_pick]),
@@ -94,7 +92,7 @@ test "the best that's promised again pays only once the team has that very pick 
     trade("third-time", "BOS", "CHI", [among(best(1, "BOS/ATL"))]),
   ])
 
-  expect text == """
+  expect report_on([order], agreements) == """
     2027 round 1
       #1  CHI  ATL -> BOS (swap, swap for #2) -> DEN (sell-best) -> BOS (buy-back) -> CHI (third-time)
       #2  BOS  BOS -> ATL (swap, swap for #1) -> BOS (buy)
@@ -120,7 +118,7 @@ test "the best that's promised again pays only once the team has that very pick 
 }
 
 test "a second promise of the best doesn't take a pick that was bought as the worst" {
-  text = report_on(drafts, [
+  agreements = monthly([
     the_swap,
     trade("buy-best", "BOS", "CHI", [the_best()]),
     trade("sell-best", "CHI", "DEN", [the_best()]),
@@ -129,7 +127,7 @@ test "a second promise of the best doesn't take a pick that was bought as the wo
     trade("sell-worst", "CHI", "MIA", [the_worst()]),
   ])
 
-  expect text == """
+  expect report_on([order], agreements) == """
     2027 round 1
       #1  DEN  ATL -> BOS (swap, swap for #2) -> CHI (buy-best) -> DEN (sell-best)
       #2  MIA  BOS -> ATL (swap, swap for #1) -> CHI (buy-worst) -> MIA (sell-worst)
@@ -155,7 +153,7 @@ test "a second promise of the best doesn't take a pick that was bought as the wo
 }
 
 test "a pick that one rank means is counted for the others, even if no name finds it" {
-  text = report_on(drafts, [
+  agreements = monthly([
     the_swap,
     trade("buy", "ATL", "CHI", [own_pick]),
     trade("win-best", "BOS", "CHI", [Term { ..the_best(), swap_for: "CHI" }]),
@@ -163,7 +161,7 @@ test "a pick that one rank means is counted for the others, even if no name find
     trade("sell-best", "CHI", "DEN", [the_best()]),
   ])
 
-  expect text == """
+  expect report_on([order], agreements) == """
     2027 round 1
       #1  DEN  ATL -> BOS (swap, swap for #2) -> CHI (win-best, swap for #3) -> DEN (sell-best)
       #2  MIA  BOS -> ATL (swap, swap for #1) -> CHI (buy) -> MIA (sell-second)
@@ -188,7 +186,7 @@ test "a pick that one rank means is counted for the others, even if no name find
 
 test "the worst finds nothing once the group's only pick is sold, however it's listed" {
   group = each("ATL/BOS", "BOS/ATL")
-  text = report_on(drafts, [
+  agreements = monthly([
     trade("first-swap", "BOS", "CHI", [swap_for("CHI")]),
     trade("buy", "CHI", "BOS", [own_pick]),
     trade("second-swap", "ATL", "BOS", [swap_for("BOS")]),
@@ -198,7 +196,7 @@ test "the worst finds nothing once the group's only pick is sold, however it's l
     trade("sell-chi", "BOS", "CHI", [pick_of("CHI")]),
   ])
 
-  expect text.replace(group, "ATL/BOS") == """
+  expect report_on([order], agreements).replace(group, "ATL/BOS") == """
     2027 round 1
       #1  DEN  ATL -> BOS (second-swap, swap for #3) -> DEN (sell-best)
       #2  CHI  BOS -> CHI (first-swap, swap for #3) -> BOS (buy) -> CHI (sell-chi)

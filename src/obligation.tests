@@ -1,4 +1,5 @@
-import ./board { Draft, RoundId }
+import ./answers { all_owners }
+import ./board { Draft }
 import ./samples { first_round, trade }
 
 // A earns the first pick of each round in 2027, and the second in 2028.
@@ -9,10 +10,6 @@ fn two_drafts() -> Board {
   ])
 }
 
-fn owners(board: Board, year: Int, number: Int) -> Text {
-  board.rounds[RoundId { year, number }].picks.map(pick => pick.owner[..]).join("")
-}
-
 fn Obligation.outcomes(self) -> List<Outcome> { @attempts.map(attempt => attempt.outcome) }
 
 test "a protected pick rolls into the next year, and is paid only once" {
@@ -21,7 +18,7 @@ test "a protected pick rolls into the next year, and is paid only once" {
   debt = settle(edit board, trade("t", "A", "C", terms)).original
   expect debt.status == :delivered and debt.remaining.is_empty()
   expect debt.outcomes() == [:protected(1), :conveyed(2)]
-  expect owners(board, 2027, 1) == "ABC" and owners(board, 2028, 1) == "BCC"
+  expect all_owners(board) == "ABC ABC BCC BAC"
 }
 
 test "an unpaid debt is carried past the last known draft" {
@@ -57,12 +54,12 @@ test "an unpaid debt converts, and each replacement has its own fate" {
   expect settlement.original.status == :converted
   expect settlement.replacements.map(each => each.status)
     == [:delivered, :expired, :carried_forward]
-  expect owners(board, 2027, 1) == "ABC" and owners(board, 2027, 2) == "CBC"
+  expect all_owners(board) == "ABC CBC BAC BAC"
 }
 
 test "a debt that's paid doesn't convert" {
   var board = two_drafts()
   settlement = settle(edit board, convertible(0))
   expect settlement.original.status == :delivered and settlement.replacements.is_empty()
-  expect owners(board, 2027, 2) == "ABC"
+  expect all_owners(board) == "CBC ABC BAC BAC"
 }

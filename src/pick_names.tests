@@ -1,28 +1,17 @@
 // The names under which a team can give a pick that it got by trade.
 import ./agreement { Agreement, Name, Team, Term }
-import ./answers { debts_of }
-import ./board { Draft }
+import ./answers { debts_of, report_on }
 import ./league { League }
-import ./report { report }
 import ./resolution { resolve }
-import ./samples { pick_of, trade }
+import ./samples { monthly, pick_of, trade }
 import ./small_league { SmallLeague }
-
-const four_teams: List<Team> = ["ATL", "BOS", "CHI", "DEN"]
-
-// Reports on one round in the order of `teams`. The agreements are a month apart.
-fn report_on(teams: List<Team>, take agreements: List<Agreement>) -> Text {
-  for index, edit agreement in agreements { agreement.date = samples.day("2025-0{index + 1}-01") }
-
-  report(resolve(League { teams, drafts: [Draft { year: 2027, rounds: [teams] }], agreements }))
-}
 
 fn swap_right(id: Name, from: Team, to: Team) -> Agreement {
   trade(id, from, to, [Term { ..pick_of("ATL"), swap_for: to }])
 }
 
 test "the winner of a second swap passes the pick on, once, under the name that it won it by" {
-  text = report_on(four_teams, [
+  agreements = monthly([
     swap_right("first-swap", "ATL", "BOS"),
     swap_right("second-swap", "ATL", "CHI"),
     trade("passed-on", "CHI", "DEN", [pick_of("ATL")]),
@@ -30,7 +19,7 @@ test "the winner of a second swap passes the pick on, once, under the name that 
     trade("onward", "DEN", "BOS", [pick_of("ATL")]),
   ])
 
-  expect text == """
+  expect report_on(["ATL BOS CHI DEN"], agreements) == """
     2027 round 1
       #1  BOS  ATL -> BOS (first-swap, swap for #2)
       #2  BOS  BOS -> ATL (first-swap, swap for #1) -> CHI (second-swap, swap for #3) -> DEN (passed-on) -> BOS (onward)
@@ -53,14 +42,14 @@ test "the winner of a second swap passes the pick on, once, under the name that 
 }
 
 test "the loser of a swap passes on the pick that came back, and protections go by that pick" {
-  text = report_on(four_teams, [
+  agreements = monthly([
     swap_right("first-swap", "ATL", "BOS"),
     swap_right("second-swap", "BOS", "CHI"),
     trade("guarded", "BOS", "DEN", [Term { ..pick_of("ATL"), protected_top: 3 }]),
     trade("passed-on", "BOS", "DEN", [Term { ..pick_of("ATL"), protected_top: 2 }]),
   ])
 
-  expect text == """
+  expect report_on(["ATL BOS CHI DEN"], agreements) == """
     2027 round 1
       #1  CHI  ATL -> BOS (first-swap, swap for #2) -> CHI (second-swap, swap for #3)
       #2  ATL  BOS -> ATL (first-swap, swap for #1)
@@ -81,7 +70,7 @@ test "the loser of a swap passes on the pick that came back, and protections go 
 }
 
 test "a team with two picks that it got under one name gives the earlier, and only that" {
-  text = report_on(four_teams + ["LAC"], [
+  agreements = monthly([
     swap_right("first-swap", "ATL", "BOS"),
     swap_right("second-swap", "ATL", "CHI"),
     swap_right("third-swap", "ATL", "DEN"),
@@ -90,7 +79,7 @@ test "a team with two picks that it got under one name gives the earlier, and on
     trade("again", "CHI", "BOS", [pick_of("ATL")]),
   ])
 
-  expect text == """
+  expect report_on(["ATL BOS CHI DEN LAC"], agreements) == """
     2027 round 1
       #1  BOS  ATL -> BOS (first-swap, swap for #2)
       #2  LAC  BOS -> ATL (first-swap, swap for #1) -> CHI (second-swap, swap for #3) -> LAC (passed-on)

@@ -1,26 +1,11 @@
 // Leagues that trade the best or worst of several picks.
 import ./agreement { Agreement, Term }
-import ./board { Draft }
-import ./league { League }
-import ./report { report }
-import ./resolution { resolve }
-import ./samples { among, best, day, first_round, own_pick, swap_for, trade, worst }
-
-// The agreements are a month apart.
-pub fn report_on(drafts: List<Draft>, take agreements: List<Agreement>) -> Text {
-  for index, edit agreement in agreements { agreement.date = day("2025-0{index + 1}-01") }
-
-  report(resolve(League { teams: ["ATL", "BOS", "CHI", "DEN", "MIA"], drafts, agreements }))
-}
+import ./answers { report_on }
+import ./samples { among, best, first_round, monthly, own_pick, swap_for, trade, worst }
 
 test "a pick that's protected at home or sold by name is left out of the ranking" {
-  drafts: List<Draft> = [
-    Draft {
-      year: 2027,
-      rounds: [["BOS", "ATL", "DEN", "CHI", "MIA"], ["BOS", "ATL", "DEN", "CHI", "MIA"]],
-    },
-  ]
-  text = report_on(drafts, [
+  orders = ["BOS ATL DEN CHI MIA / BOS ATL DEN CHI MIA"]
+  agreements = monthly([
     trade("from-bos", "BOS", "ATL", [first_round(2027, 1)]),
     trade("from-chi", "CHI", "ATL", [own_pick]),
     trade("outright", "ATL", "MIA", [own_pick]),
@@ -31,7 +16,7 @@ test "a pick that's protected at home or sold by name is left out of the ranking
     trade("top", "ATL", "DEN", [among(best(1, "ATL/BOS/CHI"))]),
   ])
 
-  expect text == """
+  expect report_on(orders, agreements) == """
     2027 round 1
       #1  BOS  own pick
       #2  MIA  ATL -> MIA (outright)
@@ -64,15 +49,15 @@ test "a pick that's protected at home or sold by name is left out of the ranking
 }
 
 test "after a swap, each team ranks only the one pick that it holds" {
-  drafts: List<Draft> = [Draft { year: 2027, rounds: [["ATL", "CHI", "BOS", "DEN", "MIA"]] }]
-  text = report_on(drafts, [
+  orders = ["ATL CHI BOS DEN MIA"]
+  agreements = monthly([
     trade("swap", "ATL", "BOS", [swap_for("BOS")]),
     trade("counted-once", "BOS", "MIA", [among(best(2, "ATL/BOS"))]),
     trade("worse-half", "ATL", "CHI", [among(worst(1, "ATL/BOS"))]),
     trade("better-half", "BOS", "DEN", [among(best(1, "ATL/BOS"))]),
   ])
 
-  expect text == """
+  expect report_on(orders, agreements) == """
     2027 round 1
       #1  DEN  ATL -> BOS (swap, swap for #3) -> DEN (better-half)
       #2  CHI  own pick
@@ -94,8 +79,8 @@ test "after a swap, each team ranks only the one pick that it holds" {
 }
 
 test "a swap may rank one side or both, and each team's picks are ranked afresh after it" {
-  drafts: List<Draft> = [Draft { year: 2027, rounds: [["MIA", "BOS", "DEN", "ATL", "CHI"]] }]
-  text = report_on(drafts, [
+  orders = ["MIA BOS DEN ATL CHI"]
+  agreements = monthly([
     trade("from-bos", "BOS", "ATL", [own_pick]),
     trade("to-den", "CHI", "DEN", [own_pick]),
     trade("swap", "ATL", "DEN", [
@@ -114,7 +99,7 @@ test "a swap may rank one side or both, and each team's picks are ranked afresh 
     ]),
   ])
 
-  expect text == """
+  expect report_on(orders, agreements) == """
     2027 round 1
       #1  MIA  own pick
       #2  DEN  BOS -> ATL (from-bos) -> DEN (swap, swap for #5)
@@ -140,11 +125,8 @@ test "a swap may rank one side or both, and each team's picks are ranked afresh 
 }
 
 test "a ranked debt rolls over, and never falls to the next pick" {
-  drafts: List<Draft> = [
-    Draft { year: 2027, rounds: [["BOS", "DEN", "CHI", "ATL", "MIA"]] },
-    Draft { year: 2028, rounds: [["MIA", "DEN", "ATL", "CHI", "BOS"]] },
-  ]
-  text = report_on(drafts, [
+  orders = ["BOS DEN CHI ATL MIA", "MIA DEN ATL CHI BOS"]
+  agreements = monthly([
     trade("from-bos", "BOS", "ATL", [own_pick]),
     trade("from-bos-28", "BOS", "ATL", [first_round(2028)]),
     trade("guarded", "ATL", "DEN", [
@@ -163,7 +145,7 @@ test "a ranked debt rolls over, and never falls to the next pick" {
     ]),
   ])
 
-  expect text == """
+  expect report_on(orders, agreements) == """
     2027 round 1
       #1  ATL  BOS -> ATL (from-bos)
       #2  DEN  own pick
@@ -195,8 +177,8 @@ test "a ranked debt rolls over, and never falls to the next pick" {
 }
 
 test "three picks go to three teams, and one is passed on in the same words" {
-  drafts: List<Draft> = [Draft { year: 2027, rounds: [["CHI", "DEN", "ATL", "MIA", "BOS"]] }]
-  text = report_on(drafts, [
+  orders = ["CHI DEN ATL MIA BOS"]
+  agreements = monthly([
     trade("from-bos", "BOS", "ATL", [own_pick]),
     trade("from-chi", "CHI", "ATL", [own_pick]),
     trade("top", "ATL", "BOS", [among(best(1, "ATL/BOS/CHI"))]),
@@ -206,7 +188,7 @@ test "three picks go to three teams, and one is passed on in the same words" {
     trade("passed-on", "DEN", "MIA", [among(best(2, "ATL/BOS/CHI"))]),
   ])
 
-  expect text == """
+  expect report_on(orders, agreements) == """
     2027 round 1
       #1  BOS  CHI -> ATL (from-chi) -> BOS (top)
       #2  DEN  own pick
@@ -234,8 +216,8 @@ test "three picks go to three teams, and one is passed on in the same words" {
 }
 
 test "a rank that's promised twice pays once, even if the ranking has changed since" {
-  drafts: List<Draft> = [Draft { year: 2027, rounds: [["ATL", "BOS", "CHI", "DEN", "MIA"]] }]
-  text = report_on(drafts, [
+  orders = ["ATL BOS CHI DEN MIA"]
+  agreements = monthly([
     trade("from-bos", "BOS", "ATL", [own_pick]),
     trade("from-chi", "CHI", "ATL", [own_pick]),
     trade("once", "ATL", "DEN", [among(best(2, "ATL/BOS/CHI"))]),
@@ -243,7 +225,7 @@ test "a rank that's promised twice pays once, even if the ranking has changed si
     trade("twice", "ATL", "MIA", [among(best(2, "BOS/ATL/CHI"))]),
   ])
 
-  expect text == """
+  expect report_on(orders, agreements) == """
     2027 round 1
       #1  BOS  ATL -> BOS (outright)
       #2  DEN  BOS -> ATL (from-bos) -> DEN (once)

@@ -1,28 +1,28 @@
-import ./agreement { Team }
-import ./answers { debts_of }
+import ./answers { debts_of, report_on }
 import ./board { Draft }
 import ./league { League }
 import ./resolution { resolve }
 import ./samples { first_round, own_pick, pick_of, swap_for, trade, waiting, worst }
 import ./small_league { SmallLeague }
 
-fn report_on(agreements: List<Agreement>) -> Text {
-  draft = Draft { year: 2027, rounds: [["A", "B", "C", "D"]] }
-  report(resolve(League { teams: ["A", "B", "C", "D"], drafts: [draft], agreements }))
-}
-
 test "an empty league" {
   expect report(resolve(League { teams: [], drafts: [], agreements: [] })) == "No agreements\n"
 }
 
 test "a report with every outcome and every status" {
-  text = report_on([
-    trade("t1", "A", "B", [swap_for("B")]),
-    trade("t2", "A", "C", [own_pick]),
-    trade("t3", "A", "D", [own_pick, pick_of("C")]),
-    trade("t4", "D", "C", [swap_for("C"), first_round(2028, 1), first_round(2029)]),
-    Agreement { ..trade("t5", "C", "D", [first_round(2027, 3)]), converts_to: [first_round(2028)] },
-  ])
+  text = report_on(
+    ["A B C D"],
+    [
+      trade("t1", "A", "B", [swap_for("B")]),
+      trade("t2", "A", "C", [own_pick]),
+      trade("t3", "A", "D", [own_pick, pick_of("C")]),
+      trade("t4", "D", "C", [swap_for("C"), first_round(2028, 1), first_round(2029)]),
+      Agreement {
+        ..trade("t5", "C", "D", [first_round(2027, 3)]),
+        converts_to: [first_round(2028)],
+      },
+    ],
+  )
 
   expect text == """
     2027 round 1
@@ -52,7 +52,6 @@ test "a report with every outcome and every status" {
 }
 
 test "a debt that's carried forward shows what it would convert to" {
-  teams: List<Team> = ["ATL", "BOS", "CHI", "DEN", "MIA"]
   second = Term { year: 2028, round: 2 }
   okafor_terms: List<Term> = [first_round(2027, 2), first_round(2028, 2), first_round(2029, 1)]
   agreements: List<Agreement> = [
@@ -74,9 +73,7 @@ test "a debt that's carried forward shows what it would convert to" {
     trade("moreau", "MIA", "CHI", [first_round(2028)], date: "2025-04-01"),
   ]
 
-  text =
-    report(resolve(League { teams, drafts: [Draft { year: 2027, rounds: [teams] }], agreements }))
-  expect text == """
+  expect report_on(["ATL BOS CHI DEN MIA"], agreements) == """
     2027 round 1
       #1  ATL  own pick
       #2  BOS  own pick
@@ -187,6 +184,6 @@ test ordinal {
 
 test "a ranked pick that's swapped for a named one" {
   term = Term { ..first_round(2027), pick_among: worst(1, "B/A"), swap_for: "C" }
-  expect report_on([trade("t", "A", "C", [term])])
+  expect report_on(["A B C D"], [trade("t", "A", "C", [term])])
     .ends_with("    the worst of B/A in 2027 round 1 in a swap for C's: took #1 for #3\n")
 }

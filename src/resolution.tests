@@ -1,5 +1,5 @@
 import ./agreement { Agreement, Team, Term }
-import ./answers { debts_of }
+import ./answers { all_owners, debts_of }
 import ./board { Draft, RoundId }
 import ./samples { first_round, pick_of, swap_for, trade }
 import ./small_league { SmallLeague }
@@ -10,12 +10,8 @@ fn resolved(agreements: List<Agreement>) -> Resolution {
   resolve(League { teams: ["A", "B", "C"], drafts, agreements })
 }
 
-fn Resolution.owners(self) -> Text {
-  @board.rounds.map((_, round) => round.picks.map(pick => pick.owner[..]).join("")).join(" ")
-}
-
 test "with no agreements, every team keeps its picks" {
-  expect resolved([]).owners() == "ABC ABC ABC ABC"
+  expect all_owners(resolved([]).board) == "ABC ABC ABC ABC"
 }
 
 test "a debt that rolls over keeps its seniority, and pushes a later one back" {
@@ -24,7 +20,7 @@ test "a debt that rolls over keeps its seniority, and pushes a later one back" {
     trade("senior", "A", "B", [first_round(2027, 1), first_round(2028)], date: "2025-01-01"),
   ])
 
-  expect result.owners() == "ABC ABC BBC ABC"
+  expect all_owners(result.board) == "ABC ABC BBC ABC"
   junior = result.settlements[1].original
   expect junior.attempts[0].outcome == :not_held("A", "A")
   expect junior.status == :carried_forward and junior.remaining == [first_round(2029)]
@@ -37,7 +33,7 @@ test "a debt that converts keeps its seniority" {
     Agreement { ..trade("senior", "A", "B", [first_round(2027, 1)]), converts_to: [second] },
   ])
 
-  expect result.owners() == "ABC ABC ABC BBC"
+  expect all_owners(result.board) == "ABC ABC ABC BBC"
   expect result.settlements.map(each => each.original.status) == [:converted, :expired]
 }
 
@@ -48,7 +44,7 @@ test "a pick that's still owed can be traded on, and follows in the year that it
     trade("traded on", "B", "C", whichever_year),
   ])
 
-  expect result.owners() == "ABC ABC CBC ABC"
+  expect all_owners(result.board) == "ABC ABC CBC ABC"
 }
 
 test "a debt that's due in a draft with no order is refused, and not carried past it" {
@@ -72,7 +68,7 @@ test "a pick that's promised twice is paid once, even by a team that holds both 
 
   expect result.settlements[3].original.attempts[0].outcome == :not_held("B", "A")
   expect result.settlements[4].original.attempts[0].outcome == :conveyed(1)
-  expect result.owners() == "ACC ABC ABC ABC"
+  expect all_owners(result.board) == "ACC ABC ABC ABC"
 }
 
 test "a pick that's promised twice is paid once, even if the other swapped pick arrives between" {
@@ -84,7 +80,7 @@ test "a pick that's promised twice is paid once, even if the other swapped pick 
   ])
 
   expect result.settlements[3].original.attempts[0].outcome == :not_held("A", "A")
-  expect result.owners() == "ACC ABC ABC ABC"
+  expect all_owners(result.board) == "ACC ABC ABC ABC"
 }
 
 test "a team that's paid a swapped pick again can pass it on again" {
@@ -95,7 +91,7 @@ test "a team that's paid a swapped pick again can pass it on again" {
     trade("out again", "B", "C", [pick_of("A")]),
   ])
 
-  expect result.owners() == "CAC ABC ABC ABC"
+  expect all_owners(result.board) == "CAC ABC ABC ABC"
 }
 
 // Follows a report's payments in one round. A team that has conveyed a pick may pay with that name
@@ -131,11 +127,11 @@ test "no team pays twice with a pick that it got once" (small: SmallLeague) {
 
 test "a swap right converts if its holder has traded away the pick that it would give back" {
   convertible = Agreement { ..swap_up, converts_to: [Term { year: 2028, round: 2 }] }
-  expect resolved([trade("sold", "B", "C", [pick_of("B")]), convertible]).owners()
+  expect all_owners(resolved([trade("sold", "B", "C", [pick_of("B")]), convertible]).board)
     == "ACC ABC ABC BBC"
 }
 
 test "an agreement from the last day of a year can claim that year's draft, if that's undated" {
   late = trade("t", "A", "B", [first_round(2027)], date: "2027-12-31")
-  expect resolved([late]).owners() == "BBC ABC ABC ABC"
+  expect all_owners(resolved([late]).board) == "BBC ABC ABC ABC"
 }

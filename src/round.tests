@@ -1,8 +1,8 @@
+import ./answers { owners }
 import ./rank_history { is_same_history }
 import ./samples { among, best, first_round, own_pick, pick_of, swap_for, trade, worst }
 
 fn abcd() -> Round { Round(["A", "B", "C", "D"]) }
-fn Round.owners(self) -> Text { @picks.map(pick => pick.owner[..]).join("") }
 
 // A round has no `==`, since one of its fields is only for proofs. This compares all the others.
 pub fn is_same_round(a: Round, b: Round) -> Bool {
@@ -12,27 +12,27 @@ pub fn is_same_round(a: Round, b: Round) -> Bool {
 test "a pick at or above the protection's edge stays home" {
   var round = abcd()
   expect round.apply(trade("t", "B", "D"), first_round(2027, each(2, 3, 4))) == :protected(2)
-  expect round.owners() == "ABCD"
+  expect owners(round) == "ABCD"
 }
 
 test "a pick below the protection's edge is conveyed" {
   var round = abcd()
   expect round.apply(trade("t", "B", "D"), first_round(2027, each(0, 1))) == :conveyed(2)
-  expect round.owners() == "ADCD"
+  expect owners(round) == "ADCD"
 }
 
 test "a pick that's promised twice goes to the first claim" {
   var round = abcd()
   expect round.apply(trade("senior", "A", "B"), own_pick) == :conveyed(1)
   expect round.apply(trade("junior", "A", "C"), own_pick) == :not_held("A", "A")
-  expect round.owners() == "BBCD"
+  expect owners(round) == "BBCD"
 }
 
 test "a second claim gets what the first one's protection leaves" {
   var round = abcd()
   expect round.apply(trade("senior", "B", "C"), first_round(2027, 3)) == :protected(2)
   expect round.apply(trade("junior", "B", "D"), first_round(2027, 1)) == :conveyed(2)
-  expect round.owners() == "ADCD"
+  expect owners(round) == "ADCD"
 }
 
 test "a team can pass on another's pick only once it holds it" {
@@ -40,7 +40,7 @@ test "a team can pass on another's pick only once it holds it" {
   expect round.apply(trade("too soon", "B", "D"), pick_of("A")) == :not_held("B", "A")
   expect round.apply(trade("first", "A", "B"), own_pick) == :conveyed(1)
   expect round.apply(trade("second", "B", "C"), pick_of("A")) == :conveyed(1)
-  expect round.owners() == "CBCD"
+  expect owners(round) == "CBCD"
   expect round.picks[0].chain.map(move => move.agreement) == ["first", "second"]
 }
 
@@ -53,7 +53,7 @@ test "a swap is used only if it gets the better pick" {
   var round = abcd()
   expect round.apply(trade("worse", "D", "C"), swap_for("C")) == :not_better(4, 3)
   expect round.apply(trade("better", "B", "C"), swap_for("C")) == :swapped(2, 3)
-  expect round.owners() == "ACBD"
+  expect owners(round) == "ACBD"
   expect round.picks[1].chain[0].swapped_for == 3 and round.picks[2].chain[0].swapped_for == 2
 }
 
@@ -74,7 +74,7 @@ test "later claims get the pick that a swap leaves, and protections go by that p
   expect round.apply(trade("first", "A", "B"), swap_for("B")) == :swapped(1, 2)
   expect round.apply(trade("second", "A", "C"), swap_for("C")) == :swapped(2, 3)
   expect round.apply(trade("third", "A", "D"), first_round(2027, 2)) == :conveyed(3)
-  expect round.owners() == "BCDD"
+  expect owners(round) == "BCDD"
 }
 
 test "the winner of a swap can pass the pick on under either name" {
@@ -192,7 +192,7 @@ test "both sides of a swap can come to the same name, and still be two picks" {
   var round = after_two_swaps()
   term = Term { ..among(best(1, "A/E")), swap_among: best(1, "A/E") }
   expect round.apply(trade("t", "B", "C"), term) == :swapped(1, 2)
-  expect round.owners() == "CBADE"
+  expect owners(round) == "CBADE"
 }
 
 test "a protection is tried before the side that's given back" {
@@ -209,7 +209,7 @@ test "the best, second best and worst go to three teams, in any order of seniori
     expect round.apply(trade("t", "A", ["B", "C", "E"][at]), among(ranks[at])) == :conveyed(at + 1)
   }
 
-  expect round.owners() == "BCEDE"
+  expect owners(round) == "BCEDE"
 }
 
 test "a conveyed pick keeps its place only in the same group, and for the same team" {

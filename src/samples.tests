@@ -25,6 +25,21 @@ pub fn trade(
   Agreement { id, date: day(date), from, to, terms }
 }
 
+// Dates the agreements a month apart, from 2025-01-01 on.
+pub fn monthly(take agreements: List<Agreement>) -> List<Agreement> {
+  for index, edit agreement in agreements {
+    agreement.date = time.Date { year: 2025 + index / 12, month: 1 + index % 12, day: 1 }
+  }
+
+  agreements
+}
+
+test "monthly dates go on past the ninth agreement, and into the next year" {
+  dates = monthly(List.filled(13, trade("t", "A", "B"))).map(agreement => agreement.date)
+  expect dates[0] == day("2025-01-01") and dates[9] == day("2025-10-01")
+  expect dates[12] == day("2026-01-01")
+}
+
 // `group` is written as the report writes it, as in "A/B/C".
 pub fn best(rank: Int, group: Str) -> Frozen<RankedPick> {
   Frozen.of(RankedPick { teams: group.split('/').map(team => team), best: rank })

@@ -1,22 +1,10 @@
 // Leagues in which a term waits for another agreement to be delivered.
 import ./agreement { Agreement, Term }
-import ./answers { debts_of }
-import ./board { Draft }
-import ./league { League }
+import ./answers { debts_of, report_on }
 import ./report { report }
 import ./resolution { resolve }
 import ./samples { first_round, swap_for, trade, waiting, worst }
 import ./small_league { SmallLeague }
-
-// There's a draft for each order, from 2027 on, as in "ATL BOS CHI". A slash begins another round.
-fn report_on(orders: [Str], agreements: List<Agreement>) -> Text {
-  drafts = List.filled_by(orders.size, index => Draft {
-    year: 2027 + index,
-    rounds: orders[index].split('/').map(order => order.words().map(team => team)),
-  })
-
-  report(resolve(League { teams: ["ATL", "BOS", "CHI"], drafts, agreements }))
-}
 
 const okafor = trade("okafor", "ATL", "BOS", [first_round(2027, 1), first_round(2028)])
 
