@@ -1,8 +1,10 @@
 // These tests run the real main on a simulated machine.
 import server/scenarios { CommandResult, run_command, start_command }
 import ./agreement { Agreement, Team, Term }
-import ./board { Draft }
-import ./samples { first_round, pick_of, swap_for, trade, waiting }
+import ./board { Draft, Forfeit }
+import ./samples {
+  among, best, day, first_round, own_pick, pick_of, swap_for, trade, waiting, worst,
+}
 
 const example: Str = embed "../examples/league.json"
 const example_report: Str = embed "../examples/report.txt"
@@ -78,8 +80,8 @@ test "a reader that goes away ends the tool with 141" with scenarios {
 
 test "agreements take their turns by date, and then as they're listed" with scenarios {
   league = league_of([
-    trade("zeta", "ATL", "BOS", [first_round(2027)], "2026-02-05"),
-    trade("alpha", "ATL", "CHI", [first_round(2027)], "2026-02-05"),
+    trade("zeta", "ATL", "BOS", [own_pick], "2026-02-05"),
+    trade("alpha", "ATL", "CHI", [own_pick], "2026-02-05"),
     trade("too-soon", "BOS", "DEN", [pick_of("ATL")], "2025-07-01"),
   ])
 
@@ -150,7 +152,7 @@ test "a swap right with nothing to give back converts, ahead of a junior" with s
   second = Term { year: 2027, round: 2 }
   swap_right = swap_for("BOS")
   agreements: List<Agreement> = [
-    trade("sold", "BOS", "CHI", [first_round(2027)], "2025-01-01"),
+    trade("sold", "BOS", "CHI", [own_pick], "2025-01-01"),
     Agreement { ..trade("right", "ATL", "BOS", [swap_right], "2025-02-01"), converts_to: [second] },
     trade("junior", "ATL", "DEN", [second, Term { year: 2028, round: 2 }], "2025-03-01"),
   ]
@@ -216,7 +218,7 @@ test "a name gives the pick in its place, and not the one bought under it" with 
 test "a wait for a junior agreement is refused" with scenarios {
   league = league_of([
     trade("okafor", "ATL", "BOS", [waiting(first_round(2029), 2, "tanaka")]),
-    trade("tanaka", "ATL", "CHI", [first_round(2027)], "2026-02-05"),
+    trade("tanaka", "ATL", "CHI", [own_pick], "2026-02-05"),
   ])
 
   with_tool(() => {
@@ -226,50 +228,85 @@ test "a wait for a junior agreement is refused" with scenarios {
 }
 
 test "a replacement needs its round's order, even if it's never reached" with scenarios {
-  paid = trade("okafor", "ATL", "BOS", [first_round(2027)])
+  paid = trade("okafor", "ATL", "BOS", [own_pick])
   league = league_of([Agreement { ..paid, converts_to: [Term { year: 2027, round: 2 }] }])
   with_tool(() => {
     expect run_on(league) == refused("agreement okafor: it needs the order of 2027 round 2")
   })
 }
 
-// CHI owes DEN its pick, top 2 protected. `draft` has the fields of the 2027 draft.
-fn league_with(draft: Str) -> Text {
-  `{"teams": ["ATL", "BOS", "CHI", "DEN"], "drafts": [{"year": 2027, `
-    + draft
-    + `}], `
-    + `"agreements": [{"id": "owed", "date": "2025-01-03", "from": "CHI", "to": "DEN", `
-    + `"terms": [{"year": 2027, "round": 1, "protected_top": 2}]}]}`
+// The other tests have `json.encode` write their leagues, so they wouldn't notice a renamed field.
+test "every field of a league has its name in JSON" {
+  text = `
+    {"teams": ["ATL", "BOS", "CHI", "DEN"],
+     "drafts": [{"year": 2027, "date": "2027-06-24", "rounds": [["ATL", "CHI"]],
+                 "forfeits": [{"team": "BOS", "round": 1}, {"team": "DEN"}]}],
+     "agreements": [{"id": "t", "date": "2025-02-06", "from": "ATL", "to": "CHI",
+       "terms": [{"year": 2027, "round": 1, "pick_of": "BOS", "swap_for": "CHI"}],
+       "converts_to": [{"year": 2028, "round": 1, "protected_top": 2,
+                        "pick_among": {"teams": ["BOS", "ATL"], "best": 1},
+                        "swap_among": {"teams": ["CHI", "DEN"], "worst": 2},
+                        "after": {"agreement": "okafor", "years": 3}}]}]}
+    `
+  draft = Draft {
+    year: 2027,
+    date: day("2027-06-24"),
+    rounds: [["ATL", "CHI"]],
+    forfeits: [Forfeit { team: "BOS", round: 1 }, Forfeit { team: "DEN" }],
+  }
+
+  ranked = Term {
+    ..first_round(2028, 2),
+    pick_among: best(1, "BOS/ATL"),
+    swap_among: worst(2, "CHI/DEN"),
+  }
+
+  agreement = Agreement {
+    ..trade("t", "ATL", "CHI", [Term { ..pick_of("BOS"), swap_for: "CHI" }]),
+    converts_to: [waiting(ranked, 3, "okafor")],
+  }
+
+  expect json.decode_strict<League>(text) == league_of([agreement], draft)
 }
 
+const owed = trade("owed", "CHI", "DEN", [first_round(2027, 2)], "2025-01-03")
+
 test "a team that's left out of a round doesn't move a pick into its protection" with scenarios {
+  league = league_of([owed], Draft { year: 2027, rounds: [["ATL", "CHI", "DEN"]] })
   with_tool(() => {
-    expect run_command("", input: league_with(`"rounds": [["ATL", "CHI", "DEN"]]`))
+    expect run_on(league)
       == refused("draft 2027: round 1 leaves out BOS, which hasn't forfeited it")
   })
 }
 
+fn short_first_round(forfeits: List<Forfeit>) -> Draft {
+  Draft { year: 2027, rounds: [["ATL", "CHI", "DEN"], four_teams], forfeits }
+}
+
 test "a forfeit that can't be right is refused" with scenarios {
+  league = league_of([owed], short_first_round([Forfeit { team: "BOS" }]))
+  in_round_0 = json.encode(league).replace(`{"team":"BOS"}`, `{"team": "BOS", "round": 0}`)
   with_tool(() => {
-    rounds = `"rounds": [["ATL", "CHI", "DEN"], ["ATL", "BOS", "CHI", "DEN"]]`
-    expect run_command("", input: league_with(rounds + `, "forfeits": [{"team": "BOS"}]`))
-      == refused("draft 2027: round 2 lists BOS, which has forfeited it")
-    expect run_command(
-      "",
-      input: league_with(rounds + `, "forfeits": [{"team": "BOS", "round": 0}]`),
-    ) == refused(`"drafts[0].forfeits[0].round": must be at least 1`)
+    expect run_on(league) == refused("draft 2027: round 2 lists BOS, which has forfeited it")
+    expect run_command("", input: in_round_0)
+      == refused(`"drafts[0].forfeits[0].round": must be at least 1`)
   })
 }
 
 test "a forfeited pick isn't listed, and a claim on it goes unpaid" with scenarios {
-  input = `{"teams": ["ATL", "BOS", "CHI", "DEN", "LAC"], "drafts": [{"year": 2027, `
-    + `"rounds": [["ATL", "CHI", "DEN"], ["ATL", "BOS", "CHI", "DEN"]], `
-    + `"forfeits": [{"team": "BOS", "round": 1}, {"team": "LAC"}, `
-    + `{"team": "LAC", "round": 2}, {"team": "ATL", "round": 3}]}], `
-    + `"agreements": [{"id": "owed", "date": "2025-01-03", "from": "CHI", "to": "DEN", `
-    + `"terms": [{"year": 2027, "round": 1, "protected_top": 2}]}, `
-    + `{"id": "lost", "date": "2025-02-01", "from": "BOS", "to": "ATL", `
-    + `"terms": [{"year": 2027, "round": 1}], "converts_to": [{"year": 2027, "round": 2}]}]}`
+  draft = short_first_round([
+    Forfeit { team: "BOS", round: 1 },
+    Forfeit { team: "LAC" },
+    Forfeit { team: "LAC", round: 2 },
+    Forfeit { team: "ATL", round: 3 },
+  ])
+
+  lost = Agreement {
+    ..trade("lost", "BOS", "ATL", [own_pick], "2025-02-01"),
+    converts_to: [Term { year: 2027, round: 2 }],
+  }
+
+  league = League { teams: four_teams + ["LAC"], drafts: [draft], agreements: [owed, lost] }
   stdout = """
     2027 round 1
       #1  ATL  own pick
@@ -291,33 +328,24 @@ test "a forfeited pick isn't listed, and a claim on it goes unpaid" with scenari
           BOS's 2027 round 2: conveyed #2
 
     """
-  with_tool(() => {
-    expect run_command("", input: input) == CommandResult { stdout }
-  })
+  with_tool(() => { expect run_on(league) == CommandResult { stdout } })
 }
 
-// A league whose 2027 draft is dated June 24. `agreements` has the items of that list.
-fn dated_league(agreements: Str) -> Text {
-  `{"teams": ["ATL", "BOS", "CHI", "DEN"], "drafts": [{"year": 2027, "date": "2027-06-24", `
-    + `"rounds": [["ATL", "BOS", "CHI", "DEN"]]}], "agreements": [`
-    + agreements
-    + "]}"
-}
+const june_draft = Draft { ..one_round, date: day("2027-06-24") }
 
 test "a trade in December can't take a pick that was used in June" with scenarios {
-  late = `{"id": "late", "date": "2027-12-15", "from": "ATL", "to": "DEN", `
-    + `"terms": [{"year": 2027, "round": 1}]}`
+  league = league_of([trade("late", "ATL", "DEN", [own_pick], "2027-12-15")], june_draft)
   with_tool(() => {
-    expect run_command("", input: dated_league(late))
-      == refused("agreement late: it's dated after the 2027 draft")
+    expect run_on(league) == refused("agreement late: it's dated after the 2027 draft")
   })
 }
 
 test "a trade can be made on draft night, or later for the next draft" with scenarios {
-  agreements = `{"id": "draft-night", "date": "2027-06-24", "from": "ATL", "to": "DEN", `
-    + `"terms": [{"year": 2027, "round": 1}]}, `
-    + `{"id": "december", "date": "2027-12-15", "from": "BOS", "to": "CHI", `
-    + `"terms": [{"year": 2028, "round": 1}]}`
+  agreements: List<Agreement> = [
+    trade("draft-night", "ATL", "DEN", [own_pick], "2027-06-24"),
+    trade("december", "BOS", "CHI", [first_round(2028)], "2027-12-15"),
+  ]
+
   stdout = """
     2027 round 1
       #1  DEN  ATL -> DEN (draft-night)
@@ -333,68 +361,51 @@ test "a trade can be made on draft night, or later for the next draft" with scen
 
     """
   with_tool(() => {
-    expect run_command("", input: dated_league(agreements)) == CommandResult { stdout }
+    expect run_on(league_of(agreements, june_draft)) == CommandResult { stdout }
   })
 }
 
-// A league in which ATL owes DEN a pick or a swap. `fields` has the rest of that agreement.
-fn ranked_league(fields: Str) -> Text {
-  `{"teams": ["ATL", "BOS", "CHI", "DEN", "MIA"], `
-    + `"drafts": [{"year": 2027, "rounds": [["ATL", "BOS", "CHI", "DEN", "MIA"]]}], `
-    + `"agreements": [{"id": "t", "date": "2025-01-01", "from": "ATL", "to": "DEN", `
-    + fields
-    + "}]}"
-}
-
 test "a rank past the end of its group is refused, even if it's never reached" with scenarios {
-  fields = `"terms": [{"year": 2027, "round": 1}], "converts_to": [{"year": 2028, "round": 1, `
-    + `"pick_among": {"teams": ["ATL", "BOS"], "worst": 3}}]`
+  unreached = Term { ..first_round(2028), pick_among: worst(3, "ATL/BOS") }
+  league =
+    league_of([Agreement { ..trade("t", "ATL", "DEN", [own_pick]), converts_to: [unreached] }])
   with_tool(() => {
-    expect run_command("", input: ranked_league(fields))
-      == refused("agreement t: a group of 2 has no rank 3")
+    expect run_on(league) == refused("agreement t: a group of 2 has no rank 3")
   })
 }
 
 test "a swap right can't both name and rank the pick that's given back" with scenarios {
-  fields = `"terms": [{"year": 2027, "round": 1, "swap_for": "DEN", `
-    + `"swap_among": {"teams": ["DEN", "MIA"], "worst": 1}}]`
+  term = Term { ..swap_for("DEN"), swap_among: worst(1, "DEN/CHI") }
   with_tool(() => {
-    expect run_command("", input: ranked_league(fields))
+    expect run_on(league_of([trade("t", "ATL", "DEN", [term])]))
       == refused("agreement t: a pick can't be both named and ranked")
   })
 }
 
 test "both sides of a swap can be ranked in JSON" with scenarios {
-  fields =
-    `"terms": [{"year": 2027, "round": 1, "pick_among": {"teams": ["BOS", "ATL"], "best": 1}, `
-      + `"swap_among": {"teams": ["DEN", "MIA"], "worst": 1}}]`
+  term = Term { ..among(best(1, "BOS/ATL")), swap_among: worst(1, "DEN/CHI") }
   with_tool(() => {
-    expect run_command("", input: ranked_league(fields)).stdout.ends_with(
-      "the best of BOS/ATL in 2027 round 1 in a swap for the worst of DEN/MIA: took #1 for #4\n"
+    expect run_on(league_of([trade("t", "ATL", "DEN", [term])])).stdout.ends_with(
+      "the best of BOS/ATL in 2027 round 1 in a swap for the worst of DEN/CHI: took #1 for #4\n"
     )
   })
 }
 
-// A league in which ATL owes BOS a pick, and then owes CHI one. `fields` has the rest of that debt.
-fn waiting_league(fields: Str) -> Text {
-  `{"teams": ["ATL", "BOS", "CHI"], "drafts": [{"year": 2027, "rounds": [["ATL", "BOS", "CHI"]]}], `
-    + `"agreements": [{"id": "okafor", "date": "2025-02-06", "from": "ATL", "to": "BOS", `
-    + `"terms": [{"year": 2027, "round": 1, "protected_top": 1}, {"year": 2028, "round": 1}]}, `
-    + `{"id": "tanaka", "date": "2026-02-05", "from": "ATL", "to": "CHI", `
-    + fields
-    + "}]}"
+const okafor = trade("okafor", "ATL", "BOS", [first_round(2027, 1), first_round(2028)])
+const tanaka = trade("tanaka", "ATL", "CHI", [first_round(2029)], "2026-02-05")
+
+// The JSON of a league in which `junior` has one wait, written as `wait`. That may be misshapen, so
+// it takes the place of a sound one.
+fn with_wait(junior: Agreement, wait: Str) -> Text {
+  json.encode(league_of([okafor, junior])).replace(`{"agreement":"okafor","years":1}`, wait)
 }
 
 fn term_after(wait: Str) -> Text {
-  waiting_league(`"terms": [{"year": 2029, "round": 1, "after": ` + wait + "}]")
+  with_wait(Agreement { ..tanaka, terms: [waiting(first_round(2029), 1, "okafor")] }, wait)
 }
 
 fn replacement_after(wait: Str) -> Text {
-  waiting_league(
-    `"terms": [{"year": 2029, "round": 1}], "converts_to": [{"year": 2030, "round": 1, "after": `
-      + wait
-      + "}]"
-  )
+  with_wait(Agreement { ..tanaka, converts_to: [waiting(first_round(2030), 1, "okafor")] }, wait)
 }
 
 test "a wait can be given in JSON" with scenarios {
@@ -452,8 +463,10 @@ test "a refused wait names its own agreement, whatever key is repeated later" wi
     `"agreements": [{"id": "okafor"}, {"id": "okafor"}]`,
   )
 
-  // The input ends by closing the term, the agreement and the league.
-  end = input.size - each("}]}]}", "}]}", "}").size
+  // The member is repeated at the end of the term, of its agreement or of the league.
+  wait_start = input.find_bytes(`"after":`) else panic("the league has a wait")
+  end = each(wait_start + `"after":`.size + wait.size, input.size - "}]}".size, input.size - 1)
+  expect input[end] == '}'
   with_tool(() => {
     result = run_command("", input: "{input[..end]}, {member}, {member}{input[end..]}")
     expect result.exit_code == 1 and result.stdout == ""
