@@ -4,7 +4,7 @@ import ./board { Board, Draft }
 import ./league { League }
 import ./obligation { Obligation, Settlement }
 import ./report { report }
-import ./resolution { resolve }
+import ./resolution { Resolution, resolve }
 import ./round { Round }
 
 // Reports on a league with a draft for each order, from 2027 on. An order is written as in "A B C",
@@ -27,4 +27,23 @@ pub fn all_owners(board: Board) -> Text { board.rounds.map((_, round) => owners(
 // This repeats `Settlement.debts`, which is a spec, so a test can't call it.
 pub fn debts_of(settlement: Settlement) -> List<Obligation> {
   [settlement.original] + settlement.replacements
+}
+
+// A line for each pick, with its owner and chain, and then one for each debt, with its status.
+pub fn summary(result: Resolution) -> List<Text> {
+  var lines = List<Text>()
+  for id, round in result.board.rounds {
+    for index, pick in round.picks {
+      via = pick.chain.map(move => move.agreement)
+      lines.push("{id.year} {id.number} {index + 1} {pick.origin} {pick.owner} {via}")
+    }
+  }
+
+  for settlement in result.settlements {
+    for debt in debts_of(settlement) {
+      lines.push("{settlement.agreement.id} {debt.status.name} {debt.remaining.size}")
+    }
+  }
+
+  lines
 }

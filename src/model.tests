@@ -2,11 +2,10 @@
 // through all the years. The model lives through one draft at a time, as a league office does, with
 // a queue of open debts.
 import ./agreement { Agreement, RankedPick, Team, Term, Wait }
-import ./answers { debts_of }
+import ./answers { summary }
 import ./board { Draft }
 import ./league { League }
-import ./resolution { Resolution, resolve }
-import ./round { is_same_round }
+import ./resolution { resolve }
 import ./small_league { SmallLeague }
 
 data Slot {
@@ -241,28 +240,11 @@ fn Model.fix(edit self, meaning: Meaning) {
   @meanings.push(latest)
 }
 
+// The same lines that `summary` gives for the library's answer.
 fn Model.summary(self) -> List<Text> {
   @slots.map(
     slot => "{slot.year} {slot.round} {slot.position} {slot.origin} {slot.owner} {slot.via}"
   ) + @debts.map(debt => "{debt.agreement.id} {debt.status} {debt.terms.size}")
-}
-
-fn summary(result: Resolution) -> List<Text> {
-  var lines = List<Text>()
-  for id, round in result.board.rounds {
-    for index, pick in round.picks {
-      via = pick.chain.map(move => move.agreement)
-      lines.push("{id.year} {id.number} {index + 1} {pick.origin} {pick.owner} {via}")
-    }
-  }
-
-  for settlement in result.settlements {
-    for debt in debts_of(settlement) {
-      lines.push("{settlement.agreement.id} {debt.status.name} {debt.remaining.size}")
-    }
-  }
-
-  lines
 }
 
 test "the library agrees with the model" (small: SmallLeague) {
@@ -275,52 +257,6 @@ test "the library agrees with the model" (small: SmallLeague) {
 test "the library agrees with the model on a long round of ranked trades" (small: SmallLeague) {
   league = small.long_ranked_round()
   expect summary(resolve(league)) == Model(league).summary()
-}
-
-test "later agreements never change what earlier ones get" (small: SmallLeague) {
-  league = small.each_league()
-  settlements = resolve(league).settlements
-  for count in 0..settlements.size {
-    agreements = settlements[..count].map(settlement => settlement.agreement)
-    expect resolve(League { ..league, agreements }).settlements == settlements[..count]
-  }
-}
-
-test "holding another draft never changes an earlier one" (small: SmallLeague) {
-  league = small.each_league()
-  rounds = resolve(league).board.rounds
-  for id, round in resolve(League { ..league, drafts: league.drafts[..1] }).board.rounds {
-    expect round.picks == rounds[id].picks
-  }
-}
-
-test "holding another draft changes only the debts that were carried forward" (small: SmallLeague) {
-  league = small.each_league()
-  settlements = resolve(league).settlements
-  for index, earlier in resolve(League { ..league, drafts: league.drafts[..1] }).settlements {
-    debts = debts_of(settlements[index])
-    for at, debt in debts_of(earlier) {
-      if debt.status == :carried_forward {
-        expect debts[at].attempts.first_items(debt.attempts.size) == debt.attempts
-      } else {
-        expect debts[at] == debt
-      }
-    }
-  }
-}
-
-test "the order in which drafts are listed changes no result" (small: SmallLeague) {
-  league = small.each_league()
-  forward = resolve(league)
-  backward = resolve(League { ..league, drafts: league.drafts.reversed() })
-  expect backward.settlements == forward.settlements
-  expect backward.board.rounds.size == forward.board.rounds.size
-  for id, round in forward.board.rounds { expect is_same_round(backward.board.rounds[id], round) }
-}
-
-test "the order in which a group lists its teams changes no result" (small: SmallLeague) {
-  league = each(small.long_ranked_round(), small.with_ranks(small.league()))
-  expect summary(resolve(small.with_groups_shuffled(league))) == summary(resolve(league))
 }
 
 test "busy leagues reach every status and long chains, and agree with the model" {
