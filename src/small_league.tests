@@ -10,9 +10,28 @@ const teams: List<Team> = ["A", "B", "C", "D"]
 pub data SmallLeague { seed: u32, agreements: AgreementCount }
 pub type AgreementCount = Int where 0 <= it <= 24
 
+// Each pass over a league draws from the seed plus its own offset. With one seed for all, a pass
+// would repeat the numbers that made the league, and its choices would follow those.
+table Pass  | seed_offset: Int {
+  base      | 0
+  ranks     | 1
+  waits     | 2
+  shuffling | 3
+}
+
+fn SmallLeague.rng_for(self, pass: Pass) -> random.Rng { random.new(Int(@seed) + pass.seed_offset) }
+
+// Changes every term and replacement, given the id of its agreement.
+fn edit_terms(edit league: League, change: fn(Name, edit Term)) {
+  for edit agreement in league.agreements {
+    for edit term in agreement.terms { change(agreement.id, edit term) }
+    for edit term in agreement.converts_to { change(agreement.id, edit term) }
+  }
+}
+
 // The drafts of 2027 and 2028 are known, and terms run into 2029.
 pub fn SmallLeague.league(self) -> League {
-  var rng = random.new(@seed)
+  var rng = @rng_for(:base)
   drafts = [2027, 2028].map(year => some_draft(edit rng, year))
   agreements = List.filled_by(@agreements, index => some_agreement(edit rng, index))
   League { teams, drafts, agreements }
@@ -21,88 +40,17 @@ pub fn SmallLeague.league(self) -> League {
 // The same, but with every term in one round, so that its picks change hands again and again.
 pub fn SmallLeague.in_one_round(self) -> League {
   var league = @league()
-  for edit agreement in league.agreements {
-    agreement.terms = agreement.terms.map(term => Term { ..term, year: 2027, round: 1 })
-    agreement.converts_to = agreement.converts_to.map(term => Term { ..term, year: 2027, round: 1 })
-  }
-
+  edit_terms(edit league, (_, term) => term = Term { ..term, year: 2027, round: 1 })
   league
 }
 
 // Ranks about half of the sides in one of those leagues. There are only two groups, listed in any
 // order, so that terms often repeat each other's words.
 pub fn SmallLeague.with_ranks(self, take league: League) -> League {
-  var rng = random.new(Int(@seed) + 1)
+  var rng = @rng_for(:ranks)
   groups = [0, 1].map(_ => copy shuffled_teams(edit rng)[..2 + rng.below(3)])
-  for edit agreement in league.agreements {
-    for edit term in agreement.terms { rank_sides(edit rng, groups, edit term) }
-    for edit term in agreement.converts_to { rank_sides(edit rng, groups, edit term) }
-  }
-
+  edit_terms(edit league, (_, term) => rank_sides(edit rng, groups, edit term))
   league
-}
-
-// Ten times as many agreements, each with one term for the same round, and ranked as above. It
-// takes that many for teams to collect several picks, and to trade again in words that they've
-// used.
-pub fn SmallLeague.long_ranked_round(self) -> League {
-  var rng = random.new(@seed)
-  draft = some_draft(edit rng, 2027)
-  agreements = List.filled_by(10 * @agreements, index => {
-    agreement = some_agreement(edit rng, index)
-    term = Term { ..agreement.terms[0], year: 2027, round: 1 }
-    Agreement { ..agreement, terms: [term], converts_to: [] }
-  })
-
-  @with_ranks(League { teams, drafts: [draft], agreements })
-}
-
-// Lists the group of every ranked side in a fresh order.
-pub fn SmallLeague.with_groups_shuffled(self, take league: League) -> League {
-  var rng = random.new(Int(@seed) + 3)
-  for edit agreement in league.agreements {
-    for edit term in agreement.terms { shuffle_groups(edit rng, edit term) }
-    for edit term in agreement.converts_to { shuffle_groups(edit rng, edit term) }
-  }
-
-  league
-}
-
-fn shuffle_groups(edit rng: random.Rng, edit term: Term) {
-  if edit term.pick_among is some(side) {
-    side.edit_value(ranked => rng.shuffle(edit ranked.teams))
-  }
-
-  if edit term.swap_among is some(side) {
-    side.edit_value(ranked => rng.shuffle(edit ranked.teams))
-  }
-}
-
-// Adds the 2029 draft to one of those leagues, and makes about half of its terms wait for a senior
-// agreement. Those of 2027 seldom do, since nothing is delivered before then.
-pub fn SmallLeague.with_waits(self, take league: League) -> League {
-  var rng = random.new(Int(@seed) + 2)
-  league.drafts.push(some_draft(edit rng, 2029))
-  ids = league.agreements.sorted_by(agreement => agreement.date).map(agreement => agreement.id)
-  for edit agreement in league.agreements {
-    seniors = ids[..ids.find(agreement.id) else panic("every agreement is ranked")]
-    for edit term in agreement.terms { add_wait(edit rng, seniors, edit term) }
-    for edit term in agreement.converts_to { add_wait(edit rng, seniors, edit term) }
-  }
-
-  league
-}
-
-fn add_wait(edit rng: random.Rng, seniors: [Name], edit term: Term) {
-  if rng.below(if term.year == 2027 { 8 } else { 2 }) == 0 and rng.choice(seniors) is some(id) {
-    term = waiting(term, 1 + rng.below(2), id)
-  }
-}
-
-// Each kind of league that spans several drafts.
-pub fn SmallLeague.each_league(self) -> League {
-  league = each(@league(), @with_ranks(@league()))
-  each(league, @with_waits(league))
 }
 
 fn rank_sides(edit rng: random.Rng, groups: [List<Team>], edit term: Term) {
@@ -123,6 +71,64 @@ fn some_rank(edit rng: random.Rng, groups: [List<Team>]) -> Frozen<RankedPick> {
   rank = if rng.below(2) == 0 { 1 } else { 1 + rng.below(ranked.teams.size) }
   if rng.below(2) == 0 { ranked.best = rank } else { ranked.worst = rank }
   Frozen.of(ranked)
+}
+
+// Ten times as many agreements, each with one term for the same round, and ranked as above. It
+// takes that many for teams to collect several picks, and to trade again in words that they've
+// used.
+pub fn SmallLeague.long_ranked_round(self) -> League {
+  var rng = @rng_for(:base)
+  draft = some_draft(edit rng, 2027)
+  agreements = List.filled_by(10 * @agreements, index => {
+    agreement = some_agreement(edit rng, index)
+    term = Term { ..agreement.terms[0], year: 2027, round: 1 }
+    Agreement { ..agreement, terms: [term], converts_to: [] }
+  })
+
+  @with_ranks(League { teams, drafts: [draft], agreements })
+}
+
+// Lists the group of every ranked side in a fresh order.
+pub fn SmallLeague.with_groups_shuffled(self, take league: League) -> League {
+  var rng = @rng_for(:shuffling)
+  edit_terms(edit league, (_, term) => shuffle_groups(edit rng, edit term))
+  league
+}
+
+fn shuffle_groups(edit rng: random.Rng, edit term: Term) {
+  if edit term.pick_among is some(side) {
+    side.edit_value(ranked => rng.shuffle(edit ranked.teams))
+  }
+
+  if edit term.swap_among is some(side) {
+    side.edit_value(ranked => rng.shuffle(edit ranked.teams))
+  }
+}
+
+// Adds the 2029 draft to one of those leagues, and makes about half of its terms wait for a senior
+// agreement. Those of 2027 seldom do, since nothing is delivered before then.
+pub fn SmallLeague.with_waits(self, take league: League) -> League {
+  var rng = @rng_for(:waits)
+  league.drafts.push(some_draft(edit rng, 2029))
+  ids = league.agreements.sorted_by(agreement => agreement.date).map(agreement => agreement.id)
+  edit_terms(edit league, (id, term) => {
+    seniors = ids[..ids.find(id) else panic("every agreement is among the ids")]
+    add_wait(edit rng, seniors, edit term)
+  })
+
+  league
+}
+
+fn add_wait(edit rng: random.Rng, seniors: [Name], edit term: Term) {
+  if rng.below(if term.year == 2027 { 8 } else { 2 }) == 0 and rng.choice(seniors) is some(id) {
+    term = waiting(term, 1 + rng.below(2), id)
+  }
+}
+
+// Each kind of league that spans several drafts.
+pub fn SmallLeague.each_league(self) -> League {
+  league = each(@league(), @with_ranks(@league()))
+  each(league, @with_waits(league))
 }
 
 fn shuffled_teams(edit rng: random.Rng) -> List<Team> {
