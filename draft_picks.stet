@@ -4,6 +4,7 @@ pub module
 
 import ./src/agreement
 import ./src/board
+import ./src/invalid
 import ./src/league as input
 import ./src/obligation
 import ./src/outcome
@@ -39,9 +40,9 @@ pub type Attempt = obligation.Attempt
 pub type Outcome = outcome.Outcome
 
 // Why a league is refused.
-pub type Invalid = input.Invalid
-pub type Subject = input.Subject
-pub type Problem = input.Problem
+pub type Invalid = invalid.Invalid
+pub type Subject = invalid.Subject
+pub type Problem = invalid.Problem
 
 // Settles the agreements by seniority. It fails if the league has a mistake in it.
 pub fn resolve(league: League) -> Resolution fails Invalid {

@@ -25,6 +25,8 @@ pub data Term {
   after: Frozen<Wait>? = none,
 }
 
+internal const max_wait_years = 10
+
 // A term can pay only if this agreement was delivered at least `years` before the term's draft.
 pub data Wait { agreement: Name, years: Int }
 

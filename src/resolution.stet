@@ -5,6 +5,7 @@ part proofs/drafts, proofs/moves, proofs/ranks, proofs/seniority, proofs/waits
 
 import ./agreement { Agreement, Name, RankedPick, Team, Term, by_seniority, is_senior }
 import ./board { Board, Draft, RoundId }
+import ./checker { validate }
 import ./league { League }
 import ./ledger {
   Entry, Holdings, Ledger, delivery_year, fixed_pick, fixes, is_same_words, only_its_round_changes,
@@ -20,7 +21,7 @@ import ./rank_history { Transfer }
 // There's one settlement for each agreement, with the most senior first.
 pub data Resolution { board: Board, settlements: List<Settlement> }
 
-// Fails with a `league.Invalid` if the league has a mistake in it.
+// Fails with an `Invalid` if the league has a mistake in it.
 pub fn resolve(league: League) -> Resolution {
   claim succeeds == league.is_valid()
   claim terminates
@@ -79,7 +80,7 @@ pub fn resolve(league: League) -> Resolution {
     every id: RoundId { keeps_ranks(entries_in(result.settlements), id) }
   }
 
-  league.validate()
+  validate(league)
   var board = Board(league.drafts), settlements = List<Settlement>()
   for agreement in by_seniority(league.agreements) {
     // Nothing happens to the board that a settlement doesn't report.

@@ -1,6 +1,7 @@
 import ./agreement { Agreement, Team, Term }
 import ./answers { all_owners, debts_of }
 import ./board { Draft, RoundId }
+import ./invalid { Invalid }
 import ./samples { first_round, pick_of, swap_for, trade }
 import ./small_league { SmallLeague }
 
@@ -48,7 +49,7 @@ test "a pick that's still owed can be traded on, and follows in the year that it
 }
 
 test "a debt that's due in a draft with no order is refused, and not carried past it" {
-  expect resolved([trade("t", "A", "B", [first_round(2026)])]) fails league.Invalid {
+  expect resolved([trade("t", "A", "B", [first_round(2026)])]) fails Invalid {
     problem: :missing_order(2026, 1),
     ..,
   }

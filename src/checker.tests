@@ -15,7 +15,7 @@ fn valid_league() -> League {
 fn verdict(change: fn(edit League)) -> Text {
   var league = valid_league()
   change(edit league)
-  league.validate() catch invalid { return "{invalid}" }
+  validate(league) catch invalid { return "{invalid}" }
   "ok"
 }
 
@@ -24,7 +24,7 @@ fn verdict_on(term: Term) -> Text { verdict(league => league.agreements[0].terms
 test "drafts may come in any order, skip years, have forfeits or be missing altogether" {
   expect verdict(_ => {}) == "ok"
   expect verdict(league => league.drafts.clear()) == "ok"
-  League { teams: [], drafts: [], agreements: [] }.validate()
+  validate(League { teams: [], drafts: [], agreements: [] })
 }
 
 test "mistakes in the teams and the draft order" {
