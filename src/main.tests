@@ -451,6 +451,22 @@ test "a wait with a repeated key is refused in that name too" with scenarios {
   })
 }
 
+test "a mistyped key that begins with after is refused in that name too" with scenarios {
+  with_tool(() => {
+    result = run_command("", input: term_after("2").replace(`"after"`, `"after_years"`))
+    expect result.exit_code == 1 and result.stdout == ""
+    expect result.stderr.starts_with(`draft-picks: agreement tanaka: "agreements[1].terms[0]": `)
+  })
+}
+
+test "a second after that's spelled with an escape is refused with only its place" with scenarios {
+  wait = `{"agreement": "okafor", "years": 2}`
+  with_tool(() => {
+    expect run_command("", input: term_after(wait + `, "\u0061fter": ` + wait))
+      == refused(`"agreements[1].terms[0].\x5cu0061fter": appears twice`)
+  })
+}
+
 test "a refused wait names its own agreement, whatever key is repeated later" with scenarios {
   wait = each(`{"agreement": "okafor"}`, `{"years": 2, "years": 3}`, `{"yeers": 2}`, `"okafor"`)
   input = each(term_after(wait), replacement_after(wait))
