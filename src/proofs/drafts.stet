@@ -25,8 +25,10 @@ proof fn due_round_is_known(league: League, board: Board, term: Term) {
     draft => draft.year == term.year and term.round <= draft.rounds.size
   )
   if due is some(draft) {
-    prove board.rounds.get(RoundId.of(term)) is some(round)
-      and round.follows(draft.rounds[term.round - 1])
+    index = term.round - 1
+    prove board.has_picks_of(draft) and 0 <= index < draft.rounds.size
+    prove board.rounds.get(RoundId { year: draft.year, number: index + 1 }) is some(round)
+      and round.follows(draft.rounds[index])
   }
 }
 
