@@ -32,39 +32,21 @@ None.
 15. The report says that an agreement wasn't delivered by a year only when that's true.
 16. The order in which a group lists its teams changes no owner.
 
-These all hold with ranked terms too. The names that a ranked side uses are given below.
+These all hold with ranked terms too. README.md says which pick a name or a rank means.
 
 ## Other rules
 - A debt rolls only into the years that its agreement lists. After those it converts or expires,
   even if it had no protection and an earlier agreement took the pick.
-- Of two agreements of one date, the first listed is senior.
 - An unused swap right is still owed, so it rolls over, converts or expires. That holds if it wasn't
   worth using, and even if its holder had sold the pick to give back.
-- A team earns at most one pick in a round.
-- When a team promises "Atlanta's pick", or gives it back in a swap, that means the first of these
-  that it holds. Once it has conveyed "Atlanta's pick", only the first counts, until it's paid that
-  pick again or gets it from a swap's holder (rule 9).
-  1. The pick that stands in its place. That's Atlanta's own until a swap, in which the two picks
-     take each other's place.
-  2. The pick that Atlanta earned.
-  3. The earliest in the round that was last moved by a term which promised "Atlanta's pick". After
-     a swap, both picks answer to both of the term's names.
-- A ranked side is decided at its term's turn, in that round, for the team that would give the pick.
-  1. Each of the group's names finds a pick as above, afresh at each turn, or is left out. So a name
-     whose pick is gone under the group may find another. A pick that the team holds is found too
-     if any rank of the group has come to mean it (see below). Each pick counts once.
-  2. Picks that this team has conveyed outright under the same group, at any rank, keep their
-     places, each once.
-  3. The term goes unpaid if there are too few picks, or step 1 didn't find the one at the rank.
-- Once a team has got a pick under a group and rank, outright or in a swap, or has conveyed one
-  outright under them, they're fixed: they mean that very pick, for that team in that round, and
-  nothing is ranked. The latest such payment counts, and giving a pick up in a swap fixes nothing.
-  If the team gives their pick up in any swap, they mean the one that comes back. While it doesn't
-  hold their pick, they go unpaid.
-- A ranked side uses all of its group's names that find its pick for the team that gives it. That
-  may be none. The rules on names apply to each.
-- The same teams in any order are the same group. A rank from the best is never the same rank as one
-  from the worst, even where both would count to one pick.
+- A team that has conveyed "Atlanta's pick" gets it again in a swap (rule 9) only if the side that
+  it receives uses that name, or if the pick that it receives stands in that pick's place.
+- A group's names are looked up afresh at each turn, so a name whose pick is gone under the group
+  may find another.
+- Giving a pick up in a swap doesn't fix the group and rank that it's given under.
+- If none of a group's names finds the pick that a fixed rank means, it moves under no name.
+- A rank from the best is never the same rank as one from the worst, even where both would count to
+  one pick.
 - A wait counts the drafts' years, and not their dates. One that could never be met is accepted,
   and its term is carried forward until its draft is given.
 - Every `after` is checked, even in a term or a replacement that's never reached. If its JSON has
@@ -75,8 +57,8 @@ These all hold with ranked terms too. The names that a ranked side uses are give
   for a team that it leaves out. It can't be empty even if every team has forfeited it.
 - A forfeit's team has to be one of the teams, and its round at least 1. One that's repeated, or is
   for a round that isn't listed, does no harm.
-- Drafts may be listed in any order, and are reported in that order. No year may be listed twice.
-  A draft with no rounds is accepted, and its year counts as over.
+- Drafts are reported in the order that they're listed. No year may be listed twice. A draft with no
+  rounds is accepted, and its year counts as over.
 - Teams and agreement ids are unique, are matched exactly, and can't be blank or hold control
   characters.
 - An agreement needs two different teams and at least one term, and can't swap a pick for itself.
