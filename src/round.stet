@@ -195,6 +195,13 @@ fn Decision.outcome(self) -> Outcome {
 // Says what a term would get from the round as it stands.
 fn Round.decide(self, agreement: Agreement, term: Term) -> Decision {
   claim Entry { agreement, term, outcome: result.outcome() }.is_right(@holdings)
+  claim match result {
+    :convey(given) => given.side == term.promised(agreement.from)
+    :swap(better, worse) => {
+      better.side == term.promised(agreement.from) and worse.side == term.returned()
+    }
+    :unpaid(reason) => not reason.is_payment()
+  }
 
   Agreement { from, to, .. } = agreement
   promised = term.promised(from)
@@ -216,9 +223,7 @@ internal fn Round.apply(edit self, agreement: Agreement, term: Term) -> Outcome 
 
   claim entry.is_right(old @holdings) and @holdings == entry.leaves(old @holdings)
   claim @continues(old self) and @confirms(agreement, result)
-  claim every i, pick in @picks {
-    pick.chain == before[i].chain + result.moves(agreement, i + 1)
-  }
+  claim @has_moves(old self, agreement, result)
 
   // A term counts as paid only if a pick moved, and one that isn't paid changes nothing.
   claim if result.is_payment() { @picks != before } else { identical(self, old self) }
@@ -261,6 +266,7 @@ fn Round.convey(edit self, agreement: Agreement, term: Term, given: Offer) {
   proved require given.side == term.promised(agreement.from)
   proved require @owns(agreement.from, given.position)
   claim @holdings == (old @holdings).after_conveying(agreement, term, given.position)
+  claim @has_moves(old self, agreement, :conveyed(given.position))
 
   Agreement { from, to, .. } = agreement
   names = @names_used(from, given)
@@ -277,6 +283,7 @@ fn Round.swap(edit self, agreement: Agreement, term: Term, better: Offer, worse:
   proved require better.position < worse.position
   claim @holdings
     == (old @holdings).after_swapping(agreement, term, better.position, worse.position)
+  claim @has_moves(old self, agreement, :swapped(better.position, worse.position))
 
   Agreement { from, to, .. } = agreement
   (better_names, worse_names) = (@names_used(from, better), @names_used(to, worse))

@@ -2,6 +2,13 @@
 // count on, beside the exact rules in ledger.stet. Their lemmas are in proofs/payments.stet.
 part of round
 
+// Says that each pick's chain has grown since `before` by just the moves that an outcome makes.
+spec fn Round.has_moves(self, before: Round, agreement: Agreement, outcome: Outcome) -> Bool {
+  @picks.size == before.picks.size and every i, pick in @picks {
+    pick.chain == before.picks[i].chain + outcome.moves(agreement, i + 1)
+  }
+}
+
 // Says that a term conveyed the pick at `position` outright.
 spec fn is_conveyance(
   before: Round,
